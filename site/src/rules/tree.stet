@@ -1,0 +1,85 @@
+// Who sends to whom. A Tree can't hold a loop, but it knows nothing of hills or data rates.
+import ./sites { Hub, Site }
+
+// `parents` and `depths` have an entry for each site. Siblings are listed as they come in `order`.
+pub type Tree { parents: List<Hub>, depths: List<Size>, pub readonly order: List<Site> }
+  claim @parents.size == Site.all.size and @depths.size == Site.all.size
+  // Each site is one hop farther from home than its parent, so every route ends at the observatory.
+  claim every site: Site {
+    site == :observatory or @depths[Int(site)] == @depths[Int(@parents[Int(site)])] + 1
+  }
+  // No site is ever lost from the outline, or listed twice.
+  claim every site: Site { @order.count(other => other == site) == 1 }
+
+// The tree in which every site sends straight to the observatory.
+pub fn Tree.new() -> Tree {
+  Tree {
+    parents: List<Hub>.filled(Site.all.size, :observatory),
+    depths: Site.all.map(site => if site == :observatory { Size(0) } else { Size(1) }),
+    order: Site.all,
+  }
+}
+
+// The observatory is its own parent.
+pub fn Tree.parent(self, site: Site) -> Hub { @parents[Int(site)] }
+
+pub fn Tree.hops(self, site: Site) -> Size { @depths[Int(site)] }
+
+// Whether the way home from `site` goes through `via`, which may be the site itself.
+pub fn Tree.relies_on(self, site: Site, via: Site) -> Bool {
+  decreases @hops(site)
+  claim terminates
+  claim if result { site == via or @hops(via) < @hops(site) }
+  claim if via == :observatory { result }
+
+  site == via or (site != :observatory and @relies_on(@parent(site), via))
+}
+
+// A site and everything below it.
+pub fn Tree.branch(self, top: Site) -> List<Site> { Site.all.filter(site => @relies_on(site, top)) }
+
+// The sites that a reading passes, from its own to the observatory.
+pub fn Tree.way_home(self, site: Site) -> List<Site> {
+  Site.all.filter(via => @relies_on(site, via)).sorted_by(via => -@hops(via))
+}
+
+// The sites whose antennas point somewhere else in `other`.
+pub fn Tree.differences(self, other: Tree) -> List<Site> {
+  Site.all.filter(site => @parent(site) != other.parent(site))
+}
+
+// The tree with `top` and its whole branch under `parent`. It's listed just ahead of `before`, or
+// else last.
+pub fn Tree.moved(self, top: Site, parent: Hub, before: Site? = none) -> Tree {
+  require not @relies_on(parent, top)
+  claim every site: Site {
+    result.parent(site) == if site == top { parent } else { @parent(site) }
+  }
+
+  claim result.order.filter(site => site != top) == @order.filter(site => site != top)
+
+  var parents = @parents
+  parents[Int(top)] = parent
+  shift = @hops(parent) + 1 - @hops(top)
+  depths = Site.all.map(site => Size(@hops(site) + if @relies_on(site, top) { shift } else { 0 }))
+
+  var order = @order.filter(site => site != top)
+  order.insert(order.find_where(site => site == before) else order.size, top)
+  Tree { parents, depths, order }
+}
+
+// A move reroutes everything in the branch through its new parent, and reroutes nothing else.
+pub proof fn reroutes(tree: Tree, after: Tree, top: Site, site: Site, via: Site) {
+  require not tree.relies_on(after.parent(top), top)
+  require every other: Site { other == top or after.parent(other) == tree.parent(other) }
+  decreases after.hops(site)
+  claim after.relies_on(site, via)
+    == if tree.relies_on(site, top) {
+      (tree.relies_on(site, via) and tree.relies_on(via, top))
+        or tree.relies_on(after.parent(top), via)
+    } else {
+      tree.relies_on(site, via)
+    }
+
+  if site != :observatory { reroutes(tree, after, top, after.parent(site), via) }
+}
