@@ -40,6 +40,8 @@ pub fn Tree.branch(self, top: Site) -> List<Site> { Site.all.filter(site => @rel
 
 // The sites that a reading passes, from its own to the observatory.
 pub fn Tree.way_home(self, site: Site) -> List<Site> {
+  claim every via: Site { result.has(via) == @relies_on(site, via) }
+
   Site.all.filter(via => @relies_on(site, via)).sorted_by(via => -@hops(via))
 }
 
@@ -58,7 +60,7 @@ pub fn Tree.moved(self, top: Site, parent: Hub, before: Site? = none) -> Tree {
 
   claim result.order.filter(site => site != top) == @order.filter(site => site != top)
 
-  var parents = @parents
+  var parents = copy @parents
   parents[Int(top)] = parent
   shift = @hops(parent) + 1 - @hops(top)
   depths = Site.all.map(site => Size(@hops(site) + if @relies_on(site, top) { shift } else { 0 }))

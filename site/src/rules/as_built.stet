@@ -1,0 +1,27 @@
+// The network as it stands in the field today. It grew outward from Rime Ridge, so a dozen
+// instruments depend on that one mast.
+import ./sites { Hub, Site }
+import ./tree { Tree }
+
+const senders: List<(Hub, List<Site>)> = [
+  (:observatory, [:rime, :mill, :beacon]),
+  (:rime, [:s8, :g6, :tor, :horn]),
+  (:tor, [:t6, :g1]),
+  (:horn, [:s1, :s2, :t1, :raven]),
+  (:raven, [:s3, :s4, :t2, :t3, :g2]),
+  (:mill, [:s6, :g5, :goat]),
+  (:goat, [:t4, :g4, :cinder]),
+  (:cinder, [:s5, :g3]),
+  (:beacon, [:s7, :t5]),
+]
+
+pub const as_built = build()
+
+fn build() -> Tree {
+  var built = Tree()
+  for (hub, children) in senders {
+    for child in children { built = built.moved(child, hub) }
+  }
+
+  built
+}
