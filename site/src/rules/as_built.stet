@@ -17,6 +17,10 @@ const senders: List<(Hub, List<Site>)> = [
 
 pub const as_built = build()
 
+// The order in which the outline first lists the sites.
+pub const first_order: List<Site> =
+  [Site.observatory] + senders.flat_map(((_, children)) => children)
+
 fn build() -> Tree {
   var built = Tree()
   for (hub, children) in senders {

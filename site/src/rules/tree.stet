@@ -1,22 +1,19 @@
 // Who sends to whom. A Tree can't hold a loop, but it knows nothing of hills or data rates.
 import ./sites { Hub, Site }
 
-// `parents` and `depths` have an entry for each site. Siblings are listed as they come in `order`.
-pub type Tree { parents: List<Hub>, depths: List<Size>, pub readonly order: List<Site> }
+// `parents` and `depths` have an entry for each site.
+pub type Tree { parents: List<Hub>, depths: List<Size> }
   claim @parents.size == Site.all.size and @depths.size == Site.all.size
   // Each site is one hop farther from home than its parent, so every route ends at the observatory.
   claim every site: Site {
     site == :observatory or @depths[Int(site)] == @depths[Int(@parents[Int(site)])] + 1
   }
-  // No site is ever lost from the outline, or listed twice.
-  claim every site: Site { @order.count(other => other == site) == 1 }
 
 // The tree in which every site sends straight to the observatory.
 pub fn Tree.new() -> Tree {
   Tree {
     parents: List<Hub>.filled(Site.all.size, :observatory),
     depths: Site.all.map(site => if site == :observatory { Size(0) } else { Size(1) }),
-    order: Site.all,
   }
 }
 
@@ -50,24 +47,18 @@ pub fn Tree.differences(self, other: Tree) -> List<Site> {
   Site.all.filter(site => @parent(site) != other.parent(site))
 }
 
-// The tree with `top` and its whole branch under `parent`. It's listed just ahead of `before`, or
-// else last.
-pub fn Tree.moved(self, top: Site, parent: Hub, before: Site? = none) -> Tree {
+// The tree with `top` and its whole branch under `parent`.
+pub fn Tree.moved(self, top: Site, parent: Hub) -> Tree {
   require not @relies_on(parent, top)
   claim every site: Site {
     result.parent(site) == if site == top { parent } else { @parent(site) }
   }
 
-  claim result.order.filter(site => site != top) == @order.filter(site => site != top)
-
   var parents = copy @parents
   parents[Int(top)] = parent
   shift = @hops(parent) + 1 - @hops(top)
   depths = Site.all.map(site => Size(@hops(site) + if @relies_on(site, top) { shift } else { 0 }))
-
-  var order = @order.filter(site => site != top)
-  order.insert(order.find_where(site => site == before) else order.size, top)
-  Tree { parents, depths, order }
+  Tree { parents, depths }
 }
 
 // A move reroutes everything in the branch through its new parent, and reroutes nothing else.

@@ -1,0 +1,44 @@
+// The arrangement that the engineer is working on.
+import ./as_built { as_built, first_order }
+import ./moves { Move }
+import ./sites { Site }
+import ./tree { Tree }
+
+// The outline lists siblings as they come in `order`.
+pub type Plan { pub readonly tree: Tree, pub readonly order: List<Site> }
+  // Whatever is done to a plan, all its links have line of sight and none is overloaded.
+  claim moves.is_sound(@tree)
+  // No site is ever lost from the outline, or listed twice.
+  claim lists_each_once(@order)
+
+pub fn Plan.new() -> Plan { Plan { tree: as_built, order: first_order } }
+
+pub fn Plan.children(self, hub: Site) -> List<Site> {
+  @order.filter(site => site != hub and @tree.parent(site) == hub)
+}
+
+// Moves a branch and lists it just ahead of `before`, or else last. It fails with an Obstacle.
+pub fn Plan.move(edit self, move: Move, before: Site? = none) {
+  claim succeeds == (moves.obstacle(old @tree, move) is none)
+  claim if fails { identical(self, old self) }
+  claim if succeeds { @tree == (old @tree).moved(move.site, move.parent) }
+
+  // All the other sites keep their order, inside the branch and out of it.
+  claim @order.filter(site => site != move.site) == (old @order).filter(site => site != move.site)
+
+  @tree = moves.make(@tree, move)
+  @order = relisted(@order, move.site, before)
+}
+
+fn lists_each_once(order: [Site]) -> Bool {
+  Site.all.all(site => order.count(other => other == site) == 1)
+}
+
+fn relisted(order: [Site], moved: Site, before: Site?) -> List<Site> {
+  claim if lists_each_once(order) { lists_each_once(result) }
+  claim result.filter(site => site != moved) == order.filter(site => site != moved)
+
+  var others = order.filter(site => site != moved)
+  others.insert(others.find_where(site => site == before) else others.size, moved)
+  others
+}

@@ -1,0 +1,19 @@
+test "a new plan lists every site once" {
+  expect Plan().order.sorted_by(site => Int(site)) == Site.all
+}
+
+test "a site goes ahead of the sibling that's named, or else last" {
+  var plan = Plan()
+  plan.move(Move { site: :s8, parent: :beacon })
+  expect plan.children(:beacon) == [:s7, :t5, :s8]
+  plan.move(Move { site: :tor, parent: :beacon }, before: :t5)
+  expect plan.children(:beacon) == [:s7, :tor, :t5, :s8] and plan.children(:tor) == [:t6, :g1]
+  plan.move(Move { site: :s8, parent: :beacon }, before: :s7)
+  expect plan.children(:beacon) == [:s8, :s7, :tor, :t5]
+}
+
+test "a refused move changes nothing" {
+  var plan = Plan()
+  expect plan.move(Move { site: :raven, parent: :mill }, before: :s6) fails moves.Obstacle.no_sight
+  expect plan == Plan()
+}
