@@ -1,0 +1,31 @@
+import test_tabs { BrowserTab, css, open_blank_tab }
+import ../rules/sites { Site }
+
+// The window is tall enough for every row of the outline.
+pub fn open_page() -> BrowserTab {
+  tab = open_blank_tab()
+  tab.resize(1440, 1000)
+  tab.visit("/")
+  tab
+}
+
+pub fn row(site: Site) -> Text { css("[data-row={site.name}]") }
+
+pub const first_outline = "OBS .R1 ..S8 ..G6 ..R2 ...T6 ...G1 ..R3 ...S1 ...S2 ...T1 ...R4 "
+  + "....S3 ....S4 ....T2 ....T3 ....G2 .R7 ..S6 ..G5 ..R6 ...T4 ...G4 ...R5 ....S5 ....G3 "
+  + ".R8 ..S7 ..T5"
+
+// The outline's codes from top to bottom, each with a dot for every level that it's indented.
+pub fn outline(tab: BrowserTab) -> Text {
+  lines = tab.texts(css("[data-row] .tag")).map(code => {
+    site = Site.all.first_where(it => it.code == code) else panic("an unknown code")
+    level = tab.attribute(css("[role=treeitem]:has([data-row={site.name}])"), "aria-level")
+    ".".repeat((level?.to_int() else 1) - 1) + code
+  })
+
+  lines.join(" ")
+}
+
+pub fn says(tab: BrowserTab, words: Str) -> Bool {
+  tab.texts(css(".toast")).any(toast => toast.contains(words))
+}

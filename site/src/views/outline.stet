@@ -1,0 +1,103 @@
+// The plan as an outline, whose branches can be dragged to new parents.
+import page
+import extra/tree_view
+import extra/tree_view/movable
+import extra/viewers/trees
+import ../rules/moves { Move }
+import ../rules/sites { Hub, Site }
+import ../state/desk
+import ../state/selection
+import ./tag { Tag }
+
+fn item_for(site: Site) -> trees.Item {
+  trees.Item { id: site.name, label: site.label, is_branch: site.is_hub(), starts_open: true }
+}
+
+fn drop_row(dropped: movable.Move) {
+  site = Site.from_name(dropped.id) else return
+  parent = hub_named(dropped.parent) else return selection.refuse(
+    "{site.title()} needs a way home, so it has to stay below the observatory."
+  )
+
+  selection.try_move(Move { site, parent }, before: Site.from_name(dropped.before else ""))
+}
+
+fn hub_named(id: Str?) -> Hub? { Hub.of(try Site.from_name(try id)) }
+
+fn row_under(event: PointerEvent) -> Site? {
+  Site.all.first_where(site => {
+    box = page.rect(".tree-row:has([data-row={site.name}])") else return false
+    0.0 <= event.client_x - box.x < box.width and 0.0 <= event.client_y - box.y < box.height
+  })
+}
+
+pub view Outline() {
+  var lifted: Site? = none
+
+  live items = trees.from_records(desk.working.order, item_for, site => {
+    if site == :observatory { none } else { some(Text(desk.tree.parent(site).name)) }
+  })
+
+  live rows = tree_view.tree(
+    @items,
+    selected: selection.site.name,
+    selects_branches: true,
+    on.select: selection.select(Site.from_name(value) else return),
+  )
+
+  // Movable offers no place inside the branch that's lifted, and is silent about a drop there. Such
+  // a drop is tried here, so that it's refused with a reason like any other.
+  fn let_go(event: PointerEvent) {
+    site = @lifted.take() else return
+    row = row_under(event) else return
+    if row != site and desk.tree.relies_on(row, site) {
+      selection.try_move(Move { site, parent: Hub.of(row) else desk.tree.parent(row) })
+    }
+  }
+
+  <section
+    class="outline"
+    aria-label="Outline"
+    on.pointerup={let_go(event)}
+    on.pointerleave={@lifted = none}
+    on.keyup={if event.key == "Escape" { @lifted = none }}
+  >
+    <header><h2>"Relay tree"</h2><small>"kbit/s on each link"</small></header>
+    <movable.Movable
+      tree={@rows}
+      label="Relay tree"
+      class="rows"
+      on.move={
+        @lifted = none
+        drop_row(value)
+      }
+    >
+      view text(row) {
+        if Site.from_name(row.id) is some(site) {
+          <SiteRow site={site} on.pointerdown={if event.button == 0 { @lifted = site }}/>
+        }
+      }
+    </movable.Movable>
+  </section>
+}
+
+view SiteRow(site: Site, ...span) {
+  live load = moves.load(desk.tree, site)
+  live limit = moves.limit(desk.tree, site)
+
+  <span class="site-row" data-row={site.name} ...>
+    <Tag site={site}/>
+    <span class="name" class.hub={site.is_hub()}>{site.label}</span>
+    if site.kind == :repeater {
+      <span
+        class="load gauge"
+        class.tight={@load * 10 >= @limit * 9}
+        style.--fill="{@load * 100 / @limit}%"
+      >
+        "{@load}/{@limit}"
+      </span>
+    } else {
+      <span class="load">"{@load}"</span>
+    }
+  </span>
+}

@@ -1,0 +1,53 @@
+import test_tabs { css }
+import ./helpers { first_outline, open_page, outline, row, says }
+
+with test_tabs
+
+test "dragging a branch reroutes it, and undo restores it in its former order" {
+  tab = open_page()
+  expect outline(tab) == first_outline and tab.is_disabled("Undo")
+  tab.drag(row(:tor), row(:beacon))
+  moved = outline(tab)
+  expect moved.ends_with(".R8 ..S7 ..T5 ..R2 ...T6 ...G1")
+  expect tab.texts(css("[data-row] .gauge")).join(" ")
+    == "108/128 84/160 48/128 60/160 36/160 24/160 32/160 12/128"
+
+  tab.click("Undo")
+  expect outline(tab) == first_outline
+  tab.press("ctrl+shift+z")
+  expect outline(tab) == moved and tab.is_disabled("Redo")
+}
+
+test "a refused drag names its obstacle and changes nothing" {
+  tab = open_page()
+  tab.drag(row(:s5), row(:raven))
+  expect says(tab, "The link from Rime Ridge to the observatory would be overloaded")
+  expect not tab.screen().contains("Moved")
+  tab.drag(row(:raven), row(:mill))
+  expect says(tab, "There's no line of sight: the summit cone")
+  tab.drag(row(:rime), row(:raven))
+  expect says(tab, "a loop, since Raven Crag already sends through Rime Ridge")
+  expect outline(tab) == first_outline and tab.is_disabled("Undo")
+}
+
+test "Escape abandons a drag" {
+  tab = open_page()
+  tab.hover(row(:horn))
+  tab.pointer_down()
+  tab.point_at(row(:s1), 40.0, 9.0)
+  tab.point_at(row(each(Site.tor, Site.raven)), 40.0, 9.0)
+  tab.press("escape")
+  tab.pointer_up()
+  expect outline(tab) == first_outline and tab.count(css(".toast")) == 0
+}
+
+test "the keys reorder siblings, but can't take a site out from under the observatory" {
+  tab = open_page()
+  tab.click(row(:mill))
+  tab.press("alt+shift+left")
+  expect says(tab, "Mill Hill needs a way home") and outline(tab) == first_outline
+  tab.press("alt+shift+up")
+  expect outline(tab).starts_with("OBS .R7 ..S6") and tab.screen().contains("Moved")
+  tab.press("ctrl+z")
+  expect outline(tab) == first_outline
+}

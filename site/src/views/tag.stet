@@ -1,0 +1,6 @@
+import ../rules/sites { Site }
+
+// A site's code, in a frame whose shape tells its kind.
+pub view Tag(site: Site, is_silent: Bool = false) {
+  <span class="tag kind-{site.kind.name}" class.silent={is_silent}>{site.code}</span>
+}
