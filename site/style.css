@@ -28,3 +28,7 @@ body { background: var(--paper); color: var(--ink); }
 h1, h2, h3 { margin: 0; font-weight: 700; letter-spacing: 0.04em; text-transform: uppercase; }
 h2 { font-size: 1.1rem; }
 h3 { font-size: 0.95rem; }
+
+figure { margin: 0; }
+figcaption { margin: 0; color: var(--ink); font: italic 0.95rem var(--font-serif); }
+figcaption b { margin-inline-end: 0.5rem; font: 700 0.95rem var(--font-heading); text-transform: uppercase; }

@@ -17,6 +17,8 @@ hgroup p { margin: 0; color: inherit; font: italic 0.95rem var(--font-serif); }
 .tools button { border-color: currentColor; background: none; box-shadow: none; color: inherit; }
 .tools button:hover:enabled { background: #fff6; }
 
+.plates { display: flex; flex-direction: column; gap: 0.6rem; padding: 0.7rem 1rem; background: var(--sheet); }
+
 /* A wide screen has three columns, each of which scrolls by itself. */
 @media screen and (min-width: 1100px) {
   .manual { display: grid; grid-template-rows: auto minmax(0, 1fr); height: 100dvh; }
@@ -25,4 +27,6 @@ hgroup p { margin: 0; color: inherit; font: italic 0.95rem var(--font-serif); }
     display: grid;
     grid-template: minmax(0, 1fr) / clamp(18.5rem, 21vw, 23rem) minmax(0, 1fr) clamp(22rem, 27vw, 30rem);
   }
+
+  .plates { overflow-y: auto; border-inline: 1px solid var(--ink); }
 }

@@ -2,6 +2,7 @@ import icons { Icon }
 import widgets/shortcuts
 import widgets/toasts
 import ./state/desk
+import ./views/drawing { Drawing }
 import ./views/outline { Outline }
 
 type Command = undo | redo
@@ -28,6 +29,9 @@ view Page() {
     <Masthead/>
     <main>
       <Outline/>
+      <div class="plates">
+        <Drawing/>
+      </div>
     </main>
     <toasts.ToastList/>
   </div>

@@ -22,9 +22,9 @@ pub table Site | code: Str | label: Str     | kind: Kind   | place: Place {
   goat         | "R6"      | "Goat Bluff"   | :repeater    | Hill.goat.peak
   mill         | "R7"      | "Mill Hill"    | :repeater    | Hill.mill.peak
   beacon       | "R8"      | "Old Beacon"   | :repeater    | Hill.beacon.peak
-  s1           | "S1"      | "Icefall"      | :seismometer | Place(-2.2, 4.5)
+  s1           | "S1"      | "Icefall"      | :seismometer | Place(-2.4, 5.0)
   s2           | "S2"      | "Black Tarn"   | :seismometer | Place(-3.2, 9.2)
-  s3           | "S3"      | "Birch Flat"   | :seismometer | Place(5.6, 8.0)
+  s3           | "S3"      | "Birch Flat"   | :seismometer | Place(5.0, 6.4)
   s4           | "S4"      | "Lahar Gate"   | :seismometer | Place(6.4, 1.0)
   s5           | "S5"      | "Lava Tube"    | :seismometer | Place(5.0, -2.0)
   s6           | "S6"      | "Sheepfold"    | :seismometer | Place(-1.4, -4.6)
@@ -36,7 +36,7 @@ pub table Site | code: Str | label: Str     | kind: Kind   | place: Place {
   t4           | "T4"      | "Long Scree"   | :tiltmeter   | Place(1.3, -3.7)
   t5           | "T5"      | "Pumice Bench" | :tiltmeter   | Place(-3.6, -1.9)
   t6           | "T6"      | "Snow Hollow"  | :tiltmeter   | Place(-4.4, 6.2)
-  g1           | "G1"      | "Soda Spring"  | :gas_sensor  | Place(-1.4, 6.6)
+  g1           | "G1"      | "Soda Spring"  | :gas_sensor  | Place(-0.9, 5.8)
   g2           | "G2"      | "Yellow Vent"  | :gas_sensor  | Place(1.9, 0.2)
   g3           | "G3"      | "The Kettle"   | :gas_sensor  | Place(1.7, -1.6)
   g4           | "G4"      | "Brimstone"    | :gas_sensor  | Place(-0.3, -2.0)

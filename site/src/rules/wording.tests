@@ -15,7 +15,7 @@ test "a loop is named by its two ends" {
 test "blocking ground is named, with its height and its distance from the sender" {
   expect why_not(:s3, :rime)
     == "S3 Birch Flat can't send to Rime Ridge. There's no line of sight: "
-      + "the shoulder of North Horn rises 278 m above the beam, 5.0 km out."
+      + "the north flank rises 169 m above the beam, 4.7 km out."
 }
 
 test "an overloaded link is named by where it would point after the move" {

@@ -11,6 +11,8 @@ pub fn open_page() -> BrowserTab {
 
 pub fn row(site: Site) -> Text { css("[data-row={site.name}]") }
 
+pub fn marker(site: Site) -> Text { css("[data-marker={site.name}]") }
+
 pub const first_outline = "OBS .R1 ..S8 ..G6 ..R2 ...T6 ...G1 ..R3 ...S1 ...S2 ...T1 ...R4 "
   + "....S3 ....S4 ....T2 ....T3 ....G2 .R7 ..S6 ..G5 ..R6 ...T4 ...G4 ...R5 ....S5 ....G3 "
   + ".R8 ..S7 ..T5"

@@ -1,0 +1,13 @@
+svg { display: block; width: 100%; user-select: none; }
+
+.link { fill: none; stroke: var(--radio); stroke-linecap: round; }
+.traced { filter: drop-shadow(0 0 2px var(--cover)) drop-shadow(0 0 2px var(--cover)); }
+
+.marker { cursor: pointer; }
+.halo { fill: var(--cover); opacity: 0.75; }
+.mast { fill: none; stroke: var(--ink); stroke-width: 1.5; stroke-linejoin: round; }
+.hut { fill: var(--sheet); }
+.plate { fill: var(--sheet); stroke: var(--ink); stroke-width: 1.6; }
+.marker text { fill: var(--ink); font: 700 15px var(--font-sans); text-anchor: middle; }
+.hub .plate { fill: var(--ink); }
+.hub text { fill: var(--sheet); }

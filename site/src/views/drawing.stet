@@ -1,0 +1,65 @@
+// Figure 1: the volcano, with the network's sites and radio paths on it.
+import extra/zoomable { Zoomable }
+import ../art/markers
+import ../art/projection { sheet_height, sheet_width }
+import ../rules/moves
+import ../rules/sites { Site }
+import ../state/desk
+import ../state/selection
+import ./landscape { Landscape }
+
+pub view Drawing() {
+  <figure class="drawing">
+    <figcaption><b>"Fig. 1"</b> "Mount Kaldra from the south, with its radio paths"</figcaption>
+    <Zoomable label="Drawing of the volcano" class="frame">
+      <svg id="drawing" viewBox="0 0 {sheet_width} {sheet_height}" role="group" aria-label="Sites">
+        <Landscape/>
+        for site in Site.all {
+          if site != :observatory { <Link site={site}/> }
+        }
+        for site in Site.all { <Marker site={site}/> }
+      </svg>
+    </Zoomable>
+  </figure>
+}
+
+// The path from a site to its parent. The more it carries, the heavier its line.
+view Link(site: Site) {
+  <path
+    class="link"
+    class.traced={desk.tree.relies_on(selection.site, site)}
+    data-link={site.name}
+    d={projection.stroke([markers.head(site), markers.head(desk.tree.parent(site))])}
+    stroke-width={1.2 + F64(moves.load(desk.tree, site)) / 32.0}
+  />
+}
+
+view Marker(site: Site) {
+  head = markers.head(site)
+  mast = markers.foot(site).y - head.y
+
+  <g
+    class="marker"
+    class.hub={site.is_hub()}
+    data-marker={site.name}
+    transform="translate({head.pair()})"
+    on.click={selection.select(site)}
+  >
+    <title>"{site.label}: {site.kind.label}"</title>
+    if selection.site == site { <circle class="halo" r="27"/> }
+    match site.kind {
+      :observatory => <path
+        class="mast hut"
+        d="M0 0v20M-22 32l22-12 22 12h-4v15h-36v-15zM-4 47v-10h8v10"
+      />
+      :repeater => <path class="mast" d="M-9 38l7-28h4l7 28-15-10 10-9h-8l10 9z"/>
+      else => <path class="mast" d="M0 0V{mast}m-4 0h8"/>
+    }
+    if site.is_hub() {
+      <rect class="plate" x="-20" y="-12" width="40" height="24" rx="2"/>
+    } else {
+      <circle class="plate" r="14.5"/>
+    }
+    <text y="5.3">{site.code}</text>
+  </g>
+}
