@@ -1,7 +1,10 @@
 import icons { Icon }
 import widgets/shortcuts
 import widgets/toasts
+import widgets/tooltips
 import ./state/desk
+import ./views/banner { Banner }
+import ./views/flanks { Flanks }
 import ./views/drawing { Drawing }
 import ./views/outline { Outline }
 
@@ -30,10 +33,13 @@ view Page() {
     <main>
       <Outline/>
       <div class="plates">
+        <Banner/>
         <Drawing/>
+        <Flanks/>
       </div>
     </main>
     <toasts.ToastList/>
+    <tooltips.Tooltips/>
   </div>
 }
 

@@ -113,6 +113,10 @@ pub fn Relief.ice(self) -> Text {
   })
 }
 
+pub fn Relief.flank(self, flank: Flank) -> Text {
+  @hatch(spot => terrain.flank_at(spot.place) == flank and crater.distance_to(spot.place) > 0.8)
+}
+
 // Upright lines over the ground that's in sight and inside an area.
 fn Relief.hatch(self, is_inside: fn(Spot) -> Bool) -> Text {
   var path = "", is_drawing = false

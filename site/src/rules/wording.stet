@@ -1,4 +1,6 @@
 // The sentences in which the page explains its rules.
+import ./coverage { Coverage }
+import ./sites { Site }
 import ./moves { Move, Obstacle }
 import ./radio
 import ./terrain
@@ -26,4 +28,29 @@ fn blockage(move: Move) -> Text {
   distance = (worst.share * radio.length(move.site, move.parent)).to_fixed(1)
   ground = terrain.landform(worst.place)
   "There's no line of sight: {ground} rises {excess} m above the beam, {distance} km out."
+}
+
+// As in "a, b and c".
+pub fn listed(items: [Text]) -> Text {
+  last = items.last() else return ""
+  if items.size == 1 { last } else { "{items[..items.size - 1].join(", ")} and {last}" }
+}
+
+// Names up to three sites, and only counts more than that.
+pub fn few_sites(chosen: [Site]) -> Text {
+  if chosen.size > 3 { "{chosen.size} sites" } else { listed(chosen.map(site => site.title())) }
+}
+
+// Says how many instruments are silent, and which flanks that leaves unwatched.
+pub fn outage(left: Coverage) -> Text {
+  silent = left.silent_instruments().size.with_noun("instrument is", "instruments are")
+  names = left.flanks(:unwatched).map(flank => Text(flank.name))
+  flanks = match names.size {
+    0 => "no flank is"
+    1 => "the {listed(names)} flank is"
+    6 => "every flank is"
+    else => "the {listed(names)} flanks are"
+  }
+
+  "{silent} silent, and {flanks} unwatched."
 }

@@ -11,3 +11,8 @@ svg { display: block; width: 100%; user-select: none; }
 .marker text { fill: var(--ink); font: 700 15px var(--font-sans); text-anchor: middle; }
 .hub .plate { fill: var(--ink); }
 .hub text { fill: var(--sheet); }
+
+.link.silent { stroke: var(--alarm); stroke-dasharray: 7 6; stroke-linecap: butt; filter: none; }
+.silent .plate { fill: var(--sheet); stroke: var(--alarm); stroke-dasharray: 4 2.5; }
+.silent text { fill: var(--alarm); }
+.cross { stroke: var(--alarm); stroke-linecap: round; stroke-width: 6; }

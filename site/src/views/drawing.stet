@@ -4,7 +4,7 @@ import ../art/markers
 import ../art/projection { sheet_height, sheet_width }
 import ../rules/moves
 import ../rules/sites { Site }
-import ../state/desk
+import ../state/scene
 import ../state/selection
 import ./landscape { Landscape }
 
@@ -27,10 +27,11 @@ pub view Drawing() {
 view Link(site: Site) {
   <path
     class="link"
-    class.traced={desk.tree.relies_on(selection.site, site)}
+    class.traced={scene.tree.relies_on(selection.site, site)}
+    class.silent={scene.left.is_silent(site)}
     data-link={site.name}
-    d={projection.stroke([markers.head(site), markers.head(desk.tree.parent(site))])}
-    stroke-width={1.2 + F64(moves.load(desk.tree, site)) / 32.0}
+    d={projection.stroke([markers.head(site), markers.head(scene.tree.parent(site))])}
+    stroke-width={1.2 + F64(moves.load(scene.tree, site)) / 32.0}
   />
 }
 
@@ -41,6 +42,7 @@ view Marker(site: Site) {
   <g
     class="marker"
     class.hub={site.is_hub()}
+    class.silent={scene.left.is_silent(site)}
     data-marker={site.name}
     transform="translate({head.pair()})"
     on.click={selection.select(site)}
@@ -61,5 +63,6 @@ view Marker(site: Site) {
       <circle class="plate" r="14.5"/>
     }
     <text y="5.3">{site.code}</text>
+    if scene.down.has(site) { <path class="cross" d="M-11 16l22 22m0-22l-22 22"/> }
   </g>
 }

@@ -31,3 +31,13 @@ pub fn outline(tab: BrowserTab) -> Text {
 pub fn says(tab: BrowserTab, words: Str) -> Bool {
   tab.texts(css(".toast")).any(toast => toast.contains(words))
 }
+
+pub fn banner(tab: BrowserTab) -> Text { tab.texts(css(".banner p")).join(" | ") }
+
+pub fn knock_out(tab: BrowserTab, site: Site) {
+  tab.hover(row(site))
+  tab.click(css("[role=treeitem]:has([data-row={site.name}]) button[aria-label^=Knock]"))
+}
+
+// The codes of the sites that the drawing shows as silent.
+pub fn silent_markers(tab: BrowserTab) -> Text { tab.texts(css(".marker.silent text")).join(" ") }

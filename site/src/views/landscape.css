@@ -10,3 +10,11 @@ path { fill: none; stroke: var(--ink); stroke-linecap: round; stroke-linejoin: r
 .skylines { stroke-width: 1.6; }
 .borders { stroke-width: 1; stroke-dasharray: 14 4 2 4; }
 .plume path { fill: var(--sheet); stroke-width: 1.1; }
+
+.flank { color: var(--faint); }
+.flank path { stroke: currentColor; stroke-width: 1.3; opacity: 0; transition: opacity 0.3s; }
+.flank text { fill: currentColor; font: 700 25px var(--font-heading); text-anchor: middle; }
+.watch-thin { color: var(--caution); }
+.watch-thin path { stroke: var(--cover); opacity: 0.8; }
+.watch-unwatched { color: var(--alarm); }
+.watch-unwatched path { opacity: 0.5; }

@@ -1,7 +1,8 @@
-// The part of the drawing that never changes: the volcano itself, on its block.
+// The volcano itself, on its block, with hatching over the flanks that are poorly watched.
 import ../art/projection
 import ../art/relief
-import ../rules/terrain
+import ../rules/terrain { Flank }
+import ../state/scene
 
 pub view Landscape() {
   live ground = relief.Relief()
@@ -24,8 +25,26 @@ pub view Landscape() {
     <path class="trees" d={@ground.trees()}/>
     <path class="skylines" d={@ground.skylines()}/>
     <path class="borders" d={relief.flank_borders()}/>
+    for flank in Flank.all {
+      <g class="flank watch-{scene.left.watch(flank).name}" data-sector={flank.name}>
+        <path d={@ground.flank(flank)}/>
+        <text transform="translate({letter_point(flank).pair()})">{flank.short}</text>
+      </g>
+    }
     <Plume/>
   </g>
+}
+
+// A flank's letters stand just off the block, or wherever nearby there's room for them.
+fn letter_point(flank: Flank) -> projection.Point {
+  place = match flank {
+    :north => projection.polar(12.0, 12.6)
+    :south => projection.polar(174.0, 11.3)
+    :northeast | :northwest => projection.polar(flank.bearing(), 13.2)
+    :southeast | :southwest => projection.polar(flank.bearing(), 14.2)
+  }
+
+  projection.at_height(place, 500.0)
 }
 
 view Plume() {

@@ -17,6 +17,8 @@ small { color: var(--faint); }
   color: var(--ink);
 }
 
+.out { color: var(--alarm); }
+.down { font-weight: 700; text-transform: uppercase; }
 .tight { --bar: var(--caution); color: var(--caution); font-weight: 700; }
 
 .rows :global(.tree-row[aria-selected="true"]) { background: var(--highlight); }

@@ -7,7 +7,12 @@ import ../rules/moves { Move }
 import ../rules/sites { Hub, Site }
 import ../state/desk
 import ../state/selection
+import ../rules/coverage { Coverage }
+import ../state/trial
+import ./knock_out { KnockOut }
 import ./tag { Tag }
+
+live left = Coverage(desk.tree, trial.down)
 
 fn item_for(site: Site) -> trees.Item {
   trees.Item { id: site.name, label: site.label, is_branch: site.is_hub(), starts_open: true }
@@ -77,6 +82,9 @@ pub view Outline() {
           <SiteRow site={site} on.pointerdown={if event.button == 0 { @lifted = site }}/>
         }
       }
+      view buttons(row) {
+        if Site.from_name(row.id) is some(site) { <KnockOut site={site}/> }
+      }
     </movable.Movable>
   </section>
 }
@@ -86,9 +94,13 @@ view SiteRow(site: Site, ...span) {
   live limit = moves.limit(desk.tree, site)
 
   <span class="site-row" data-row={site.name} ...>
-    <Tag site={site}/>
+    <Tag site={site} is_silent={@left.is_silent(site)}/>
     <span class="name" class.hub={site.is_hub()}>{site.label}</span>
-    if site.kind == :repeater {
+    if trial.down.has(site) {
+      <span class="load out down">"down"</span>
+    } else if @left.is_silent(site) {
+      <span class="load out">"silent"</span>
+    } else if site.kind == :repeater {
       <span
         class="load gauge"
         class.tight={@load * 10 >= @limit * 9}

@@ -1,7 +1,7 @@
 .tag {
   display: inline-block;
   flex: none;
-  min-width: 1.75rem;
+  min-width: 1.6rem;
   padding: 0 0.2rem;
   border: 1px solid var(--ink);
   border-radius: 1rem;

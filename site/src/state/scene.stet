@@ -1,0 +1,8 @@
+// The network that the drawing shows, and what's silent in it.
+import ../rules/coverage { Coverage }
+import ./desk
+import ./trial
+
+pub live tree = desk.tree
+pub live down = trial.down
+pub live left = Coverage(@tree, @down)
