@@ -32,3 +32,17 @@ h3 { font-size: 0.95rem; }
 figure { margin: 0; }
 figcaption { margin: 0; color: var(--ink); font: italic 0.95rem var(--font-serif); }
 figcaption b { margin-inline-end: 0.5rem; font: 700 0.95rem var(--font-heading); text-transform: uppercase; }
+
+.hint { margin: 0; color: var(--faint); font: italic 0.95rem / 1.3 var(--font-serif); }
+
+.facts { display: grid; grid-template-columns: auto 1fr; gap: 0.25rem 0.8rem; margin: 0; line-height: 1.35; }
+.facts dt { margin: 0; color: var(--faint); font-weight: 400; }
+.facts dd { margin: 0; }
+
+button:where(:not(.plain, .ghost, .primary, .danger, .link, [role="tab"], th *, .toast *)) {
+  border: 1px solid var(--ink);
+  background: var(--sheet);
+  color: var(--ink);
+
+  &:hover:enabled { background: var(--highlight); }
+}

@@ -5,6 +5,9 @@ import widgets/tooltips
 import ./state/desk
 import ./views/banner { Banner }
 import ./views/flanks { Flanks }
+import ./state/scene
+import ./views/bench { Bench }
+import ./views/profile { Profile }
 import ./views/drawing { Drawing }
 import ./views/outline { Outline }
 
@@ -36,7 +39,11 @@ view Page() {
         <Banner/>
         <Drawing/>
         <Flanks/>
+        if scene.path.site != :observatory {
+          <Profile from={scene.path.site} to={scene.path.parent}/>
+        }
       </div>
+      <Bench/>
     </main>
     <toasts.ToastList/>
     <tooltips.Tooltips/>

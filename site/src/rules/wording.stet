@@ -24,11 +24,25 @@ pub fn refusal(tree: Tree, move: Move, obstacle: Obstacle) -> Text {
 
 fn blockage(move: Move) -> Text {
   worst = radio.tightest(move.site, move.parent)
-  excess = (-worst.clearance()).ceil().to_int_clamped().with_commas()
-  distance = (worst.share * radio.length(move.site, move.parent)).to_fixed(1)
+  excess = meters((-worst.clearance()).ceil())
+  along = (worst.share * radio.length(move.site, move.parent)).to_fixed(1)
   ground = terrain.landform(worst.place)
-  "There's no line of sight: {ground} rises {excess} m above the beam, {distance} km out."
+  "There's no line of sight: {ground} rises {excess} above the beam, {along} km out."
 }
+
+// Names an obstacle in a few words, for a list.
+pub fn obstacle_label(obstacle: Obstacle) -> Text {
+  match obstacle {
+    :makes_loop => "Would make a loop"
+    :no_sight => "No line of sight"
+    :overload(sender, needed, limit) =>
+      "Overloads {sender.label}'s link: {needed} of {limit} kbit/s"
+  }
+}
+
+pub fn meters(height: F64) -> Text { "{height.round().to_int_clamped().with_commas()} m" }
+
+pub fn distance(from: Site, to: Site) -> Text { "{radio.length(from, to).to_fixed(1)} km" }
 
 // As in "a, b and c".
 pub fn listed(items: [Text]) -> Text {

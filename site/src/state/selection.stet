@@ -1,18 +1,29 @@
 // The site that the engineer is looking at, and her attempts to move it.
 import widgets/toasts
 import ../rules/moves { Move }
-import ../rules/sites { Site }
+import ../rules/sites { Hub, Site }
 import ../rules/wording
 import ./desk
 
 pub var site = Site.rime
 
-pub fn select(chosen: Site) { @site = chosen }
+// The hub that she's looking toward from there, if it isn't just the site's parent.
+var sighted: Hub? = none
+
+pub live path = Move { site: @site, parent: @sighted else desk.tree.parent(@site) }
+
+pub fn select(chosen: Site) { (@site, @sighted) = (chosen, none) }
+
+// Looks along the path that a move would use, without making the move.
+pub fn sight(move: Move) { (@site, @sighted) = (move.site, move.parent) }
 
 pub fn refuse(reason: Str) { toasts.show(reason, kind: :error, duration: 10s) }
 
 // Every way of moving a branch ends here.
 pub fn try_move(move: Move, before: Site? = none) {
   select(move.site)
-  desk.make_move(move, before) catch obstacle { refuse(wording.refusal(desk.tree, move, obstacle)) }
+  desk.make_move(move, before) catch obstacle {
+    sight(move)
+    refuse(wording.refusal(desk.tree, move, obstacle))
+  }
 }

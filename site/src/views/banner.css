@@ -3,7 +3,7 @@
   flex: none;
   gap: 0.9rem;
   align-items: center;
-  min-height: 3.3rem;
+  min-height: 4.15rem;
   padding-bottom: 0.5rem;
   border-bottom: 1px solid var(--ink);
   outline: none;

@@ -1,7 +1,11 @@
+/* The drawing shrinks to leave room for the flanks and the profile below it. */
+.frame { max-width: max(36rem, (100dvh - 25rem) * 1000 / 770); margin-inline: auto; }
 svg { display: block; width: 100%; user-select: none; }
 
 .link { fill: none; stroke: var(--radio); stroke-linecap: round; }
 .traced { filter: drop-shadow(0 0 2px var(--cover)) drop-shadow(0 0 2px var(--cover)); }
+.sight-line { stroke: var(--clear); stroke-dasharray: 0.1 9; stroke-linecap: round; stroke-width: 5; }
+.sight-line.refused { stroke: var(--alarm); }
 
 .marker { cursor: pointer; }
 .halo { fill: var(--cover); opacity: 0.75; }

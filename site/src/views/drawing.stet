@@ -10,13 +10,14 @@ import ./landscape { Landscape }
 
 pub view Drawing() {
   <figure class="drawing">
-    <figcaption><b>"Fig. 1"</b> "Mount Kaldra from the south, with its radio paths"</figcaption>
+    <figcaption><b>"Fig. 1 "</b> "Mount Kaldra from the south, with its radio paths"</figcaption>
     <Zoomable label="Drawing of the volcano" class="frame">
       <svg id="drawing" viewBox="0 0 {sheet_width} {sheet_height}" role="group" aria-label="Sites">
         <Landscape/>
         for site in Site.all {
           if site != :observatory { <Link site={site}/> }
         }
+        <SightLine/>
         for site in Site.all { <Marker site={site}/> }
       </svg>
     </Zoomable>
@@ -33,6 +34,19 @@ view Link(site: Site) {
     d={projection.stroke([markers.head(site), markers.head(scene.tree.parent(site))])}
     stroke-width={1.2 + F64(moves.load(scene.tree, site)) / 32.0}
   />
+}
+
+// A path that's being considered, and isn't in use.
+view SightLine() {
+  path = scene.path
+
+  if path.parent != scene.tree.parent(path.site) {
+    <path
+      class="sight-line"
+      class.refused={moves.obstacle(scene.tree, path) is not none}
+      d={projection.stroke([markers.head(path.site), markers.head(path.parent)])}
+    />
+  }
 }
 
 view Marker(site: Site) {

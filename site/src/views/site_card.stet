@@ -1,0 +1,79 @@
+// The selected site: what depends on it, and where else its antenna could point.
+import ../rules/coverage { Coverage }
+import ../rules/moves { Move }
+import ../rules/sites { Site }
+import ../rules/terrain
+import ../rules/wording
+import ../state/desk
+import ../state/selection
+import ./knock_out { KnockOut }
+import ./tag { Tag }
+
+pub view SiteCard(site: Site) {
+  live left = Coverage(desk.tree, [site])
+  live altitude = wording.meters(terrain.height(site.place))
+
+  <header class="site-header">
+    <hgroup>
+      <h2><Tag site={site}/> " {site.label}"</h2>
+      <p>
+        "{site.kind.label} at {@altitude}"
+        if not site.is_hub() { ", {site.flank().name} flank" }
+      </p>
+    </hgroup>
+    <KnockOut site={site} has_words/>
+  </header>
+  <dl class="facts">
+    <dt>"Way home"</dt>
+    <dd>{desk.tree.way_home(site).map(via => via.label).join(" → ")}</dd>
+    <dt>"Data"</dt>
+    <dd>"{moves.load(desk.tree, site)} kbit/s"</dd>
+    <dt>"Without it"</dt>
+    <dd>"Coverage falls to {@left.percent()}%. {wording.outage(@left)}"</dd>
+  </dl>
+  if site == :observatory {
+    <p class="hint">"Every route ends here. Select another site to repoint its antenna."</p>
+  } else {
+    <h3>"Where its antenna could point"</h3>
+    <ul class="choices" tabindex="-1">
+      for parent in sites.hubs {
+        if parent != site { <Choice move={Move { site, parent }}/> }
+      }
+    </ul>
+    <p class="hint">
+      "Pick a line to see its terrain in Fig. 2. You can also drag a site to its new parent."
+    </p>
+  }
+}
+
+view Choice(move: Move) {
+  live obstacle = moves.obstacle(desk.tree, move)
+  live is_current = desk.tree.parent(move.site) == move.parent
+  live verdict = match @obstacle {
+    some(found) => wording.obstacle_label(found)
+    none if @is_current => "Points here now"
+    none => {
+      worst = coverage.worst_loss(desk.tree.moved(move.site, move.parent))
+      "Clear. The worst loss would be {worst.left.lost()}%"
+    }
+  }
+
+  <li data-choice={move.parent.name} class.sighted={selection.path.parent == move.parent}>
+    <button class="plain" on.click={selection.sight(move)}>
+      <Tag site={move.parent}/>
+      <span>
+        <b>{move.parent.label}</b> " {wording.distance(move.site, move.parent)}"
+        <small class.refused={@obstacle is not none} class.current={@is_current}>{@verdict}</small>
+      </span>
+    </button>
+    if @obstacle is none and not @is_current {
+      <button
+        class="small"
+        aria-label="Repoint to {move.parent.label}"
+        on.click={selection.try_move(move)}
+      >
+        "Repoint"
+      </button>
+    }
+  </li>
+}
