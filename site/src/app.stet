@@ -5,23 +5,26 @@ import widgets/tooltips
 import ./state/desk
 import ./views/banner { Banner }
 import ./views/flanks { Flanks }
+import ./state/hand
 import ./state/scene
 import ./views/bench { Bench }
 import ./views/profile { Profile }
 import ./views/drawing { Drawing }
 import ./views/outline { Outline }
 
-type Command = undo | redo
+type Command = undo | redo | let_go
 
 const commands = [
   shortcuts.Command { id: Command.undo, label: "Undo", keys: "mod+z" },
   shortcuts.Command { id: Command.redo, label: "Redo", keys: "mod+shift+z" },
+  shortcuts.Command { id: Command.let_go, label: "Abandon a drag", keys: "escape" },
 ]
 
 fn run(command: Command) {
   match command {
     :undo => desk.undo_change()
     :redo => desk.redo_change()
+    :let_go => hand.cancel()
   }
 }
 

@@ -9,3 +9,14 @@ pub fn head(site: Site) -> Point {
   base = foot(site)
   Point { ..base, y: base.y - if site.is_hub() { 38.0 } else { 21.0 } }
 }
+
+// The site whose label or mast is at a point of the sheet, or close to it.
+pub fn site_at(point: Point) -> Site? {
+  nearest = try Site.all.min_by(site => distance(site, point))
+  if distance(nearest, point) <= 28.0 { nearest } else { none }
+}
+
+// A label counts as nearer than a neighbor's foot, since it's the larger target.
+fn distance(site: Site, point: Point) -> F64 {
+  min(head(site).distance_to(point), foot(site).distance_to(point) + 8.0)
+}

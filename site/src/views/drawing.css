@@ -5,9 +5,11 @@ svg { display: block; width: 100%; user-select: none; }
 .link { fill: none; stroke: var(--radio); stroke-linecap: round; }
 .traced { filter: drop-shadow(0 0 2px var(--cover)) drop-shadow(0 0 2px var(--cover)); }
 .sight-line { stroke: var(--clear); stroke-dasharray: 0.1 9; stroke-linecap: round; stroke-width: 5; }
+.sight-line.loose { stroke: var(--ink); }
 .sight-line.refused { stroke: var(--alarm); }
 
-.marker { cursor: pointer; }
+.marker { cursor: grab; }
+.offer { fill: var(--clear); fill-opacity: 0.3; stroke: var(--clear); stroke-width: 3; }
 .halo { fill: var(--cover); opacity: 0.75; }
 .mast { fill: none; stroke: var(--ink); stroke-width: 1.5; stroke-linejoin: round; }
 .hut { fill: var(--sheet); }

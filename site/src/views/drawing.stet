@@ -1,18 +1,31 @@
 // Figure 1: the volcano, with the network's sites and radio paths on it.
 import extra/zoomable { Zoomable }
 import ../art/markers
-import ../art/projection { sheet_height, sheet_width }
-import ../rules/moves
-import ../rules/sites { Site }
+import ../art/projection { Point, sheet_height, sheet_width }
+import ../rules/moves { Move }
+import ../rules/sites { Hub, Site }
+import ../state/hand
 import ../state/scene
 import ../state/selection
 import ./landscape { Landscape }
+
+fn sheet_point(event: PointerEvent) -> Point {
+  Point { x: event.x * sheet_width / event.width, y: event.y * sheet_height / event.height }
+}
 
 pub view Drawing() {
   <figure class="drawing">
     <figcaption><b>"Fig. 1 "</b> "Mount Kaldra from the south, with its radio paths"</figcaption>
     <Zoomable label="Drawing of the volcano" class="frame">
-      <svg id="drawing" viewBox="0 0 {sheet_width} {sheet_height}" role="group" aria-label="Sites">
+      <svg
+        id="drawing"
+        viewBox="0 0 {sheet_width} {sheet_height}"
+        role="group"
+        aria-label="Sites"
+        on.pointermove={hand.pull(event.id, sheet_point(event))}
+        on.pointerup={hand.release(event.id, sheet_point(event))}
+        on.pointercancel={hand.cancel()}
+      >
         <Landscape/>
         for site in Site.all {
           if site != :observatory { <Link site={site}/> }
@@ -46,10 +59,18 @@ view SightLine() {
       class.refused={moves.obstacle(scene.tree, path) is not none}
       d={projection.stroke([markers.head(path.site), markers.head(path.parent)])}
     />
+  } else if hand.pulled is some(grip) {
+    <path class="sight-line loose" d={projection.stroke([markers.head(grip.site), grip.at])}/>
   }
 }
 
 view Marker(site: Site) {
+  // While a site is dragged, the hubs that could take it light up.
+  live is_offered = hand.pulled is some(grip)
+    and Hub.of(site) is some(parent)
+    and parent != scene.tree.parent(grip.site)
+    and moves.obstacle(scene.tree, Move { site: grip.site, parent }) is none
+
   head = markers.head(site)
   mast = markers.foot(site).y - head.y
 
@@ -59,10 +80,20 @@ view Marker(site: Site) {
     class.silent={scene.left.is_silent(site)}
     data-marker={site.name}
     transform="translate({head.pair()})"
-    on.click={selection.select(site)}
+    on.pointerdown={
+      // Otherwise the frame would take the drag, and pan the drawing.
+      event.stop_propagation()
+      if event.button == 0 { hand.grab(site, event.id) }
+    }
+    on.pointermove={}
+    on.touchstart={
+      // A finger on a marker mustn't scroll the page, and touch-action does nothing inside an SVG.
+      event.prevent_default()
+    }
   >
     <title>"{site.label}: {site.kind.label}"</title>
     if selection.site == site { <circle class="halo" r="27"/> }
+    if @is_offered { <circle class="offer" r="29"/> }
     match site.kind {
       :observatory => <path
         class="mast hut"
