@@ -46,3 +46,11 @@ button:where(:not(.plain, .ghost, .primary, .danger, .link, [role="tab"], th *, 
 
   &:hover:enabled { background: var(--highlight); }
 }
+
+.note { display: grid; gap: 0.4rem; justify-items: start; padding: 0.7rem 0.8rem; border: 1px solid var(--ink); outline: none; background: var(--sheet); box-shadow: 4px 4px 0 var(--cover); }
+.note p { margin: 0; }
+
+/* The data tables are ruled like a printed one's, and are tight enough for a narrow column. */
+.ledger { --row-background: transparent; border: 0; background: none; }
+.ledger :is(th, td) { height: auto; padding: 0.3rem 0.3rem; border-color: var(--rule); background: none; font-size: 0.82rem; }
+.ledger thead th { border-color: var(--ink); color: var(--faint); font-size: 0.75rem; }

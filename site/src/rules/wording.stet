@@ -68,3 +68,9 @@ pub fn outage(left: Coverage) -> Text {
 
   "{silent} silent, and {flanks} unwatched."
 }
+
+// As in "N NE".
+pub fn unwatched_letters(left: Coverage) -> Text {
+  flanks = left.flanks(:unwatched)
+  if flanks.is_empty() { "none" } else { flanks.map(flank => flank.short).join(" ") }
+}

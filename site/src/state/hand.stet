@@ -12,7 +12,11 @@ pub data Grip { site: Site, pointer: Int, at: Point }
 pub var grip: Grip? = none
 
 // A press only becomes a drag once it has left its own marker.
-pub live pulled = if @grip is some(grip) and markers.site_at(grip.at) != grip.site { some(grip) } else { none }
+pub live pulled = if @grip is some(grip) and markers.site_at(grip.at) != grip.site {
+  some(grip)
+} else {
+  none
+}
 
 pub fn grab(site: Site, pointer: Int) {
   @grip = Grip { site, pointer, at: markers.head(site) }
@@ -34,9 +38,9 @@ pub fn release(pointer: Int, at: Point) {
   cancel()
   target = markers.site_at(at) else return
   if target == site or target == desk.tree.parent(site) { return }
-  parent = Hub.of(target) else {
-    return selection.refuse("{site.title()} can't send to {target.title()}. An instrument has no receiver.")
-  }
+  parent = Hub.of(target) else return selection.refuse(
+    "{site.title()} can't send to {target.title()}. An instrument has no receiver."
+  )
 
   selection.try_move(Move { site, parent })
 }

@@ -1,9 +1,27 @@
 // The column beside the drawing, with a tab for each job.
+import widgets/tabs
+import ../state/job { Job }
 import ../state/selection
+import ./ranking { Ranking }
 import ./site_card { SiteCard }
 
 pub view Bench() {
   <section class="bench" aria-label="Workbench">
-    <div class="sheet"><SiteCard site={selection.site}/></div>
+    <tabs.Tabs
+      id="jobs"
+      class="jobs"
+      aria-label="Jobs"
+      items={Job.all}
+      selected={job.current}
+      on.select={job.turn_to(value)}
+    >
+      view label(tab) { {tab.label} }
+    </tabs.Tabs>
+    <tabs.Panel id="jobs" class="job">
+      match job.current {
+        :site => <SiteCard site={selection.site}/>
+        :weak_points => <Ranking/>
+      }
+    </tabs.Panel>
   </section>
 }

@@ -1,0 +1,35 @@
+import test_tabs { css }
+import ./helpers { banner, open_page }
+
+with test_tabs
+
+const first_ranking: List<Text> = [
+  "Rime Ridge 62% 12 N NE NW",
+  "North Horn 46% 8 NE",
+  "Raven Crag 26% 5 NE",
+  "Mill Hill 26% 6 S",
+  "Goat Bluff 16% 4 none",
+  "Old Beacon 12% 2 none",
+  "Cinder Knob 10% 2 none",
+  "Far Tor 6% 2 none",
+]
+
+test "the repeaters are ranked by the plan, whatever is knocked out" {
+  tab = open_page()
+  tab.click("Weak points")
+  expect tab.texts(css(".ranking tbody tr")) == first_ranking
+  tab.click(css(".ranking [aria-label='Knock out Mill Hill']"))
+  expect banner(tab).starts_with("74% ") and tab.texts(css(".ranking tbody tr")) == first_ranking
+  tab.click(css(".ranking [aria-label='Bring back Mill Hill']"))
+  expect banner(tab).starts_with("100% ")
+}
+
+test "the tip does what it says" {
+  tab = open_page()
+  tab.click("Weak points")
+  expect tab.texts(css(".advice p"))
+    == ["Point Raven Crag at Goat Bluff. The worst loss would fall from 62% to 52%."]
+  tab.click("Make this move")
+  expect tab.texts(css(".ranking tbody tr"))[..3]
+    == ["Mill Hill 52% 11 NE SE S", "Goat Bluff 42% 9 NE SE", "Rime Ridge 36% 7 N NW"]
+}
