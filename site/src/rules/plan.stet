@@ -1,17 +1,24 @@
 // The arrangement that the engineer is working on.
 import ./as_built { as_built, first_order }
 import ./moves { Move }
+import ./procedure
 import ./sites { Site }
 import ./tree { Tree }
 
-// The outline lists siblings as they come in `order`.
-pub type Plan { pub readonly tree: Tree, pub readonly order: List<Site> }
+// The outline lists siblings as they come in `order`. `work` is what a crew has to do in the field.
+pub type Plan {
+  pub readonly tree: Tree,
+  pub readonly order: List<Site>,
+  pub readonly work: List<Move>,
+}
   // Whatever is done to a plan, all its links have line of sight and none is overloaded.
   claim moves.is_sound(@tree)
+  // Each step of the work is an allowed move, and the last one leaves exactly this plan.
+  claim procedure.leads_to(@work, @tree)
   // No site is ever lost from the outline, or listed twice.
   claim lists_each_once(@order)
 
-pub fn Plan.new() -> Plan { Plan { tree: as_built, order: first_order } }
+pub fn Plan.new() -> Plan { Plan { tree: as_built, order: first_order, work: [] } }
 
 pub fn Plan.children(self, hub: Site) -> List<Site> {
   @order.filter(site => site != hub and @tree.parent(site) == hub)
@@ -28,6 +35,7 @@ pub fn Plan.move(edit self, move: Move, before: Site? = none) {
 
   @tree = moves.make(@tree, move)
   @order = relisted(@order, move.site, before)
+  @work = procedure.tidy(@work + [move], @tree)
 }
 
 fn lists_each_once(order: [Site]) -> Bool {

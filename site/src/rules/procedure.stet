@@ -1,0 +1,84 @@
+// The order in which a crew repoints antennas, to turn the network as built into a plan.
+import ./as_built { as_built }
+import ./coverage { Coverage }
+import ./moves { Move }
+import ./tree { Tree }
+
+// The network that these moves leave in the field, or none if any of them would be refused.
+pub fn replay(work: [Move]) -> Tree? {
+  // A crew can stop after any step, and leave no link blocked or overloaded.
+  claim if result is some(field) { moves.is_sound(field) }
+
+  last = work.last() else return as_built
+  before = try replay(work[..work.size - 1])
+  moves.make(before, last) catch _ { return none }
+}
+
+pub spec fn leads_to(work: [Move], goal: Tree) -> Bool {
+  if replay(work) returns reached { reached == goal }
+}
+
+// The moves that made a plan always lead to it, but they include the engineer's second thoughts.
+// This looks for a better way there, and only accepts one that replays.
+pub fn tidy(work: [Move], goal: Tree) -> List<Move> {
+  proved require leads_to(work, goal)
+  claim leads_to(result, goal)
+
+  direct = without_detours(goal)
+  if replay(direct) == goal { direct } else { pruned(work, goal) }
+}
+
+// Repoints each antenna just once, and stops short if full links leave no way to go on. Moves onto
+// a finished route come first, so that a site isn't put behind an antenna that's still to be
+// turned. Then small branches go before large ones, which gets sites out of a branch before that
+// goes dark.
+fn without_detours(goal: Tree) -> List<Move> {
+  var field = as_built, work = List<Move>()
+  loop {
+    pending = field.differences(goal)
+    wanted = pending.map(site => Move { site, parent: goal.parent(site) })
+    allowed = wanted.filter(move => moves.obstacle(field, move) is none)
+    next = allowed.min_by(move => {
+      (pending.any(site => field.relies_on(move.parent, site)), field.branch(move.site).size)
+    }) else return work
+
+    field = field.moved(next.site, next.parent)
+    work.push(next)
+  }
+}
+
+// Drops moves for as long as the rest still lead to the goal.
+fn pruned(work: [Move], goal: Tree) -> List<Move> {
+  proved require leads_to(work, goal)
+  decreases work.size
+  claim leads_to(result, goal)
+
+  for i in 0..work.size {
+    if replay(work[..i]) == goal { return pruned(work[..i], goal) }
+    shorter = work[..i] + work[i + 1..]
+    if replay(shorter) == goal { return pruned(shorter, goal) }
+  }
+
+  work
+}
+
+// `before` is the network as the crew finds it when they begin the step.
+pub data Step { key number: Int, move: Move, before: Tree }
+
+// While an antenna is being turned, its site is offline, and so is everything that sends through
+// it.
+pub fn Step.left(self) -> Coverage { Coverage(@before, [@move.site]) }
+
+pub fn steps(work: [Move]) -> List<Step> {
+  claim result.size == work.size
+  claim every i in 0..work.size {
+    result[i].number == i + 1
+      and result[i].move == work[i]
+      and replay(work[..i]) == result[i].before
+  }
+
+  List.filled_by(work.size, i => {
+    before = replay(work[..i]) else panic("a plan's work is never refused")
+    Step { number: i + 1, move: work[i], before }
+  })
+}

@@ -1,0 +1,62 @@
+import ./plan { Plan }
+import ./sites { Hub, Site }
+
+// Reads moves such as "raven>goat s8>beacon".
+fn read_moves(text: Str) -> List<Move> {
+  text.words().list().map(word => {
+    (site, parent) = word.cut('>')
+    Move { site: site_named(site), parent: site_named(parent else "") }
+  })
+}
+
+fn site_named(name: Str) -> Site { Site.from_name(name) else panic("there's no such site") }
+
+fn plan_after(text: Str) -> Plan {
+  var planned = Plan()
+  for move in read_moves(text) { planned.move(move) }
+  planned
+}
+
+test "second thoughts make no work" {
+  expect plan_after("raven>goat raven>cinder").work == read_moves("raven>cinder")
+  expect plan_after("raven>goat s8>tor raven>horn s8>rime").work == []
+  expect plan_after("s8>rime").work == []
+}
+
+test "room is made on a link before more is put on it" {
+  expect plan_after("tor>beacon s5>raven").work == read_moves("tor>beacon s5>raven")
+  expect replay(read_moves("s5>raven tor>beacon")) is none
+}
+
+test "a branch is turned around from its far end, so that there's never a loop" {
+  expect plan_after("raven>cinder horn>raven").work == read_moves("raven>cinder horn>raven")
+}
+
+test "an instrument leaves a branch before that's moved, and joins one afterward" {
+  expect plan_after("raven>goat t3>cinder").work == read_moves("t3>cinder raven>goat")
+  expect plan_after("s1>tor tor>beacon").work == read_moves("tor>beacon s1>tor")
+}
+
+test "a step takes offline whatever sends through its site at that time" {
+  planned = plan_after("raven>cinder horn>raven")
+  offline = steps(planned.work).map(step => step.left().silent_instruments())
+  expect offline == [[:s3, :s4, :t2, :t3, :g2], [:s1, :s2, :t1]]
+}
+
+test "a plan still gets a procedure when the direct search gets stuck" {
+  tangle = "g3>goat cinder>mill g2>cinder tor>beacon s1>tor raven>goat horn>raven rime>tor s2>rime "
+    + "g6>horn tor>observatory"
+  planned = plan_after(tangle + " t5>mill t5>beacon")
+  expect replay(without_detours(planned.tree)) != planned.tree
+  expect replay(planned.work) == planned.tree and planned.work.all(move => move.site != :t5)
+}
+
+test "any plan's work leads to it, and has no idle step" (tries: List<Move>) {
+  var planned = Plan()
+  for move in tries {
+    planned.move(move) catch _ { continue }
+  }
+
+  expect replay(planned.work) == planned.tree
+  expect steps(planned.work).all(step => step.before.parent(step.move.site) != step.move.parent)
+}
