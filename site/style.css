@@ -54,3 +54,9 @@ button:where(:not(.plain, .ghost, .primary, .danger, .link, [role="tab"], th *, 
 .ledger { --row-background: transparent; border: 0; background: none; }
 .ledger :is(th, td) { height: auto; padding: 0.3rem 0.3rem; border-color: var(--rule); background: none; font-size: 0.82rem; }
 .ledger thead th { border-color: var(--ink); color: var(--faint); font-size: 0.75rem; }
+
+/* On paper there's the drawing, and then the open tab, which is usually the procedure. */
+@media print {
+  body { --paper: white; --sheet: white; }
+  .manual :is(.on-screen, .outline, .jobs, .flanks, .profile, .drawing button) { display: none !important; }
+}

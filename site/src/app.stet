@@ -6,6 +6,7 @@ import ./state/desk
 import ./views/banner { Banner }
 import ./views/flanks { Flanks }
 import ./state/hand
+import ./state/job
 import ./state/scene
 import ./views/bench { Bench }
 import ./views/profile { Profile }
@@ -21,6 +22,7 @@ const commands = [
 ]
 
 fn run(command: Command) {
+  job.leave_step()
   match command {
     :undo => desk.undo_change()
     :redo => desk.redo_change()
@@ -59,7 +61,7 @@ view Masthead() {
       <h1>"Volcano Relay Tree"</h1>
       <p>"Mount Kaldra telemetry · Field workshop manual"</p>
     </hgroup>
-    <div class="tools">
+    <div class="tools on-screen">
       <button disabled={not desk.can_undo} on.click={run(:undo)}>
         <Icon name={icons.undo_2}/>"Undo"
       </button>

@@ -13,7 +13,7 @@ pub table Watch | label: Str {
 }
 
 // `silent` has each site that can't reach the observatory, whether it's down or only cut off.
-pub type Coverage { silent: List<Site> }
+pub type Coverage { pub readonly silent: List<Site> }
 
 pub fn Coverage.new(tree: Tree, down: [Site]) -> Coverage {
   claim every site in Site.all {

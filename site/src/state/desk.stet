@@ -2,12 +2,14 @@
 import extra/undo
 import ../rules/moves { Move }
 import ../rules/plan { Plan }
+import ../rules/procedure
 import ../rules/sites { Site }
 
 pub var working = Plan()
 var history = undo.History<Plan>.new()
 
 pub live tree = @working.tree
+pub live steps = procedure.steps(@working.work)
 pub live can_undo = @history.can_undo()
 pub live can_redo = @history.can_redo()
 

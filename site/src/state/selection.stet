@@ -4,6 +4,7 @@ import ../rules/moves { Move }
 import ../rules/sites { Hub, Site }
 import ../rules/wording
 import ./desk
+import ./job
 
 pub var site = Site.rime
 
@@ -12,10 +13,16 @@ var sighted: Hub? = none
 
 pub live path = Move { site: @site, parent: @sighted else desk.tree.parent(@site) }
 
-pub fn select(chosen: Site) { (@site, @sighted) = (chosen, none) }
+pub fn select(chosen: Site) {
+  (@site, @sighted) = (chosen, none)
+  job.leave_step()
+}
 
 // Looks along the path that a move would use, without making the move.
-pub fn sight(move: Move) { (@site, @sighted) = (move.site, move.parent) }
+pub fn sight(move: Move) {
+  select(move.site)
+  @sighted = move.parent
+}
 
 pub fn refuse(reason: Str) { toasts.show(reason, kind: :error, duration: 10s) }
 

@@ -6,7 +6,6 @@
   min-height: 4.15rem;
   padding-bottom: 0.5rem;
   border-bottom: 1px solid var(--ink);
-  outline: none;
 }
 
 p { margin: 0; }

@@ -2,27 +2,48 @@
 import ../rules/coverage
 import ../rules/wording
 import ../state/desk
+import ../state/job
 import ../state/scene
 import ../state/trial
 
-pub view Banner() {
-  live worst = coverage.worst_loss(desk.tree)
+data Words { headline: Text, detail: Text, button: Text }
 
-  <div class="banner" class.alarmed={not scene.down.is_empty()} tabindex="-1">
+live worst = coverage.worst_loss(desk.tree)
+
+live words = if job.shown_step is some(step) {
+  Words {
+    headline: "Step {step.number} of {desk.steps.size}, while {step.move.site.title()} is repointed.",
+    detail: wording.outage(scene.left),
+    button: "Back to the plan",
+  }
+} else if not trial.down.is_empty() {
+  Words {
+    headline: "Trial without {wording.few_sites(trial.down)}.",
+    detail: wording.outage(scene.left),
+    button: "End the trial",
+  }
+} else {
+  Words {
+    headline: "Every instrument reports.",
+    detail: "The weakest point is {@worst.repeater.label}, whose loss would cost {@worst.left.lost()}%.",
+    button: "Try losing it",
+  }
+}
+
+fn press() {
+  if job.shown_step is not none {
+    job.leave_step()
+  } else if not trial.down.is_empty() {
+    trial.end()
+  } else {
+    trial.toggle(@worst.repeater)
+  }
+}
+
+pub view Banner() {
+  <div class="banner" class.alarmed={not scene.down.is_empty()}>
     <p class="figure"><b>"{scene.left.percent()}%"</b> " coverage"</p>
-    <p class="summary" role="status">
-      if trial.down.is_empty() {
-        <b>"Every instrument reports. "</b>
-        "The weakest point is {@worst.repeater.label}, whose loss would cost {@worst.left.lost()}%."
-      } else {
-        <b>"Trial without {wording.few_sites(trial.down)}. "</b>
-        {wording.outage(scene.left)}
-      }
-    </p>
-    if trial.down.is_empty() {
-      <button on.click={trial.toggle(@worst.repeater)}>"Try losing it"</button>
-    } else {
-      <button on.click={trial.end()}>"End the trial"</button>
-    }
+    <p class="summary" role="status"><b>"{@words.headline} "</b> {@words.detail}</p>
+    <button class="on-screen" on.click={press()}>{@words.button}</button>
   </div>
 }

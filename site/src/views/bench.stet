@@ -2,6 +2,7 @@
 import widgets/tabs
 import ../state/job { Job }
 import ../state/selection
+import ./field_sheet { FieldSheet }
 import ./ranking { Ranking }
 import ./site_card { SiteCard }
 
@@ -21,6 +22,7 @@ pub view Bench() {
       match job.current {
         :site => <SiteCard site={selection.site}/>
         :weak_points => <Ranking/>
+        :procedure => <FieldSheet/>
       }
     </tabs.Panel>
   </section>

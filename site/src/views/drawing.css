@@ -22,3 +22,7 @@ svg { display: block; width: 100%; user-select: none; }
 .silent .plate { fill: var(--sheet); stroke: var(--alarm); stroke-dasharray: 4 2.5; }
 .silent text { fill: var(--alarm); }
 .cross { stroke: var(--alarm); stroke-linecap: round; stroke-width: 6; }
+
+@media print {
+  .frame { max-width: 14cm; }
+}

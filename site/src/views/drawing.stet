@@ -41,7 +41,7 @@ pub view Drawing() {
 view Link(site: Site) {
   <path
     class="link"
-    class.traced={scene.tree.relies_on(selection.site, site)}
+    class.traced={scene.tree.relies_on(scene.path.site, site)}
     class.silent={scene.left.is_silent(site)}
     data-link={site.name}
     d={projection.stroke([markers.head(site), markers.head(scene.tree.parent(site))])}
@@ -92,7 +92,7 @@ view Marker(site: Site) {
     }
   >
     <title>"{site.label}: {site.kind.label}"</title>
-    if selection.site == site { <circle class="halo" r="27"/> }
+    if scene.path.site == site { <circle class="halo" r="27"/> }
     if @is_offered { <circle class="offer" r="29"/> }
     match site.kind {
       :observatory => <path

@@ -1,0 +1,53 @@
+import test_tabs { BrowserTab, css }
+import ./helpers { banner, knock_out, marker, open_page, outline, row, silent_markers }
+
+with test_tabs
+
+fn open_two_steps() -> BrowserTab {
+  tab = open_page()
+  tab.click("Procedure")
+  expect tab.has_text(css(".job"), "nothing to do in the field")
+  tab.drag(row(:raven), row(:cinder))
+  tab.drag(row(:horn), row(:raven))
+  tab
+}
+
+test "the steps give the aim and who is offline, on the page and in the download" {
+  tab = open_two_steps()
+  expect tab.texts(css(".steps li p")) == [
+    "At Raven Crag, turn the antenna from North Horn to Cinder Knob.",
+    "At North Horn, turn the antenna from Rime Ridge to Raven Crag.",
+  ]
+
+  // Cinder Knob is 0.8 km west of Raven Crag, 8.8 km south of it and 145 m lower.
+  expect tab.texts(css(".steps dd")) == [
+    "185° true, 0.9° down, 8.8 km", "R4, S3, S4, T2, T3, G2", "Northeast",
+    "111° true, 1.5° down, 8.6 km", "R3, S1, S2, T1", "No flank",
+  ]
+
+  tab.click("Download")
+  text = tab.downloads()[0].text()
+  expect text.contains("\n2. At North Horn") and text.contains("Offline: R3, S1, S2, T1\n")
+}
+
+test "a step is drawn as the crew will find it, without the trial's failures" {
+  tab = open_two_steps()
+  planned = outline(tab)
+  knock_out(tab, :beacon)
+  tab.click("Show step 1")
+  expect banner(tab).starts_with("74% coverage | Step 1 of 2, while Raven Crag is repointed.")
+  expect silent_markers(tab) == "R4 S3 S4 T2 T3 G2" and outline(tab) == planned
+  expect tab.has_text(css(".profile"), "Raven Crag to Cinder Knob")
+  tab.click("Back to the plan")
+  expect silent_markers(tab) == "R8 S7 T5"
+}
+
+test "the drawing goes back to the plan as soon as she does anything else" {
+  tab = open_two_steps()
+  for target in [marker(:s5), "Undo", "Redo", "Site"] {
+    tab.click("Show step 1")
+    expect banner(tab).contains("Step 1")
+    tab.click(target)
+    expect banner(tab).starts_with("100% ")
+  }
+}
