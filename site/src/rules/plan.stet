@@ -1,4 +1,5 @@
 // The arrangement that the engineer is working on.
+import json { Json }
 import ./as_built { as_built, first_order }
 import ./moves { Move }
 import ./procedure
@@ -49,4 +50,19 @@ fn relisted(order: [Site], moved: Site, before: Site?) -> List<Site> {
   var others = order.filter(site => site != moved)
   others.insert(others.find_where(site => site == before) else others.size, moved)
   others
+}
+
+// A plan as it's saved. Its work is replayed when it's read, so no saved text can break a rule.
+pub data Recipe { work: List<Move>, order: List<Site> }
+pub Recipe is Json
+
+pub fn Plan.recipe(self) -> Recipe { Recipe { work: @work, order: @order } }
+
+pub fn Recipe.plan(self) -> Plan? {
+  if not lists_each_once(@order) { return none }
+  Plan { tree: try procedure.replay(@work), order: @order, work: @work }
+}
+
+pub proof fn reads_back(plan: Plan) {
+  claim if plan.recipe().plan() returns restored { restored == plan }
 }

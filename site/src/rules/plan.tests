@@ -17,3 +17,9 @@ test "a refused move changes nothing" {
   expect plan.move(Move { site: :raven, parent: :mill }, before: :s6) fails moves.Obstacle.no_sight
   expect plan == Plan()
 }
+
+test "a recipe that breaks a rule, or loses a site, makes no plan" {
+  expect Recipe { work: [Move { site: :s5, parent: :raven }], order: first_order }.plan() is none
+  expect Recipe { work: [], order: first_order[1..] }.plan() is none
+  expect Recipe { work: [], order: first_order }.plan() == Plan()
+}

@@ -1,0 +1,40 @@
+import test_tabs
+import ./views/helpers { banner, first_outline, knock_out, open_page, outline, row }
+
+with test_tabs
+
+test "the plan outlasts a reload, and a trial is never saved" {
+  tab = open_page()
+  tab.drag(row(:tor), row(:beacon))
+  (planned, saved) = (outline(tab), tab.stored(:local, "kaldra.plan"))
+  knock_out(tab, :beacon)
+  expect saved is not none and tab.stored(:local, "kaldra.plan") == saved
+  tab.reload()
+  expect outline(tab) == planned and planned != first_outline and banner(tab).starts_with("100% ")
+}
+
+test "two tabs share one plan, and neither can undo the other's work" {
+  (first, second) = (open_page(), open_page())
+  first.drag(row(:tor), row(:beacon))
+  second.drag(row(:s5), row(:raven))
+  expect outline(first) == outline(second) and outline(first).contains("....G2 ....S5")
+  expect first.is_disabled("Undo") and second.is_enabled("Undo")
+}
+
+test "a saved plan that's been damaged gives way to the network as built" {
+  tab = open_page()
+  tab.drag(row(:tor), row(:beacon))
+  saved = tab.stored(:local, "kaldra.plan") else ""
+  tab.store(:local, "kaldra.plan", saved.replace(`"parent":"beacon"`, `"parent":"goat"`))
+  tab.reload()
+  expect outline(tab) == first_outline
+}
+
+test "planning goes on when the browser's storage is full" {
+  tab = open_page()
+  tab.set_storage_full(true)
+  tab.drag(row(:tor), row(:beacon))
+  expect outline(tab).ends_with("..R2 ...T6 ...G1")
+  tab.click("Undo")
+  expect outline(tab) == first_outline
+}
