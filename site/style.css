@@ -21,6 +21,7 @@
   --alarm: light-dark(#bd2f17, #ff9078);
   --caution: light-dark(#915a00, #f2c230);
   --clear: light-dark(#22703c, #7bdc9b);
+  --rival: light-dark(#8b3fb0, #d9a6ff);
   --highlight: light-dark(#f8e39a, #384a52);
 }
 

@@ -10,6 +10,8 @@ pub fn head(site: Site) -> Point {
   Point { ..base, y: base.y - if site.is_hub() { 38.0 } else { 21.0 } }
 }
 
+pub fn path(from: Site, to: Site) -> Text { projection.stroke([head(from), head(to)]) }
+
 // The site whose label or mast is at a point of the sheet, or close to it.
 pub fn site_at(point: Point) -> Site? {
   nearest = try Site.all.min_by(site => distance(site, point))

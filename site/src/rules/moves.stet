@@ -19,6 +19,12 @@ pub fn load(tree: Tree, sender: Site) -> Int {
 // The most that the link from `sender` to its parent can carry.
 pub fn limit(tree: Tree, sender: Site) -> Int { capacity(sender, tree.parent(sender)) }
 
+// How full the fullest repeater's link is, rounded up.
+pub fn fullest_percent(tree: Tree) -> Int {
+  percents = sites.repeaters.map(site => (load(tree, site) * 100).ceil_div(limit(tree, site)))
+  percents.max() else panic("there are repeaters")
+}
+
 // Whether every link of the whole network has line of sight and room for its data.
 pub fn is_sound(tree: Tree) -> Bool {
   Site.all.all(site => {

@@ -5,6 +5,7 @@ import ./desk
 pub table Job | label: Str {
   site        | "Site"
   weak_points | "Weak points"
+  compare     | "Compare"
   procedure   | "Procedure"
 }
 

@@ -2,6 +2,9 @@
 import widgets/tabs
 import ../state/job { Job }
 import ../state/selection
+import ../state/shelf
+import ./arrangements { Arrangements }
+import ./comparison { Comparison }
 import ./field_sheet { FieldSheet }
 import ./ranking { Ranking }
 import ./site_card { SiteCard }
@@ -22,6 +25,10 @@ pub view Bench() {
       match job.current {
         :site => <SiteCard site={selection.site}/>
         :weak_points => <Ranking/>
+        :compare => {
+          <Arrangements/>
+          <Comparison rival={shelf.rival}/>
+        }
         :procedure => <FieldSheet/>
       }
     </tabs.Panel>

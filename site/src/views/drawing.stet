@@ -5,6 +5,8 @@ import ../art/projection { Point, sheet_height, sheet_width }
 import ../rules/moves { Move }
 import ../rules/sites { Hub, Site }
 import ../state/hand
+import ../state/job
+import ../state/shelf
 import ../state/scene
 import ../state/selection
 import ./landscape { Landscape }
@@ -30,6 +32,7 @@ pub view Drawing() {
         for site in Site.all {
           if site != :observatory { <Link site={site}/> }
         }
+        if job.current == :compare { <RivalLinks/> }
         <SightLine/>
         for site in Site.all { <Marker site={site}/> }
       </svg>
@@ -44,9 +47,18 @@ view Link(site: Site) {
     class.traced={scene.tree.relies_on(scene.path.site, site)}
     class.silent={scene.left.is_silent(site)}
     data-link={site.name}
-    d={projection.stroke([markers.head(site), markers.head(scene.tree.parent(site))])}
+    d={markers.path(site, scene.tree.parent(site))}
     stroke-width={1.2 + F64(moves.load(scene.tree, site)) / 32.0}
   />
+}
+
+// The paths that only the arrangement under comparison has.
+view RivalLinks() {
+  rival = shelf.rival.plan.tree
+
+  for site in scene.tree.differences(rival) {
+    <path class="rival-link" d={markers.path(site, rival.parent(site))}/>
+  }
 }
 
 // A path that's being considered, and isn't in use.
@@ -57,7 +69,7 @@ view SightLine() {
     <path
       class="sight-line"
       class.refused={moves.obstacle(scene.tree, path) is not none}
-      d={projection.stroke([markers.head(path.site), markers.head(path.parent)])}
+      d={markers.path(path.site, path.parent)}
     />
   } else if hand.pulled is some(grip) {
     <path class="sight-line loose" d={projection.stroke([markers.head(grip.site), grip.at])}/>

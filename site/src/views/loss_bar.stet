@@ -1,4 +1,4 @@
 // A loss of coverage, as a number over a bar.
-pub view LossBar(percent: Int) {
-  <span class="loss-bar" style.--fill="{percent}%">"{percent}%"</span>
+pub view LossBar(percent: Int, is_rival: Bool = false) {
+  <span class="loss-bar" class.rival={is_rival} style.--fill="{percent}%">"{percent}%"</span>
 }

@@ -1,0 +1,104 @@
+// Saving the working plan, and a table of how each arrangement would fare.
+import fields
+import extra/data_table { column }
+import widgets/dialog
+import ../rules/coverage { Coverage }
+import ../rules/moves
+import ../rules/plan { Plan }
+import ../state/desk
+import ../state/shelf
+import ../state/trial
+import ./loss_bar { LossBar }
+
+data Line { name: Text, worst: Int, fullest: Int, steps: Int, in_trial: Int }
+Line is fields.Fields
+
+fn line_for(name: Str, arranged: Plan) -> Line {
+  Line {
+    name,
+    worst: coverage.worst_loss(arranged.tree).left.lost(),
+    fullest: moves.fullest_percent(arranged.tree),
+    steps: arranged.work.size,
+    in_trial: Coverage(arranged.tree, trial.down).lost(),
+  }
+}
+
+pub view Arrangements() {
+  live columns = [
+    column("name", "Name"),
+    column("worst", "Worst loss"),
+    if trial.down.is_empty() {
+      column("fullest", "Fullest link", numeric: true)
+    } else {
+      column("in_trial", "Trial loss")
+    },
+    column("steps", "Steps", numeric: true),
+  ]
+  live lines: List<Line> = [line_for(shelf.working_name, desk.working)]
+    + shelf.arrangements.map(it => line_for(it.name, it.plan))
+  live table = data_table.table(@lines, line => line.name, @columns)
+
+  <h2>"Arrangements"</h2>
+  <SaveForm/>
+  <data_table.Table table={@table} label="Arrangements" class="ledger arrangements" cards={false}>
+    view cell(line, field) {
+      match field {
+        "worst" => <LossBar percent={line.worst}/>
+        "in_trial" => <LossBar percent={line.in_trial}/>
+        "fullest" => "{line.fullest}%"
+        "steps" => "{line.steps}"
+        else => <Name name={line.name}/>
+      }
+    }
+  </data_table.Table>
+  if @table.page_count > 1 { <data_table.Footer table={@table}/> }
+}
+
+view Name(name: Str) {
+  if name == shelf.working_name {
+    <b>{name}</b>
+  } else {
+    <label class="rival">
+      <input
+        type="radio"
+        name="rival"
+        checked={shelf.rival.name == name}
+        on.change={shelf.compare_with(name)}
+      />
+      {name}
+    </label>
+  }
+}
+
+view SaveForm() {
+  var typed = ""
+  live name = Text(@typed.trim())
+  live can_save = not @name.is_empty() and not shelf.is_reserved(@name)
+
+  action save() {
+    skip if running
+
+    if not @can_save { return }
+    if shelf.is_saved(@name) {
+      if not await dialog.confirm("Replace “{@name}” with the working plan?", accept: "Replace") {
+        return
+      }
+    }
+
+    shelf.save(@name)
+    @typed = ""
+  }
+
+  <form on.submit={save()}>
+    <input
+      aria-label="Name for the working plan"
+      placeholder="Name the working plan to keep it"
+      maxlength="40"
+      value={edit @typed}
+    />
+    <button class="primary" disabled={not @can_save}>"Save"</button>
+    if shelf.is_reserved(@name) {
+      <small role="alert">"That name is taken. Choose another."</small>
+    }
+  </form>
+}

@@ -1,0 +1,82 @@
+import test_tabs { BrowserTab, css }
+import ./helpers { first_outline, knock_out, open_page, outline, row }
+
+with test_tabs
+
+const name_field = "Name for the working plan"
+
+fn lines(tab: BrowserTab) -> List<Text> { tab.texts(css(".arrangements tbody tr")) }
+
+fn save_as(tab: BrowserTab, name: Str) {
+  tab.type(name_field, name)
+  tab.press("enter")
+}
+
+fn open_with_east_route() -> BrowserTab {
+  tab = open_page()
+  tab.click("Compare")
+  tab.drag(row(:raven), row(:cinder))
+  save_as(tab, " East route ")
+  tab
+}
+
+test "a saved arrangement is scored beside the others, and outlasts later changes" {
+  tab = open_with_east_route()
+  tab.drag(row(:goat), row(:observatory))
+  tab.reload()
+  tab.click("Compare")
+
+  // The fullest links carry 84 of 128, 120 of 128 and 108 of 160 kbit/s.
+  expect lines(tab) == ["Working plan 42% 66% 2", "As built 62% 94% 0", "East route 52% 68% 1"]
+  knock_out(tab, :mill)
+  expect lines(tab) == ["Working plan 42% 10% 2", "As built 62% 26% 0", "East route 52% 52% 1"]
+}
+
+test "the working plan is set beside the arrangement that's chosen" {
+  tab = open_with_east_route()
+  tab.drag(row(:goat), row(:observatory))
+  expect tab.count(css(".changes li")) == 2 and tab.count(css(".rival-link")) == 2
+  tab.click("East route")
+  expect tab.texts(css(".changes li"))
+    == ["Goat Bluff sends to the observatory, and not to Mill Hill."]
+  expect tab.texts(css(".losses tbody tr")).has("Mill Hill 10% 52%")
+  rival_path = tab.attribute(css(".rival-link"), "d")
+  tab.click("Open")
+  expect tab.attribute(css("[data-link=goat]"), "d") == rival_path
+  expect tab.count(css(".rival-link")) == 0
+}
+
+test "opening an arrangement is one step to undo" {
+  tab = open_with_east_route()
+  planned = outline(tab)
+  tab.click("Open")
+  expect outline(tab) == first_outline and tab.is_disabled("Open")
+  tab.click("Undo")
+  expect outline(tab) == planned
+}
+
+test "nothing is replaced or deleted without a yes" {
+  tab = open_with_east_route()
+  tab.click("Undo")
+  save_as(tab, "East route")
+  tab.click("Cancel")
+  expect lines(tab)[2..] == ["East route 52% 68% 1"]
+  tab.click("Save")
+  tab.click("Replace")
+  expect lines(tab)[2..] == ["East route 62% 94% 0"] and tab.value(name_field) == ""
+
+  tab.click("East route")
+  tab.click("Delete")
+  tab.click("Cancel")
+  expect lines(tab).size == 3
+  tab.click("Delete")
+  tab.click("Delete it")
+  expect lines(tab).size == 2 and tab.is_checked("As built")
+}
+
+test "a blank or reserved name saves nothing" {
+  tab = open_page()
+  tab.click("Compare")
+  for name in ["  ", "as built", "Working plan"] { save_as(tab, name) }
+  expect lines(tab).size == 2 and tab.is_visible("That name is taken. Choose another.")
+}
