@@ -19,8 +19,25 @@ hgroup p { margin: 0; color: inherit; font: italic 0.95rem var(--font-serif); }
 
 .plates { container-type: inline-size; display: flex; flex-direction: column; gap: 0.6rem; padding: 0.7rem 1rem; background: var(--sheet); }
 
+/* On a small screen the drawing comes first, and Undo stays within reach. */
+@media screen and (width < 1100px) {
+  .masthead { position: sticky; top: 0; z-index: 5; column-gap: 0.5rem; }
+  main { display: grid; grid-template-columns: minmax(0, 1fr); }
+  .plates { grid-area: 1 / 1 / auto / -1; border-bottom: 1px solid var(--ink); }
+}
+
+@media screen and (width < 720px) {
+  h1 { font-size: 1.25rem; }
+  hgroup p, .tools span { display: none; }
+  main > :global(.outline) { order: 1; border-top: 1px solid var(--ink); }
+}
+
+@media screen and (720px <= width < 1100px) {
+  main { grid-template-columns: repeat(2, minmax(0, 1fr)); }
+}
+
 /* A wide screen has three columns, each of which scrolls by itself. */
-@media screen and (min-width: 1100px) {
+@media screen and (width >= 1100px) {
   .manual { display: grid; grid-template-rows: auto minmax(0, 1fr); height: 100dvh; }
 
   main {

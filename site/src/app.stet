@@ -64,11 +64,11 @@ view Masthead() {
       <p>"Mount Kaldra telemetry · Field workshop manual"</p>
     </hgroup>
     <div class="tools on-screen">
-      <button disabled={not desk.can_undo} on.click={run(:undo)}>
-        <Icon name={icons.undo_2}/>"Undo"
+      <button aria-label="Undo" disabled={not desk.can_undo} on.click={run(:undo)}>
+        <Icon name={icons.undo_2}/><span>"Undo"</span>
       </button>
-      <button disabled={not desk.can_redo} on.click={run(:redo)}>
-        <Icon name={icons.redo_2}/>"Redo"
+      <button aria-label="Redo" disabled={not desk.can_redo} on.click={run(:redo)}>
+        <Icon name={icons.redo_2}/><span>"Redo"</span>
       </button>
     </div>
   </header>

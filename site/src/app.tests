@@ -1,4 +1,4 @@
-import test_tabs
+import test_tabs { css }
 import ./views/helpers { banner, first_outline, knock_out, open_page, outline, row }
 
 with test_tabs
@@ -37,4 +37,18 @@ test "planning goes on when the browser's storage is full" {
   expect outline(tab).ends_with("..R2 ...T6 ...G1")
   tab.click("Undo")
   expect outline(tab) == first_outline
+}
+
+test "every tab fits a phone, a tablet and a small laptop" {
+  tab = open_page()
+  tab.drag(row(:raven), row(:cinder))
+  for width in [360, 760, 1120] {
+    tab.resize(width, 800)
+    for name in ["Site", "Weak points", "Compare", "Procedure"] {
+      tab.click(name)
+      for part in ["html", ".job", ".plates", ".ranking", ".arrangements", ".losses"] {
+        expect tab.count(css(part)) == 0 or not tab.overflows_horizontally(css(part))
+      }
+    }
+  }
 }

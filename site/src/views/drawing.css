@@ -24,6 +24,10 @@ svg { display: block; width: 100%; user-select: none; }
 .silent text { fill: var(--alarm); }
 .cross { stroke: var(--alarm); stroke-linecap: round; stroke-width: 6; }
 
+@container (width < 30rem) {
+  .plate, .marker text { scale: 1.3; }
+}
+
 @media print {
   .frame { max-width: 14cm; }
 }

@@ -14,3 +14,9 @@ text { fill: var(--faint); font: 11px var(--font-sans); }
 .beam { stroke: var(--beam); stroke-width: 2; }
 .blocked .beam { stroke-dasharray: 6 4; }
 .antenna { fill: var(--beam); }
+
+@container (width < 30rem) {
+  svg { padding: 0.4rem 0 0.4rem 1.1rem; overflow: visible; }
+  text { font-size: 21px; }
+  .names text { translate: 0 9px; }
+}
