@@ -12,15 +12,19 @@ import ./state/scene
 import ./views/bench { Bench }
 import ./views/profile { Profile }
 import ./views/drawing { Drawing }
+import ./views/help { Help }
 import ./views/outline { Outline }
 
-type Command = undo | redo | let_go
+type Command = undo | redo | let_go | help
 
 const commands = [
   shortcuts.Command { id: Command.undo, label: "Undo", keys: "mod+z" },
   shortcuts.Command { id: Command.redo, label: "Redo", keys: "mod+shift+z" },
   shortcuts.Command { id: Command.let_go, label: "Abandon a drag", keys: "escape" },
+  shortcuts.Command { id: Command.help, label: "How it works", keys: "?" },
 ]
+
+var shows_help = false
 
 fn run(command: Command) {
   job.leave_step()
@@ -28,6 +32,7 @@ fn run(command: Command) {
     :undo => desk.undo_change()
     :redo => desk.redo_change()
     :let_go => hand.cancel()
+    :help => @shows_help = true
   }
 }
 
@@ -51,6 +56,9 @@ view Page() {
       </div>
       <Bench/>
     </main>
+    if @shows_help {
+      <Help on.close={@shows_help = false}><shortcuts.Sheet commands={commands}/></Help>
+    }
     <dialog.ConfirmDialog/>
     <toasts.ToastList/>
     <tooltips.Tooltips/>
@@ -69,6 +77,9 @@ view Masthead() {
       </button>
       <button aria-label="Redo" disabled={not desk.can_redo} on.click={run(:redo)}>
         <Icon name={icons.redo_2}/><span>"Redo"</span>
+      </button>
+      <button aria-label="Help" on.click={run(:help)}>
+        <Icon name={icons.book_open}/><span>"Help"</span>
       </button>
     </div>
   </header>

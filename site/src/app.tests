@@ -52,3 +52,19 @@ test "every tab fits a phone, a tablet and a small laptop" {
     }
   }
 }
+
+test "the first screen's advice can be followed, and the help gives the rules" {
+  tab = open_page()
+  expect tab.is_visible("Start here")
+  tab.drag(row(:raven), row(:cinder))
+  expect not tab.is_visible("Start here")
+  tab.click("Help")
+  expect tab.is_visible("8% of the coverage, for 16 kbit/s")
+  tab.click("Close")
+  expect tab.count(css("dialog")) == 0
+}
+
+test "a session of random steps never breaks the page" {
+  set_time_limit(180s)
+  open_page().run_random_steps(120)
+}

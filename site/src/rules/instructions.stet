@@ -1,6 +1,7 @@
 // The words of the field procedure, which the page and the downloaded copy share.
 import ./procedure { Step }
 import ./radio
+import ./sites { Site }
 import ./wording
 
 pub fn heading(step: Step) -> Text {
@@ -9,23 +10,25 @@ pub fn heading(step: Step) -> Text {
   "At {site.title()}, turn the antenna from {from.title()} to {step.move.parent.title()}."
 }
 
+fn aim(from: Site, to: Site) -> Text {
+  degrees = radio.tilt(from, to)
+  size = degrees.abs().to_fixed(1)
+  tilt = if size == "0.0" { "level" } else if degrees < 0.0 { "{size}° down" } else { "{size}° up" }
+  "{radio.bearing(from, to).zero_pad(3)}° true, {tilt}, {wording.distance(from, to)}"
+}
+
 // What the crew needs to know for one of `all_steps`, as labels and their texts.
 pub fn details(step: Step, all_steps: [Step]) -> List<(Text, Text)> {
-  (site, parent) = (step.move.site, step.move.parent)
-  tilt = radio.tilt(site, parent)
-  aim = "{radio.bearing(site, parent).zero_pad(3)}° true, "
-    + "{tilt.abs().to_fixed(1)}° {if tilt < 0.0 { "down" } else { "up" }}, "
-    + wording.distance(site, parent)
-
   left = step.left()
   offline = left.silent.map(silent => silent.code).join(", ")
   unwatched = left.flanks(:unwatched).map(flank => flank.label).join(", ")
   var lines: List<(Text, Text)> = [
-    ("Aim", aim),
+    ("Aim", aim(step.move.site, step.move.parent)),
     ("Offline", offline),
     ("Unwatched", if unwatched.is_empty() { "No flank" } else { unwatched }),
   ]
 
+  site = step.move.site
   if all_steps[step.number..].first_where(later => later.move.site == site) is some(again) {
     lines.push(("Note", "This is temporary. The antenna is turned again in step {again.number}."))
   }

@@ -1,6 +1,8 @@
 /* The drawing shrinks to leave room for the flanks and the profile below it. */
 .frame { max-width: max(36rem, (100dvh - 25rem) * 1000 / 770); margin-inline: auto; }
 svg { display: block; width: 100%; user-select: none; }
+.legend text { fill: var(--ink); font: italic 18px var(--font-serif); }
+.legend .letter { font: 700 16px var(--font-sans); }
 
 .link { fill: none; stroke: var(--radio); stroke-linecap: round; }
 .traced { filter: drop-shadow(0 0 2px var(--cover)) drop-shadow(0 0 2px var(--cover)); }

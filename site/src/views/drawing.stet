@@ -3,7 +3,7 @@ import extra/zoomable { Zoomable }
 import ../art/markers
 import ../art/projection { Point, sheet_height, sheet_width }
 import ../rules/moves { Move }
-import ../rules/sites { Hub, Site }
+import ../rules/sites { Hub, Kind, Site }
 import ../state/hand
 import ../state/job
 import ../state/shelf
@@ -29,6 +29,7 @@ pub view Drawing() {
         on.pointercancel={hand.cancel()}
       >
         <Landscape/>
+        <Legend/>
         for site in Site.all {
           if site != :observatory { <Link site={site}/> }
         }
@@ -38,6 +39,16 @@ pub view Drawing() {
       </svg>
     </Zoomable>
   </figure>
+}
+
+// A site's code begins with the first letter of its kind.
+view Legend() {
+  <g class="legend">
+    for i, kind in Kind.all.filter(kind => kind != :observatory) key i {
+      <text class="letter" x="2" y={702 + 20 * i}>{kind.label.first_bytes(1)}</text>
+      <text x="22" y={702 + 20 * i}>{kind.label}</text>
+    }
+  </g>
 }
 
 // The path from a site to its parent. The more it carries, the heavier its line.

@@ -40,9 +40,15 @@ pub view SiteCard(site: Site) {
         if parent != site { <Choice move={Move { site, parent }}/> }
       }
     </ul>
-    <p class="hint">
-      "Pick a line to see its terrain in Fig. 2. You can also drag a site to its new parent."
-    </p>
+    <p class="hint">"Pick a line to see its terrain in Fig. 2."</p>
+  }
+  if desk.steps.is_empty() {
+    <aside class="note">
+      <h3>"Start here"</h3>
+      <p>
+        "A dozen instruments hang on icy Rime Ridge. Give some another way home: drag Raven Crag (R4) onto Cinder Knob (R5), in the outline or on the drawing."
+      </p>
+    </aside>
   }
 }
 
