@@ -58,6 +58,6 @@ button:where(:not(.plain, .ghost, .primary, .danger, .link, [role="tab"], th *, 
 
 /* On paper there's the drawing, and then the open tab, which is usually the procedure. */
 @media print {
-  body { --paper: white; --sheet: white; }
+  :root { --paper: white; --sheet: white; color-scheme: light; }
   .manual :is(.on-screen, .outline, .jobs, .flanks, .profile, .drawing button) { display: none !important; }
 }

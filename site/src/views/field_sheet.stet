@@ -10,6 +10,15 @@ fn download() {
   Files.download(File([instructions.document(desk.steps)], "kaldra-procedure.txt"))
 }
 
+// The drawing on the printed sheet should be of the finished plan, and not of one step.
+action print_sheet() {
+  skip if running
+
+  job.leave_step()
+  await next_draw()
+  Window.print()
+}
+
 pub view FieldSheet() {
   <h2>"Repointing the antennas"</h2>
   if desk.steps.is_empty() {
@@ -19,7 +28,7 @@ pub view FieldSheet() {
   } else {
     <p class="hint">"From the network as built to this plan. {instructions.caution}"</p>
     <div class="row on-screen">
-      <button class="small" on.click={Window.print()}><Icon name={icons.printer}/>"Print"</button>
+      <button class="small" on.click={print_sheet()}><Icon name={icons.printer}/>"Print"</button>
       <button class="small" on.click={download()}><Icon name={icons.download}/>"Download"</button>
     </div>
     <ol class="steps">

@@ -51,3 +51,12 @@ test "the drawing goes back to the plan as soon as she does anything else" {
     expect banner(tab).starts_with("100% ")
   }
 }
+
+test "the printed sheet has the plan's drawing and its steps, and no controls" {
+  tab = open_two_steps()
+  tab.click("Show step 1")
+  tab.click("Print")
+  tab.set_printing(true)
+  expect tab.texts(css(".steps li")).size == 2 and tab.is_visible(css("#drawing"))
+  expect silent_markers(tab) == "" and not tab.is_visible("Download")
+}
