@@ -17,7 +17,11 @@ fn sheet_point(event: PointerEvent) -> Point {
 
 pub view Drawing() {
   <figure class="drawing">
-    <figcaption><b>"Fig. 1 "</b> "Mount Kaldra from the south, with its radio paths"</figcaption>
+    <figcaption>
+      <b>"Fig. 1 "</b>
+      "Mount Kaldra from the south. "
+      <span class="on-screen">"Drag a site onto its new parent."</span>
+    </figcaption>
     <Zoomable label="Drawing of the volcano" class="frame">
       <svg
         id="drawing"

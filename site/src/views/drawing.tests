@@ -89,3 +89,13 @@ test "a finger can drag a marker, unless it's interrupted" {
   expect is_joined(tab, :raven, if is_interrupted { :horn } else { :cinder })
   expect tab.count(css(".offer, .sight-line")) == 0
 }
+
+test "a click beside the selected marker isn't taken for a drag onto its neighbor" {
+  tab = open_page()
+  tab.click(marker(:g6))
+  (near, far) = (markers.head(:g6), markers.head(:s1))
+  tab.point_at(css("#drawing"), near.x + 0.6 * (far.x - near.x), near.y + 0.6 * (far.y - near.y))
+  tab.pointer_down()
+  tab.pointer_up()
+  expect tab.count(css(".toast")) == 0
+}
