@@ -32,11 +32,23 @@ h3 { font-size: 0.95rem; }
 
 figure { margin: 0; }
 figcaption { margin: 0; color: var(--ink); font: italic 0.95rem var(--font-serif); }
-figcaption b { margin-inline-end: 0.5rem; font: 700 0.95rem var(--font-heading); text-transform: uppercase; }
+
+figcaption b {
+  margin-inline-end: 0.5rem;
+  font: 700 0.95rem var(--font-heading);
+  text-transform: uppercase;
+}
 
 .hint { margin: 0; color: var(--faint); font: italic 0.95rem / 1.3 var(--font-serif); }
 
-.facts { display: grid; grid-template-columns: auto 1fr; gap: 0.25rem 0.8rem; margin: 0; line-height: 1.35; }
+.facts {
+  display: grid;
+  grid-template-columns: auto 1fr;
+  gap: 0.25rem 0.8rem;
+  margin: 0;
+  line-height: 1.35;
+}
+
 .facts dt { margin: 0; color: var(--faint); font-weight: 400; }
 .facts dd { margin: 0; }
 
@@ -48,12 +60,30 @@ button:where(:not(.plain, .ghost, .primary, .danger, .link, [role="tab"], th *, 
   &:hover:enabled { background: var(--highlight); }
 }
 
-.note { display: grid; gap: 0.4rem; justify-items: start; padding: 0.7rem 0.8rem; border: 1px solid var(--ink); outline: none; background: var(--sheet); box-shadow: 4px 4px 0 var(--cover); }
+.note {
+  display: grid;
+  gap: 0.4rem;
+  justify-items: start;
+  padding: 0.7rem 0.8rem;
+  border: 1px solid var(--ink);
+  outline: none;
+  background: var(--sheet);
+  box-shadow: 4px 4px 0 var(--cover);
+}
+
 .note p { margin: 0; }
 
 /* The data tables are ruled like a printed one's, and are tight enough for a narrow column. */
 .ledger { --row-background: transparent; border: 0; background: none; }
-.ledger :is(th, td) { height: auto; padding: 0.3rem 0.3rem; border-color: var(--rule); background: none; font-size: 0.82rem; }
+
+.ledger :is(th, td) {
+  height: auto;
+  padding: 0.3rem 0.3rem;
+  border-color: var(--rule);
+  background: none;
+  font-size: 0.82rem;
+}
+
 .ledger thead th { border-color: var(--ink); color: var(--faint); font-size: 0.75rem; }
 
 /* On paper there's the drawing, and then the open tab, which is usually the procedure. */

@@ -17,7 +17,14 @@ hgroup p { margin: 0; color: inherit; font: italic 0.95rem var(--font-serif); }
 .tools button { border-color: currentColor; background: none; box-shadow: none; color: inherit; }
 .tools button:hover:enabled { background: #fff6; }
 
-.plates { container-type: inline-size; display: flex; flex-direction: column; gap: 0.6rem; padding: 0.7rem 1rem; background: var(--sheet); }
+.plates {
+  container-type: inline-size;
+  display: flex;
+  flex-direction: column;
+  gap: 0.6rem;
+  padding: 0.7rem 1rem;
+  background: var(--sheet);
+}
 
 /* On a small screen the drawing comes first, and Undo stays within reach. */
 @media screen and (width < 1100px) {

@@ -7,7 +7,14 @@ svg { display: block; width: 100%; user-select: none; }
 .link { fill: none; stroke: var(--radio); stroke-linecap: round; }
 .traced { filter: drop-shadow(0 0 2px var(--cover)) drop-shadow(0 0 2px var(--cover)); }
 .rival-link { stroke: var(--rival); stroke-dasharray: 16 5 3 5; stroke-width: 3.5; }
-.sight-line { stroke: var(--clear); stroke-dasharray: 0.1 9; stroke-linecap: round; stroke-width: 5; }
+
+.sight-line {
+  stroke: var(--clear);
+  stroke-dasharray: 0.1 9;
+  stroke-linecap: round;
+  stroke-width: 5;
+}
+
 .sight-line.loose { stroke: var(--ink); }
 .sight-line.refused { stroke: var(--alarm); }
 

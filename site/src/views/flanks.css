@@ -1,4 +1,11 @@
-.flanks { display: grid; grid-template-columns: repeat(3, 1fr); gap: 0.5rem; margin: 0; padding: 0; list-style: none; }
+.flanks {
+  display: grid;
+  grid-template-columns: repeat(3, 1fr);
+  gap: 0.5rem;
+  margin: 0;
+  padding: 0;
+  list-style: none;
+}
 
 @container (min-width: 33rem) {
   .flanks { grid-template-columns: repeat(6, auto); }

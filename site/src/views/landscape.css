@@ -6,7 +6,13 @@ path { fill: none; stroke: var(--ink); stroke-linecap: round; stroke-linejoin: r
 .ice { stroke: light-dark(#dbeef6, #35587c); stroke-width: 4.6; }
 .contours { stroke: light-dark(#a8946c, #587799); stroke-width: 0.7; }
 .hachures { stroke: light-dark(#595040, #86a0bd); stroke-width: 0.55; }
-.trees { fill: light-dark(#dfe3c3, #1f3c4c); stroke: light-dark(#788256, #548089); stroke-width: 0.7; }
+
+.trees {
+  fill: light-dark(#dfe3c3, #1f3c4c);
+  stroke: light-dark(#788256, #548089);
+  stroke-width: 0.7;
+}
+
 .skylines { stroke-width: 1.6; }
 .borders { stroke-width: 1; stroke-dasharray: 14 4 2 4; }
 .plume path { fill: var(--sheet); stroke-width: 1.1; }

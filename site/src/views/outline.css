@@ -1,12 +1,25 @@
 .outline { display: flex; flex-direction: column; min-height: 0; }
-header { display: flex; justify-content: space-between; align-items: baseline; padding: 0.7rem 1rem 0.4rem; }
+
+header {
+  display: flex;
+  justify-content: space-between;
+  align-items: baseline;
+  padding: 0.7rem 1rem 0.4rem;
+}
+
 small { color: var(--faint); }
 .rows { flex: 1; min-height: 0; padding: 0 0.5rem 0.5rem; }
 
 .site-row { display: flex; flex: 1; gap: 0.4rem; align-items: center; min-width: 0; height: 28px; }
 .name { flex: 1; overflow: hidden; text-overflow: ellipsis; white-space: nowrap; }
 .hub { font-weight: 700; }
-.load { color: var(--faint); font-size: 0.75rem; font-variant-numeric: tabular-nums; text-align: end; }
+
+.load {
+  color: var(--faint);
+  font-size: 0.75rem;
+  font-variant-numeric: tabular-nums;
+  text-align: end;
+}
 
 .gauge {
   --bar: var(--radio);

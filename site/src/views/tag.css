@@ -11,5 +11,10 @@
   text-align: center;
 }
 
-.kind-repeater, .kind-observatory { border-radius: 2px; background: var(--ink); color: var(--sheet); }
+.kind-repeater, .kind-observatory {
+  border-radius: 2px;
+  background: var(--ink);
+  color: var(--sheet);
+}
+
 .silent { border: 1px dashed var(--alarm); background: var(--sheet); color: var(--alarm); }
