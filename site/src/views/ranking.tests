@@ -18,6 +18,7 @@ test "the repeaters are ranked by the plan, whatever is knocked out" {
   tab = open_page()
   tab.click("Weak points")
   expect tab.texts(css(".ranking tbody tr")) == first_ranking
+  expect tab.attribute(css(".loss-bar", text: "62%"), "style") == "--fill: 62%;"
   tab.click(css(".ranking [aria-label='Knock out Mill Hill']"))
   expect banner(tab).starts_with("74% ") and tab.texts(css(".ranking tbody tr")) == first_ranking
   tab.click(css(".ranking [aria-label='Bring back Mill Hill']"))

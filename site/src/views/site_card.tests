@@ -33,6 +33,10 @@ test "the profile is drawn to scale" {
 
   // The antennas are at 1,849 m and 513 m, and the 1,800 m of the scale take 104 units.
   expect tab.attribute(css(".beam"), "d") == "M52 16.7 708 93.9"
+
+  // The ground is a mast's 30 m below each, at 1,819 m and just under 483 m.
+  ground = tab.attribute(css(".ground"), "d") else ""
+  expect ground.starts_with("M52 18.5 ") and ground.ends_with(" 708 95.7V112H52Z")
   expect tab.count(css(".obstruction")) == 0
 }
 
