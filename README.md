@@ -22,6 +22,7 @@ It has no server. It's written in Stet, whose pages are experimental, and it has
 - A move is allowed exactly when it makes no loop, has line of sight and overloads no link on the way home. A refusal names the obstacle and changes nothing.
 - Trial failures never alter the plan. They aren't saved or undone, and they make no difference to which moves are allowed, to the ranking or to the procedure.
 - Undo restores a whole branch in its former order.
+- The crew's sheet shows the plan alone, whether it's printed by the Procedure tab's button or by the browser. A trial goes on afterward. Any other tab prints the drawing as it is on the screen.
 
 The brief left the rest to be invented.
 

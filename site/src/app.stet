@@ -50,8 +50,8 @@ view Page() {
         <Banner/>
         <Drawing/>
         <Flanks/>
-        if scene.path.site != :observatory {
-          <Profile from={scene.path.site} to={scene.path.parent}/>
+        if scene.path is some(path) and path.site != :observatory {
+          <Profile from={path.site} to={path.parent}/>
         }
       </div>
       <Bench/>

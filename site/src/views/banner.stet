@@ -10,15 +10,15 @@ data Words { headline: Text, detail: Text, button: Text }
 
 live worst = coverage.worst_loss(desk.tree)
 
-live words = if job.shown_step is some(step) {
+live words = if scene.step is some(step) {
   Words {
     headline: "Step {step.number} of {desk.steps.size}, while {step.move.site.title()} is repointed.",
     detail: wording.outage(scene.left),
     button: "Back to the plan",
   }
-} else if not trial.down.is_empty() {
+} else if not scene.down.is_empty() {
   Words {
-    headline: "Trial without {wording.few_sites(trial.down)}.",
+    headline: "Trial without {wording.few_sites(scene.down)}.",
     detail: wording.outage(scene.left),
     button: "End the trial",
   }
@@ -31,9 +31,9 @@ live words = if job.shown_step is some(step) {
 }
 
 fn press() {
-  if job.shown_step is not none {
+  if scene.step is not none {
     job.leave_step()
-  } else if not trial.down.is_empty() {
+  } else if not scene.down.is_empty() {
     trial.end()
   } else {
     trial.toggle(@worst.repeater)

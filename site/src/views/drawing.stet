@@ -59,7 +59,7 @@ view Legend() {
 view Link(site: Site) {
   <path
     class="link"
-    class.traced={scene.tree.relies_on(scene.path.site, site)}
+    class.traced={scene.path is some(path) and scene.tree.relies_on(path.site, site)}
     class.silent={scene.left.is_silent(site)}
     data-link={site.name}
     d={markers.path(site, scene.tree.parent(site))}
@@ -78,7 +78,7 @@ view RivalLinks() {
 
 // A path that's being considered, and isn't in use.
 view SightLine() {
-  path = scene.path
+  path = scene.path else return
 
   if path.parent != scene.tree.parent(path.site) {
     <path
@@ -86,14 +86,14 @@ view SightLine() {
       class.refused={moves.obstacle(scene.tree, path) is not none}
       d={markers.path(path.site, path.parent)}
     />
-  } else if hand.pulled is some(grip) {
+  } else if scene.pulled is some(grip) {
     <path class="sight-line loose" d={projection.stroke([markers.head(grip.site), grip.at])}/>
   }
 }
 
 view Marker(site: Site) {
   // While a site is dragged, the hubs that could take it light up.
-  live is_offered = hand.pulled is some(grip)
+  live is_offered = scene.pulled is some(grip)
     and Hub.of(site) is some(parent)
     and parent != scene.tree.parent(grip.site)
     and moves.obstacle(scene.tree, Move { site: grip.site, parent }) is none
@@ -119,7 +119,7 @@ view Marker(site: Site) {
     }
   >
     <title>"{site.label}: {site.kind.label}"</title>
-    if scene.path.site == site { <circle class="halo" r="27"/> }
+    if scene.path?.site == site { <circle class="halo" r="27"/> }
     if @is_offered { <circle class="offer" r="29"/> }
     match site.kind {
       :observatory => <path

@@ -5,18 +5,10 @@ import ../rules/instructions
 import ../rules/procedure { Step }
 import ../state/desk
 import ../state/job
+import ../state/printer
 
 fn download() {
   Files.download(File([instructions.document(desk.steps)], "kaldra-procedure.txt"))
-}
-
-// The drawing on the printed sheet should be of the finished plan, and not of one step.
-action print_sheet() {
-  skip if running
-
-  job.leave_step()
-  await next_draw()
-  Window.print()
 }
 
 pub view FieldSheet() {
@@ -28,7 +20,9 @@ pub view FieldSheet() {
   } else {
     <p class="hint">"From the network as built to this plan. {instructions.caution}"</p>
     <div class="row on-screen">
-      <button class="small" on.click={print_sheet()}><Icon name={icons.printer}/>"Print"</button>
+      <button class="small" on.click={printer.print_sheet()}>
+        <Icon name={icons.printer}/>"Print"
+      </button>
       <button class="small" on.click={download()}><Icon name={icons.download}/>"Download"</button>
     </div>
     <ol class="steps">

@@ -1,4 +1,5 @@
 import test_tabs { BrowserTab, css }
+import ../rules/sites { Site }
 import ./helpers { banner, knock_out, marker, open_page, outline, row, silent_markers }
 
 with test_tabs
@@ -59,4 +60,64 @@ test "the printed sheet has the plan's drawing and its steps, and no controls" {
   tab.set_printing(true)
   expect tab.texts(css(".steps li")).size == 2 and tab.is_visible(css("#drawing"))
   expect silent_markers(tab) == "" and not tab.is_visible("Download")
+}
+
+// The banner, the steps, where each link is drawn, and how many marks of each kind the drawing has.
+fn sheet(tab: BrowserTab) -> List<Text> {
+  marks = ".alarmed .cross .silent .watch-thin .watch-unwatched .halo .traced .sight-line .offer"
+  [banner(tab)]
+    + tab.texts(css(".steps li"))
+    + Site.all[1..].map(site => tab.attribute(css("[data-link={site.name}]"), "d") else "no link")
+    + marks.words().list().map(mark => "{tab.count(css(".plates {mark}"))} {mark}")
+}
+
+type Distraction = trial | step | refusal | drag
+
+fn distract(tab: BrowserTab, distraction: Distraction) {
+  match distraction {
+    :trial => knock_out(tab, :rime)
+    :step => tab.click("Show step 1")
+    :refusal => tab.drag(row(:raven), row(:mill))
+    :drag => {
+      tab.hover(marker(:s8))
+      tab.pointer_down()
+      tab.point_at(css("#drawing"), 600.0, 650.0)
+    }
+  }
+}
+
+test "a sheet that's printed during a trial shows the plan, and the trial then goes on" {
+  tab = open_two_steps()
+  knock_out(tab, :rime)
+  tab.click("Print")
+  tab.set_printing(true)
+  expect banner(tab).starts_with("100% coverage | Every instrument reports.")
+  expect silent_markers(tab) == "" and tab.count(css(".cross, .halo, .traced")) == 0
+  tab.set_printing(false)
+  expect banner(tab).contains("Trial without Rime Ridge") and tab.count(css(".cross")) == 1
+}
+
+test "the browser's own Print gives the same sheet, whatever is on the screen" {
+  set_time_limit(120s)
+  tab = open_two_steps()
+  undisturbed = sheet(tab)
+  tab.set_printing(true)
+  plain = sheet(tab)
+  tab.set_printing(false)
+
+  distract(tab, each(Distraction.trial, :step, :refusal, :drag))
+  on_screen = sheet(tab)
+  expect on_screen != undisturbed
+  tab.set_printing(true)
+  expect sheet(tab) == plain and not tab.is_visible(css(".outline"))
+  tab.set_printing(false)
+  expect sheet(tab) == on_screen and tab.is_visible(css(".outline"))
+}
+
+test "a trial can still be printed from another tab, which has no steps for the crew" {
+  tab = open_two_steps()
+  knock_out(tab, :rime)
+  tab.click("Compare")
+  tab.set_printing(true)
+  expect banner(tab).contains("Trial without Rime Ridge") and tab.count(css(".steps")) == 0
 }
