@@ -6,6 +6,8 @@ import ./procedure
 import ./sites { Site }
 import ./tree { Tree }
 
+part proofs/plan
+
 // The outline lists siblings as they come in `order`. `work` is what a crew has to do in the field.
 pub type Plan {
   pub readonly tree: Tree,
@@ -34,9 +36,28 @@ pub fn Plan.move(edit self, move: Move, before: Site? = none) {
   // All the other sites keep their order, inside the branch and out of it.
   claim @order.filter(site => site != move.site) == (old @order).filter(site => site != move.site)
 
+  // The branch lands just ahead of `before` if that's one of its new siblings, and otherwise last.
+  // Apart from that, every hub has the same children in the same order.
+  claim if succeeds {
+    every hub: Site {
+      stayed = without((old self).children(hub), move.site)
+      @children(hub) == if hub == move.parent { placed(stayed, move.site, before) } else { stayed }
+    }
+  }
+
+  spec former = self
+  next_sibling = @children(move.parent).first_where(site => site == before)
   @tree = moves.make(@tree, move)
-  @order = relisted(@order, move.site, before)
+  @order = relisted(@order, move.site, next_sibling)
   @work = procedure.tidy(@work + [move], @tree)
+  proof lands(former, self, move, before, next_sibling)
+}
+
+spec fn without(listed: [Site], gone: Site) -> [Site] { listed.filter(site => site != gone) }
+
+spec fn placed(listed: [Site], added: Site, before: Site?) -> [Site] {
+  place = listed.find_where(site => site == before) else listed.size
+  listed[..place] + [added] + listed[place..]
 }
 
 fn lists_each_once(order: [Site]) -> Bool {
@@ -46,6 +67,7 @@ fn lists_each_once(order: [Site]) -> Bool {
 fn relisted(order: [Site], moved: Site, before: Site?) -> List<Site> {
   claim if lists_each_once(order) { lists_each_once(result) }
   claim result.filter(site => site != moved) == order.filter(site => site != moved)
+  claim result == placed(without(order, moved), moved, before)
 
   var others = order.filter(site => site != moved)
   others.insert(others.find_where(site => site == before) else others.size, moved)

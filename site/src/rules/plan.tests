@@ -23,3 +23,9 @@ test "a recipe that breaks a rule, or loses a site, makes no plan" {
   expect Recipe { work: [], order: first_order[1..] }.plan() is none
   expect Recipe { work: [], order: first_order }.plan() == Plan()
 }
+
+test "a site goes last if the one that's named isn't among its new siblings" {
+  var plan = Plan()
+  plan.move(Move { site: :tor, parent: :beacon }, before: each(Site.rime, :beacon, :tor, :t6))
+  expect plan.children(:beacon) == [:s7, :t5, :tor]
+}

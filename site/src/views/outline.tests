@@ -51,3 +51,24 @@ test "the keys reorder siblings, but can't take a site out from under the observ
   tab.press("ctrl+z")
   expect outline(tab) == first_outline
 }
+
+test "dropping a row where it already is makes no step to undo, and leaves Redo alone" {
+  tab = open_page()
+  tab.drag(row(:s8), row(:beacon))
+  tab.click("Undo")
+  tab.drag(row(:g1), row(:tor))
+  tab.drag(row(:raven), row(:horn))
+  expect outline(tab) == first_outline and tab.is_disabled("Undo") and tab.is_enabled("Redo")
+}
+
+test "a branch that's dropped between two rows lands there" {
+  tab = open_page()
+  tab.hover(row(:tor))
+  tab.pointer_down()
+  tab.point_at(row(:s7), 40.0, 14.0)
+  tab.point_at(row(:t5), 40.0, 2.0)
+  tab.pointer_up()
+  expect outline(tab).ends_with(".R8 ..S7 ..R2 ...T6 ...G1 ..T5")
+  tab.click("Undo")
+  expect outline(tab) == first_outline
+}
