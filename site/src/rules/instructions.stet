@@ -19,6 +19,14 @@ fn aim(from: Site, to: Site) -> Text {
 
 // What the crew needs to know for one of `all_steps`, as labels and their texts.
 pub fn details(step: Step, all_steps: [Step]) -> List<(Text, Text)> {
+  // The sites that are listed as offline are just those that then send through the antenna.
+  claim result.size >= 2 and result[1].0 == "Offline"
+  claim result[1].1
+    == Site.all
+      .filter(site => step.before.relies_on(site, step.move.site))
+      .map(site => site.code)
+      .join(", ")
+
   left = step.left()
   offline = left.silent.map(silent => silent.code).join(", ")
   unwatched = left.flanks(:unwatched).map(flank => flank.label).join(", ")

@@ -2,7 +2,8 @@
 import ./as_built { as_built }
 import ./coverage { Coverage }
 import ./moves { Move }
-import ./tree { Tree }
+import ./sites { Site }
+import ./tree { Tree, reroutes }
 
 // The network that these moves leave in the field, or none if any of them would be refused.
 pub fn replay(work: [Move]) -> Tree? {
@@ -67,7 +68,30 @@ pub data Step { key number: Int, move: Move, before: Tree }
 
 // While an antenna is being turned, its site is offline, and so is everything that sends through
 // it.
-pub fn Step.left(self) -> Coverage { Coverage(@before, [@move.site]) }
+pub fn Step.left(self) -> Coverage {
+  claim result.silent == Site.all.filter(site => @before.relies_on(site, @move.site))
+
+  // No site is said to report while its parent is offline, and none is offline without a cause.
+  claim every site: Site {
+    result.is_silent(site)
+      == (site == @move.site or (site != :observatory and result.is_silent(@before.parent(site))))
+  } by {
+    parent = @before.parent(site)
+    prove Site.all[Int(site)] == site and Site.all[Int(parent)] == parent
+  }
+
+  Coverage(@before, [@move.site])
+}
+
+// A step doesn't touch the way home of any site that it leaves off its list.
+pub proof fn spares_the_unlisted(step: Step, after: Tree, site: Site, via: Site) {
+  require not step.before.relies_on(step.move.parent, step.move.site)
+  require after == step.before.moved(step.move.site, step.move.parent)
+  claim step.left().is_silent(site)
+    or after.relies_on(site, via) == step.before.relies_on(site, via)
+
+  reroutes(step.before, after, step.move.site, site, via)
+}
 
 pub fn steps(work: [Move]) -> List<Step> {
   claim result.size == work.size
