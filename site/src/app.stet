@@ -29,8 +29,8 @@ var shows_help = false
 fn run(command: Command) {
   job.leave_step()
   match command {
-    :undo => desk.undo_change()
-    :redo => desk.redo_change()
+    :undo => desk.apply(:undo)
+    :redo => desk.apply(:redo)
     :let_go => hand.cancel()
     :help => @shows_help = true
   }

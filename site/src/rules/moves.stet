@@ -76,6 +76,7 @@ spec fn has_room(tree: Tree, site: Site) -> Bool {
 // Makes a move, or fails with its obstacle.
 pub fn make(tree: Tree, move: Move) -> Tree {
   claim succeeds == (obstacle(tree, move) is none)
+  claim if fails Obstacle(named) { obstacle(tree, move) == named }
   claim if succeeds { result == tree.moved(move.site, move.parent) }
 
   // Only the way home is looked at, and yet no link anywhere is left blocked or overloaded.

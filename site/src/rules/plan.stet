@@ -30,6 +30,7 @@ pub fn Plan.children(self, hub: Site) -> List<Site> {
 // Moves a branch and lists it just ahead of `before`, or else last. It fails with an Obstacle.
 pub fn Plan.move(edit self, move: Move, before: Site? = none) {
   claim succeeds == (moves.obstacle(old @tree, move) is none)
+  claim if fails moves.Obstacle(named) { moves.obstacle(old @tree, move) == named }
   claim if fails { identical(self, old self) }
   claim if succeeds { @tree == (old @tree).moved(move.site, move.parent) }
 

@@ -47,7 +47,9 @@ pub table Site | code: Str | label: Str     | kind: Kind   | place: Place {
 pub Site is Json
 
 // The procedure lists sites by their codes alone.
-claim every a: Site { every b: Site { a == b or a.code != b.code } }
+claim every a: Site {
+  every b: Site { a == b or a.code != b.code }
+}
 
 // A hub is a site that others can send to. An instrument has no receiver, so it's always a leaf.
 pub type Hub = Site where it.is_hub()

@@ -1,42 +1,32 @@
-// The working plan, which is kept in the browser. Only this file can change it.
+// The session, whose plan is kept in the browser. Only this file can change either.
 import storage
-import extra/undo
-import ../rules/moves { Move }
+import ../rules/moves { Obstacle }
 import ../rules/plan { Plan }
 import ../rules/procedure
-import ../rules/sites { Site }
+import ../rules/session { Event, Session }
 
-var history = undo.History<Plan>.new()
+live stored = storage.slot("kaldra.plan", Plan().recipe(), on.outside_change: catch_up())
+live stored_plan = @stored.value.plan() else Plan()
 
-// The history is cleared when another tab changes the plan, or Undo would erase that tab's work.
-live stored = storage.slot("kaldra.plan", Plan().recipe(), on.outside_change: @history.clear())
+var current = Session(@stored_plan)
 
-pub live working = @stored.value.plan() else Plan()
+tested claim @stored_plan == @current.plan
+
+pub live working = @current.plan
 pub live tree = @working.tree
 pub live steps = procedure.steps(@working.work)
-pub live can_undo = @history.can_undo()
-pub live can_redo = @history.can_redo()
+pub live down = @current.down
+pub live can_undo = @current.can_undo()
+pub live can_redo = @current.can_redo()
 
-// Puts another plan on the desk, as one step to undo.
-pub fn adopt(next: Plan) {
-  if next == @working { return }
-  @history.record(@working)
-  @stored.set(next.recipe())
+// Returns the obstacle, if the event is a move that's refused.
+pub fn apply(event: Event) -> ignorable Obstacle? {
+  former = copy @current.plan
+  obstacle = @current.apply(event)
+  if @current.plan != former { save(@current.plan) }
+  obstacle
 }
 
-// Fails with the move's Obstacle.
-pub fn make_move(move: Move, before: Site?) {
-  var next = copy @working
-  next.move(move, before: before)
-  adopt(next)
-}
+fn save(kept: Plan) { @stored.set(kept.recipe()) }
 
-pub fn undo_change() {
-  var restored = copy @working
-  if @history.undo(edit restored) { @stored.set(restored.recipe()) }
-}
-
-pub fn redo_change() {
-  var restored = copy @working
-  if @history.redo(edit restored) { @stored.set(restored.recipe()) }
-}
+fn catch_up() { @current.apply(:outside_change(@stored_plan)) }

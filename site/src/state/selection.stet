@@ -29,7 +29,7 @@ pub fn refuse(reason: Str) { toasts.show(reason, kind: :error, duration: 10s) }
 // Every way of moving a branch ends here.
 pub fn try_move(move: Move, before: Site? = none) {
   select(move.site)
-  desk.make_move(move, before) catch obstacle {
+  if desk.apply(:move(move, before: before)) is some(obstacle) {
     sight(move)
     refuse(wording.refusal(desk.tree, move, obstacle))
   }

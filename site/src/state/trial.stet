@@ -1,12 +1,13 @@
-// The sites that are knocked out on trial. They're kept apart from the plan, and are never saved.
+// The sites that are knocked out on trial. They're no part of the plan, and are never saved.
 import ../rules/sites { Site }
+import ./desk
 import ./job
 
-pub var down = List<Site>()
+pub live down = desk.down
 
 pub fn toggle(site: Site) {
-  if @down.has(site) { @down.retain(other => other != site) } else { @down.push(site) }
+  desk.apply(:toggle(site))
   job.leave_step()
 }
 
-pub fn end() { @down.clear() }
+pub fn end() { desk.apply(:end_trial) }

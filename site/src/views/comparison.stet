@@ -28,7 +28,7 @@ pub view Comparison(rival: Arrangement) {
       class="small"
       disabled={rival.plan == desk.working}
       data-tip="Make it the working plan. You can undo this."
-      on.click={desk.adopt(rival.plan)}
+      on.click={desk.apply(:open(rival.plan))}
     >
       "Open"
     </button>
