@@ -16,7 +16,7 @@ pub fn replay(work: [Move]) -> Tree? {
 }
 
 pub spec fn leads_to(work: [Move], goal: Tree) -> Bool {
-  if replay(work) returns reached { reached == goal }
+  replay(work) == goal
 }
 
 // The moves that made a plan always lead to it, but they include the engineer's second thoughts.

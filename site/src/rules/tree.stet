@@ -4,6 +4,7 @@ import ./sites { Hub, Site }
 // `parents` and `depths` have an entry for each site.
 pub type Tree { parents: List<Hub>, depths: List<Size> }
   claim @parents.size == Site.all.size and @depths.size == Site.all.size
+  claim @depths[Int(Site.observatory)] == 0
   // Each site is one hop farther from home than its parent, so every route ends at the observatory.
   claim every site: Site {
     site == :observatory or @depths[Int(site)] == @depths[Int(@parents[Int(site)])] + 1
@@ -50,15 +51,38 @@ pub fn Tree.differences(self, other: Tree) -> List<Site> {
 // The tree with `top` and its whole branch under `parent`.
 pub fn Tree.moved(self, top: Site, parent: Hub) -> Tree {
   require not @relies_on(parent, top)
+  claim never panics except ["deep recursion"]
   claim every site: Site {
     result.parent(site) == if site == top { parent } else { @parent(site) }
   }
 
+  prove every site: Site { @hops(site) <= Site.all.size } by { is_near(self, site) }
   var parents = copy @parents
   parents[Int(top)] = parent
   shift = @hops(parent) + 1 - @hops(top)
   depths = Site.all.map(site => Size(@hops(site) + if @relies_on(site, top) { shift } else { 0 }))
   Tree { parents, depths }
+}
+
+// Each hop of a route is to a site that's nearer home, so no route is longer than there are sites.
+proof fn is_near(tree: Tree, site: Site) {
+  decreases tree.hops(site)
+  claim tree.hops(site) <= tree.depths.count(depth => depth < tree.hops(site))
+
+  if site != :observatory {
+    is_near(tree, tree.parent(site))
+    counts_one_more(
+      tree.depths,
+      Int(tree.parent(site)),
+      tree.hops(tree.parent(site)),
+      tree.hops(site),
+    )
+  }
+}
+
+proof fn counts_one_more(depths: [Size], at: Int, low: Size, high: Size) {
+  require 0 <= at < depths.size and depths[at] == low and low < high
+  claim depths.count(depth => depth < low) < depths.count(depth => depth < high)
 }
 
 // A move reroutes everything in the branch through its new parent, and reroutes nothing else.
