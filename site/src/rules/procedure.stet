@@ -15,9 +15,7 @@ pub fn replay(work: [Move]) -> Tree? {
   moves.make(before, last) catch _ { return none }
 }
 
-pub spec fn leads_to(work: [Move], goal: Tree) -> Bool {
-  replay(work) == goal
-}
+pub spec fn leads_to(work: [Move], goal: Tree) -> Bool { replay(work) == goal }
 
 // The moves that made a plan always lead to it, but they include the engineer's second thoughts.
 // This looks for a better way there, and only accepts one that replays.

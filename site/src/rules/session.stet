@@ -4,6 +4,7 @@ import ./moves { Move, Obstacle }
 import ./plan { Plan }
 import ./sites { Site }
 
+part timeline
 part proofs/session
 
 // No list can be this long, so Undo never forgets a change.
@@ -54,6 +55,9 @@ pub fn Session.apply(edit self, event: Event) -> ignorable Obstacle? {
     @down == old @down
   }
 
+  // This gives the claims about whole runs, which are in timeline.stet.
+  claim leads(old self, event, self)
+
   match event {
     :move(move, before) => {
       var next = copy @plan
@@ -82,14 +86,8 @@ fn Session.adopt(edit self, next: Plan) {
   claim @plan == next
   claim if next == old @plan { identical(self, old self) } else { not @can_redo() }
 
-  // One Undo brings back the former plan, and more bring back those that came before it.
-  claim every presses: Int {
-    if next != old @plan and presses > 0 {
-      @after_undos(presses) == (old self).after_undos(presses - 1)
-    }
-  } by {
-    if presses > 0 { undo_alike(@undone(), old self, presses - 1) }
-  }
+  // Undo brings back the former plan, with all that came before it.
+  claim if next != old @plan { identical(@undone().past(), (old self).past()) }
 
   if next == @plan { return }
   @history.record(@plan)
@@ -108,19 +106,6 @@ fn Session.redo(edit self) {
   @history.redo(edit @plan)
 }
 
-// The plan that this many presses of Undo would leave, or none if Undo would run out first.
-pub fn Session.after_undos(self, presses: Int) -> Plan? {
-  decreases presses
-
-  if presses <= 0 { @plan } else if @can_undo() { @undone().after_undos(presses - 1) } else { none }
-}
-
-pub fn Session.after_redos(self, presses: Int) -> Plan? {
-  decreases presses
-
-  if presses <= 0 { @plan } else if @can_redo() { @redone().after_redos(presses - 1) } else { none }
-}
-
 fn Session.undone(self) -> Session {
   var next = copy self
   next.history.undo(edit next.plan)
@@ -131,4 +116,11 @@ fn Session.redone(self) -> Session {
   var next = copy self
   next.history.redo(edit next.plan)
   next
+}
+
+// The plan and what came before it, leaving out the trial and whatever could be redone.
+fn Session.past(self) -> Session {
+  var bare = Session { ..self, down: [] }
+  bare.history.record(@plan)
+  bare.undone()
 }

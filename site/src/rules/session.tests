@@ -39,3 +39,15 @@ test "undo goes back past a thousand changes" {
   for _ in 0..1200 { session.apply(:undo) }
   expect session.plan == first
 }
+
+// Their claims would say nothing if they didn't return.
+test "the functions that are only there to be proved get through a run of every kind of event" {
+  refused = Event.move(Move { site: :rime, parent: :raven }, before: none)
+  events: List<Event> = [
+    :undo, :outside_change(Plan()), tor_to_beacon, :toggle(:rime), raven_to_cinder, :open(Plan()),
+    :redo, :undo, :undo, refused, :undo, :end_trial, :redo,
+  ]
+
+  expect run(Plan(), events).plan == session_after([tor_to_beacon]).plan
+  expect trials_make_no_difference(Session(Plan()), events)
+}

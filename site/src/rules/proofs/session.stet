@@ -1,18 +1,110 @@
-// A History keeps its lists private, so these compare two histories by what can be done with them.
+// Why a session follows its timeline. A History keeps its lists private, so these describe one by
+// what can be done with it.
 part of session
 
-// The plan and all that came before it. Recording a step leaves nothing to redo.
-fn Session.past(self) -> undo.History<Plan> {
-  var history = copy @history
-  history.record(@plan)
-  history
+spec fn follows(actual: Session, timeline: Timeline) -> Bool {
+  actual.plan == timeline.now
+    and undoes(actual.past(), timeline.earlier)
+    and redoes(actual, timeline.later)
 }
 
-// What Undo brings back doesn't depend on the trial, or on what could be redone.
-proof fn undo_alike(a: Session, b: Session, presses: Int) {
-  require identical(a.past(), b.past())
-  decreases presses
-  claim a.after_undos(presses) == b.after_undos(presses)
+spec fn undoes(actual: Session, plans: [Plan]) -> Bool {
+  decreases plans.size
 
-  if presses > 0 and a.can_undo() { undo_alike(a.undone(), b.undone(), presses - 1) }
+  last = plans.last() else return not actual.can_undo()
+  actual.can_undo()
+    and actual.previous().plan == last
+    and undoes(actual.previous(), plans[..plans.size - 1])
+}
+
+spec fn redoes(actual: Session, plans: [Plan]) -> Bool {
+  decreases plans.size
+
+  last = plans.last() else return not actual.can_redo()
+  actual.can_redo()
+    and actual.following().plan == last
+    and redoes(actual.following(), plans[..plans.size - 1])
+}
+
+// Each of these drops what's irrelevant, so that two sessions that are alike give the same one.
+fn Session.previous(self) -> Session { @undone().past() }
+
+fn Session.following(self) -> Session { Session { ..self, down: [] }.redone() }
+
+// All that the proof of a run needs to know about one event.
+spec fn leads(a: Session, event: Event, b: Session) -> Bool {
+  match event {
+    :move(move, before) => adopts(a, attempt(a.plan, move, before), b)
+    :open(next) => adopts(a, next, b)
+    :undo => identical(b, a.undone())
+    :redo => identical(b, a.redone())
+    :toggle(_) | :end_trial => identical(b, Session { ..a, down: b.down })
+    :outside_change(next) => b.plan == next and not b.can_undo() and not b.can_redo()
+  }
+}
+
+spec fn adopts(a: Session, next: Plan, b: Session) -> Bool {
+  if next == a.plan { return identical(a, b) }
+  b.plan == next and b.can_undo() and not b.can_redo() and identical(b.undone().past(), a.past())
+}
+
+// Applies the next event of a run, which began with `start` and has had the events in `done`.
+fn apply_next(edit actual: Session, event: Event, start: Plan, done: [Event]) {
+  spec timeline = timeline_of(start, done)
+  proved require follows(actual, timeline)
+  claim actual.past() returns _
+  claim follows(actual, timeline.after(event)) by { cases event }
+
+  former = copy actual
+  actual.apply(event)
+
+  // A proof can't suppose that these calls have memory enough to return, so they're really made.
+  _ = (former.past().previous(), former.following().following(), former.undone(), former.redone())
+  _ = (actual.past().previous(), actual.following().following(), actual.undone().past())
+  if event is :move(move, before) { _ = attempt(former.plan, move, before) }
+
+  proof {
+    if event.is_trial() { keeps_trial(former, actual, timeline) }
+    if event is :undo { keeps_undo(former, actual, timeline) }
+    if event is :redo { keeps_redo(former, actual, timeline) }
+    if event is :move(_, _) | :open(_) and former.plan != actual.plan {
+      keeps_change(former, actual, timeline)
+    }
+  }
+}
+
+proof fn keeps_trial(a: Session, b: Session, timeline: Timeline) {
+  require follows(a, timeline) and identical(b, Session { ..a, down: b.down })
+  claim follows(b, timeline)
+
+  prove identical(a.past(), b.past())
+  prove identical(a.following(), b.following())
+}
+
+proof fn keeps_change(a: Session, b: Session, timeline: Timeline) {
+  require follows(a, timeline) and b.plan != a.plan
+  require b.can_undo() and not b.can_redo() and identical(b.undone().past(), a.past())
+  claim follows(b, timeline.changed_to(b.plan))
+
+  prove identical(b.past().previous(), a.past())
+}
+
+proof fn keeps_undo(a: Session, b: Session, timeline: Timeline) {
+  require follows(a, timeline) and identical(b, a.undone())
+  claim follows(b, timeline.back())
+
+  if not a.can_undo() { return }
+  prove identical(a.past().previous(), b.past())
+  prove identical(b.following(), Session { ..a, down: [] })
+  prove identical(b.following().following(), a.following())
+}
+
+proof fn keeps_redo(a: Session, b: Session, timeline: Timeline) {
+  require follows(a, timeline) and identical(b, a.redone())
+  claim follows(b, timeline.forward())
+
+  if not a.can_redo() { return }
+  prove identical(b.past().previous(), a.past())
+  prove identical(a.following(), Session { ..b, down: [] })
+  prove identical(a.following().following(), b.following())
 }
