@@ -3,17 +3,24 @@ import widgets/dialog
 import widgets/shortcuts
 import widgets/toasts
 import widgets/tooltips
+import ./rules/session { Session }
 import ./state/desk
 import ./views/banner { Banner }
 import ./views/flanks { Flanks }
 import ./state/hand
 import ./state/job
 import ./state/scene
+import ./state/shelf
 import ./views/bench { Bench }
 import ./views/profile { Profile }
 import ./views/drawing { Drawing }
 import ./views/help { Help }
 import ./views/outline { Outline }
+
+// No handler can go around the claims about what's saved, which are in state/desk.stet.
+claim never uses Storage.set except [desk.save, shelf.save, shelf.discard]
+claim never uses desk.save except [desk.apply_and_save]
+claim never uses Session.apply except [desk.apply_and_save, desk.catch_up]
 
 type Command = undo | redo | let_go | help
 

@@ -29,3 +29,7 @@ test "a site goes last if the one that's named isn't among its new siblings" {
   plan.move(Move { site: :tor, parent: :beacon }, before: each(Site.rime, :beacon, :tor, :t6))
   expect plan.children(:beacon) == [:s7, :t5, :tor]
 }
+
+test "any recipe reads back from the text that's stored for it" (saved: Recipe) {
+  expect json.try_decode<Recipe>(json.encode(saved)) == saved
+}

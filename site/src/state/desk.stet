@@ -10,6 +10,7 @@ live stored_plan = @stored.value.plan() else Plan()
 
 var current = Session(@stored_plan)
 
+// What's stored is always the plan that's shown.
 tested claim @stored_plan == @current.plan
 
 pub live working = @current.plan
@@ -21,12 +22,33 @@ pub live can_redo = @current.can_redo()
 
 // Returns the obstacle, if the event is a move that's refused.
 pub fn apply(event: Event) -> ignorable Obstacle? {
-  former = copy @current.plan
-  obstacle = @current.apply(event)
-  if @current.plan != former { save(@current.plan) }
+  claim apply_and_save.calls.size == 1
+  claim before apply_and_save(_, passed) { passed == event }
+
+  var next = copy @current
+  obstacle = apply_and_save(edit next, event)
+  @current = next
   obstacle
 }
 
-fn save(kept: Plan) { @stored.set(kept.recipe()) }
+fn apply_and_save(edit kept: Session, event: Event) -> Obstacle? {
+  claim result
+    == if event is :move(move, _) { moves.obstacle(old kept.plan.tree, move) } else { none }
+
+  // A refusal changes nothing: not the plan, its history, the trial or what's stored.
+  claim if result is not none { identical(kept, old kept) and save never called }
+  claim if event.is_trial() { kept.plan == old kept.plan and save never called }
+
+  // Whenever the plan changes, the new one is saved, and nothing else ever is.
+  claim save.calls.size == if kept.plan == old kept.plan { 0 } else { 1 }
+  claim if kept.plan != old kept.plan { save(kept.plan) called }
+
+  former = copy kept.plan
+  obstacle = kept.apply(event)
+  if kept.plan != former { save(kept.plan) }
+  obstacle
+}
+
+fn save(changed: Plan) { @stored.set(changed.recipe()) }
 
 fn catch_up() { @current.apply(:outside_change(@stored_plan)) }

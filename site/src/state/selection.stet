@@ -28,6 +28,9 @@ pub fn refuse(reason: Str) { toasts.show(reason, kind: :error, duration: 10s) }
 
 // Every way of moving a branch ends here.
 pub fn try_move(move: Move, before: Site? = none) {
+  claim desk.apply.calls.size == 1
+  claim before desk.apply(event) { event == :move(move, before: before) }
+
   select(move.site)
   if desk.apply(:move(move, before: before)) is some(obstacle) {
     sight(move)

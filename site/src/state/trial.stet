@@ -6,8 +6,14 @@ import ./job
 pub live down = desk.down
 
 pub fn toggle(site: Site) {
+  claim before desk.apply(event) { event.is_trial() }
+
   desk.apply(:toggle(site))
   job.leave_step()
 }
 
-pub fn end() { desk.apply(:end_trial) }
+pub fn end() {
+  claim before desk.apply(event) { event.is_trial() }
+
+  desk.apply(:end_trial)
+}

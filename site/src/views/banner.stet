@@ -31,6 +31,8 @@ live words = if scene.step is some(step) {
 }
 
 fn press() {
+  claim before desk.apply(event) { event.is_trial() }
+
   if scene.step is not none {
     job.leave_step()
   } else if not scene.down.is_empty() {

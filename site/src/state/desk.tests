@@ -1,0 +1,88 @@
+import test_tabs { BrowserTab, css }
+import ../views/helpers { banner, first_outline, knock_out, marker, open_page, outline, row, says }
+
+with test_tabs
+
+fn stored_text(tab: BrowserTab) -> Text? { tab.stored(:local, "kaldra.plan") }
+
+// The plan as it's shown, and as it's stored.
+fn snapshot(tab: BrowserTab) -> (Text, Text?) { (outline(tab), stored_text(tab)) }
+
+// Meets every kind of refusal, including the two that never get as far as being a move.
+fn be_refused(tab: BrowserTab) {
+  tab.drag(row(:rime), row(:horn))
+  expect says(tab, "a loop")
+  tab.drag(row(:raven), row(:mill))
+  expect says(tab, "no line of sight")
+  tab.drag(row(:horn), row(:cinder))
+  expect says(tab, "would be overloaded")
+  tab.drag(marker(:raven), marker(:s5))
+  expect says(tab, "has no receiver")
+  tab.click(row(:mill))
+  tab.press("alt+shift+left")
+  expect says(tab, "needs a way home")
+}
+
+test "refusals and trials leave the stored plan, Undo and Redo as they were" {
+  set_time_limit(120s)
+  tab = open_page()
+  tab.drag(row(:s8), row(:beacon))
+  first = snapshot(tab)
+  tab.drag(row(:tor), row(:beacon))
+  second = snapshot(tab)
+  tab.click("Undo")
+
+  knock_out(tab, :rime)
+  be_refused(tab)
+  expect snapshot(tab) == first and first.1 != second.1
+  tab.click("Redo")
+  expect snapshot(tab) == second and tab.is_disabled("Redo")
+  tab.click("Undo")
+  tab.click("End the trial")
+  expect snapshot(tab) == first and tab.is_enabled("Redo")
+  tab.click("Undo")
+  expect outline(tab) == first_outline and tab.is_disabled("Undo")
+  tab.reload()
+  expect outline(tab) == first_outline
+}
+
+test "an opened arrangement is stored, undone and redone like a move, while a trial goes on" {
+  tab = open_page()
+  tab.drag(row(:tor), row(:beacon))
+  moved = snapshot(tab)
+  knock_out(tab, :rime)
+  tab.click("Compare")
+  tab.click("Open")
+  opened = snapshot(tab)
+  expect opened.0 == first_outline and opened.1 != moved.1
+  tab.click("Undo")
+  expect snapshot(tab) == moved
+  tab.click("Redo")
+  expect snapshot(tab) == opened and banner(tab).contains("Trial without Rime Ridge")
+}
+
+test "a trial or a refusal in one tab leaves another's history alone, and a move ends it" {
+  (first, second) = (open_page(), open_page())
+  knock_out(second, :rime)
+  first.drag(row(:s8), row(:beacon))
+  first.drag(row(:tor), row(:beacon))
+  first.click("Undo")
+  expect banner(second).contains("Trial without Rime Ridge") and banner(first).starts_with("100% ")
+
+  second.click("End the trial")
+  second.drag(row(:raven), row(:mill))
+  expect says(second, "no line of sight") and first.is_enabled("Undo") and first.is_enabled("Redo")
+  second.drag(row(:raven), row(:cinder))
+  expect first.is_disabled("Undo") and first.is_disabled("Redo")
+}
+
+test "a trial or a refusal doesn't even replace a stored plan that's being ignored" {
+  tab = open_page()
+  tab.drag(row(:tor), row(:beacon))
+  damaged = each(`{"work":[],"order":[]}`, "not a plan")
+  tab.store(:local, "kaldra.plan", damaged)
+  tab.reload()
+  knock_out(tab, :rime)
+  tab.drag(row(:raven), row(:mill))
+  expect outline(tab) == first_outline and stored_text(tab) == damaged
+}
