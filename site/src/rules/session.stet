@@ -56,7 +56,10 @@ pub fn Session.apply(edit self, event: Event) -> ignorable Obstacle? {
   }
 
   // This gives the claims about whole runs, which are in timeline.stet.
-  claim leads(old self, event, self)
+  claim leads(old self, event, self) by {
+    // This makes the proof quicker.
+    cases event
+  }
 
   match event {
     :move(move, before) => {
@@ -95,6 +98,7 @@ fn Session.adopt(edit self, next: Plan) {
 }
 
 fn Session.undo(edit self) {
+  // Redo would bring back all that there was, and with nothing to undo, nothing changes.
   claim identical(if old @can_undo() { @redone() } else { self }, old self)
 
   @history.undo(edit @plan)

@@ -15,6 +15,8 @@ pub fn run(start: Plan, events: [Event]) -> Session {
   var actual = Session(start)
   for done, event in events {
     invariant actual.past() returns _
+
+    // Undo and Redo could reach just the timeline's plans, in its order.
     invariant follows(actual, timeline_of(start, events[..done]))
 
     apply_next(edit actual, event, start, events[..done])

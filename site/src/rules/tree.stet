@@ -69,20 +69,7 @@ proof fn is_near(tree: Tree, site: Site) {
   decreases tree.hops(site)
   claim tree.hops(site) <= tree.depths.count(depth => depth < tree.hops(site))
 
-  if site != :observatory {
-    is_near(tree, tree.parent(site))
-    counts_one_more(
-      tree.depths,
-      Int(tree.parent(site)),
-      tree.hops(tree.parent(site)),
-      tree.hops(site),
-    )
-  }
-}
-
-proof fn counts_one_more(depths: [Size], at: Int, low: Size, high: Size) {
-  require 0 <= at < depths.size and depths[at] == low and low < high
-  claim depths.count(depth => depth < low) < depths.count(depth => depth < high)
+  if site != :observatory { is_near(tree, tree.parent(site)) }
 }
 
 // A move reroutes everything in the branch through its new parent, and reroutes nothing else.

@@ -47,9 +47,6 @@ proof fn placed_under(tree: Tree, hub: Site, listed: [Site], added: Site, before
 
   place = listed.find_where(site => site == before) else listed.size
   (ahead, behind) = (under(tree, hub, listed[..place]), under(tree, hub, listed[place..]))
-  prove under(tree, hub, listed) == ahead + behind
-  prove under(tree, hub, placed(listed, added, before))
-    == ahead + under(tree, hub, [added]) + behind
   if is_child(tree, hub, added) { goes_between(ahead, behind, added, before) }
 }
 

@@ -53,7 +53,7 @@ fn apply_next(edit actual: Session, event: Event, start: Plan, done: [Event]) {
   spec timeline = timeline_of(start, done)
   proved require follows(actual, timeline)
   claim actual.past() returns _
-  claim follows(actual, timeline.after(event)) by { cases event }
+  claim follows(actual, timeline.after(event))
 
   former = copy actual
   actual.apply(event)
@@ -76,17 +76,12 @@ fn apply_next(edit actual: Session, event: Event, start: Plan, done: [Event]) {
 proof fn keeps_trial(a: Session, b: Session, timeline: Timeline) {
   require follows(a, timeline) and identical(b, Session { ..a, down: b.down })
   claim follows(b, timeline)
-
-  prove identical(a.past(), b.past())
-  prove identical(a.following(), b.following())
 }
 
 proof fn keeps_change(a: Session, b: Session, timeline: Timeline) {
   require follows(a, timeline) and b.plan != a.plan
   require b.can_undo() and not b.can_redo() and identical(b.undone().past(), a.past())
   claim follows(b, timeline.changed_to(b.plan))
-
-  prove identical(b.past().previous(), a.past())
 }
 
 proof fn keeps_undo(a: Session, b: Session, timeline: Timeline) {
