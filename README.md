@@ -2,10 +2,10 @@
 
 A page for planning the radio network on Mount Kaldra, an invented volcano. Twenty instruments reach the observatory through eight repeaters, and as it's built, a dozen of them hang on one icy ridge. Rearrange the tree, and see which flanks go unwatched when a site fails.
 
-    stet run --watch    # serves the page, and prints its address
-    stet test           # page tests need Chromium
+    stet run --watch       # serves the page, and prints its address
+    stet test --scripts    # needs Chromium, and Python for test/print.py
     stet prove
-    stet release        # writes the site to site/dist
+    stet release           # writes the site to site/dist
 
 It has no server. It's written in Stet, whose pages are experimental, and it has only been tried in Chromium.
 
@@ -21,12 +21,13 @@ It has no server. It's written in Stet, whose pages are experimental, and it has
 
 - A move is allowed exactly when it makes no loop, has line of sight and overloads no link on the way home. A refusal names the obstacle and changes nothing.
 - Trial failures never alter the plan. They aren't saved or undone, and they make no difference to which moves are allowed, to the ranking or to the procedure.
-- Undo restores a whole branch in its former order.
+- Undo restores a whole branch in its former order, however many changes ago it moved.
 - The crew's sheet shows the plan alone, whether it's printed by the Procedure tab's button or by the browser. A trial goes on afterward. Any other tab prints the drawing as it is on the screen.
 
 The brief left the rest to be invented.
 
 - Instruments are leaves, so only a repeater or the observatory can be a parent.
+- A branch that's dropped between two rows lands there. Otherwise it goes last among its new siblings.
 - A path has line of sight if no ground rises above the straight beam between its masts. The earth's curve and the Fresnel zone are left out, so don't plan a real network with this.
 - A link of up to 8.0 km carries 160 kbit/s, one of up to 12.0 km carries 128, and a longer one 64. It may be filled exactly.
 - A seismometer sends 16 kbit/s and gives 8% of the coverage, a tiltmeter 4 kbit/s and 4%, and a gas sensor 8 kbit/s and 2%.
@@ -36,26 +37,48 @@ The brief left the rest to be invented.
 
 ## What's proved
 
-These are claims in site/src/rules, and are about calls that return.
+These are about calls that return. The claims are in site/src/rules, apart from the last group.
+
+**Moves**
 
 - No plan has a loop, a blocked link or an overloaded link, and its order lists every site once.
-- A move succeeds exactly when it makes no loop, has line of sight and leaves every link on its way home within its limit. It changes that site's parent and no other's, and the other sites keep their order.
-- A refused move leaves the plan as it was. The obstacle that's found is really there, and an overload's figures are right.
+- A move succeeds exactly when it makes no loop, has line of sight and leaves every link on its way home within its limit, whatever is knocked out. It changes that site's parent and no other's.
+- The moved branch lands just ahead of the sibling that's named, or else last. Apart from that, every hub keeps the same children in the same order.
+- A refused move changes nothing: not the plan, the trial, or what Undo and Redo would do. The obstacle that it gives is really there, and an overload's figures are right.
+
+**Undo and trials,** after any run of moves, refusals, trials, undos, redos, opened arrangements and changes by another tab (timeline.stet)
+
+- Undo brings back the whole plan from before the latest change that's still in effect, with every site's parent and order. Redo brings back the plan that was last undone, until there's a new change. Each is offered exactly when it has a plan to bring back, and another tab's change leaves neither with any.
+- Leaving the trials out of the run gives the same plan and the same history. Nothing but a trial changes which sites are knocked out.
+
+**The procedure and coverage**
+
 - Each step of a plan's procedure is an allowed move, and the last one leaves exactly the plan's routes.
+- A step's Offline line has the codes of exactly the site whose antenna is turned and those that send through it, once the earlier steps are done. No two sites share a code, and the step reroutes no site that it doesn't list.
 - A site is silent exactly when it, or a site on its way home, is down. A flank is unwatched exactly when all its instruments are silent.
 - The ranking has every repeater once, with the costliest first. A suggested move is allowed.
-- The record that's saved for a plan rebuilds that same plan.
+
+**What's stored.** The first two are in state/ and app.stet, and assume that a page runs as Stet's experimental model says.
+
+- The working plan is saved exactly when this tab changes it, so never by a refused move or a trial. What's saved is the new plan. Nothing else saves, apart from saving or deleting an arrangement.
+- Trying a move asks for that move and nothing more. Knocking a site out, bringing it back and ending a trial ask only for a change to the trial.
+- The record that's made of a plan rebuilds that same plan.
 
 ## What's only tested
 
-- What those claims build on: the terrain, line of sight, links' limits, following a route and adding up its load, which flank a site is on, and the coverage figures. Moves are also compared with a slow model that checks the whole network.
-- Undo, that trials leave the plan alone, and saving in the browser.
+- What those claims build on: the terrain, line of sight, links' limits, following a route and adding up its load, which flank a site is on, and the coverage figures. Moves, and the download's Offline lines, are also compared with slow models.
+- That each gesture and button asks for the right thing, such as the sibling to land ahead of, and that the page keeps and draws the answer. That includes which sites a trial knocks out.
+- The two refusals that come before there's a move to try: a drop on an instrument, and one outside the observatory.
+- The browser's storage: writing a plan's record there, reading it back, and hearing of another tab's change. After every event in a page test, the stored plan is compared with the one that's shown. A released page doesn't check that.
 - That a suggested move helps, and that a procedure has no needless steps.
-- All that the page draws and says, including the refusals' words and the antennas' aims, and every gesture. The tests read these back in Chromium.
+- All that the page draws and says, including the outline's order, the refusals' words and the antennas' aims. The tests read these back in Chromium.
+- That the crew's sheet shows the plan alone. test/print.py also prints it to PDF with and without a trial, and expects the same pages.
+
+One rule is checked as the page runs. A procedure that's been shortened, or read from storage, is replayed before it's used. The search for a shorter one isn't proved.
 
 ## The code
 
-In site/src, rules/ has the rules, with no vars or views. art/ lays the terrain out as pen strokes, state/ has the page's vars, and views/ draws them.
+In site/src, rules/ has the rules, with no vars or views. Its session.stet holds the plan, its history and the trial, and its proofs/ has the longer lemmas. art/ lays the terrain out as pen strokes, state/ has the page's vars, and views/ draws them.
 
 Of Stet's parts it uses the look, tree_view, data_table, zoomable, undo, icons, tabs, dialog, toasts, tooltips and shortcuts. It leaves out these:
 
