@@ -55,10 +55,19 @@ pub fn Session.apply(edit self, event: Event) -> ignorable Obstacle? {
     @down == old @down
   }
 
-  // This gives the claims about whole runs, which are in timeline.stet.
-  claim leads(old self, event, self) by {
-    // This makes the proof quicker.
-    cases event
+  // These give the claims about whole runs, which are in timeline.stet.
+  claim if event is :move(move, before) { @plan == attempt(old @plan, move, before) }
+  claim if event is :open(next) { @plan == next }
+  claim if event is :undo { identical(self, (old self).undone()) }
+  claim if event is :redo { identical(self, (old self).redone()) }
+  claim if event is :outside_change(next) { @plan == next and not @can_undo() and not @can_redo() }
+
+  // After a change there's nothing to redo, and Undo brings back the former plan, with all that
+  // came before it. Ending up with the same plan isn't a change.
+  spec is_edit = event is :move(_, _) | :open(_)
+  claim if is_edit and @plan == old @plan { identical(self, old self) }
+  claim if is_edit and @plan != old @plan {
+    @can_undo() and not @can_redo() and identical(@undone().past(), (old self).past())
   }
 
   match event {
@@ -86,12 +95,6 @@ pub fn Session.apply(edit self, event: Event) -> ignorable Obstacle? {
 
 // Makes `next` the plan, as one step to undo.
 fn Session.adopt(edit self, next: Plan) {
-  claim @plan == next
-  claim if next == old @plan { identical(self, old self) } else { not @can_redo() }
-
-  // Undo brings back the former plan, with all that came before it.
-  claim if next != old @plan { identical(@undone().past(), (old self).past()) }
-
   if next == @plan { return }
   @history.record(@plan)
   @plan = next

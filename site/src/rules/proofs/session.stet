@@ -31,23 +31,6 @@ fn Session.previous(self) -> Session { @undone().past() }
 
 fn Session.following(self) -> Session { Session { ..self, down: [] }.redone() }
 
-// All that the proof of a run needs to know about one event.
-spec fn leads(a: Session, event: Event, b: Session) -> Bool {
-  match event {
-    :move(move, before) => adopts(a, attempt(a.plan, move, before), b)
-    :open(next) => adopts(a, next, b)
-    :undo => identical(b, a.undone())
-    :redo => identical(b, a.redone())
-    :toggle(_) | :end_trial => identical(b, Session { ..a, down: b.down })
-    :outside_change(next) => b.plan == next and not b.can_undo() and not b.can_redo()
-  }
-}
-
-spec fn adopts(a: Session, next: Plan, b: Session) -> Bool {
-  if next == a.plan { return identical(a, b) }
-  b.plan == next and b.can_undo() and not b.can_redo() and identical(b.undone().past(), a.past())
-}
-
 // Applies the next event of a run, which began with `start` and has had the events in `done`.
 fn apply_next(edit actual: Session, event: Event, start: Plan, done: [Event]) {
   spec timeline = timeline_of(start, done)
