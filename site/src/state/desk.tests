@@ -86,3 +86,19 @@ test "a trial or a refusal doesn't even replace a stored plan that's being ignor
   tab.drag(row(:raven), row(:mill))
   expect outline(tab) == first_outline and stored_text(tab) == damaged
 }
+
+test "a stored plan that's damaged while the page is open costs neither the plan nor its history" {
+  tab = open_page()
+  tab.drag(row(:tor), row(:beacon))
+  (planned, text) = snapshot(tab)
+  blocked = (text else "").replace(`"parent":"beacon"`, `"parent":"goat"`)
+  damaged = each(blocked, `{"work":[],"order":[]}`, "not a plan")
+  tab.store(:local, "kaldra.plan", damaged)
+  expect outline(tab) == planned and tab.is_enabled("Undo")
+
+  // Her next change is saved as usual, and the text that it replaces is set aside.
+  tab.drag(row(:s8), row(:beacon))
+  tab.reload()
+  expect outline(tab).ends_with("..R2 ...T6 ...G1 ..S8")
+  expect tab.stored(:local, "kaldra.plan.unread") == damaged
+}
