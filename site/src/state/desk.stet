@@ -11,7 +11,7 @@ live stored_plan = @stored.value.plan() else Plan()
 var current = Session(@stored_plan)
 
 // What's stored is always the plan that's shown.
-tested claim @stored_plan == @current.plan
+tested claim @stored.value == @current.plan.recipe()
 
 pub live working = @current.plan
 pub live tree = @working.tree
