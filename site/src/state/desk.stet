@@ -1,12 +1,19 @@
 // The session, whose plan is kept in the browser. Only this file can change either.
+import json
 import storage
 import ../rules/moves { Obstacle }
-import ../rules/plan { Plan }
+import ../rules/plan { Plan, Recipe }
 import ../rules/procedure
 import ../rules/session { Event, Session }
 
-live stored = storage.slot("kaldra.plan", Plan().recipe(), on.outside_change: catch_up())
-live stored_plan = @stored.value.plan() else Plan()
+live stored = storage.slot(
+  "kaldra.plan",
+  Plan().recipe(),
+  from_text: read_recipe,
+  on.outside_change: catch_up(),
+)
+
+live stored_plan = @stored.value.plan() else panic("only a sound recipe is read or saved")
 
 var current = Session(@stored_plan)
 
@@ -47,6 +54,12 @@ fn apply_and_save(edit kept: Session, event: Event) -> Obstacle? {
   obstacle = kept.apply(event)
   if kept.plan != former { save(kept.plan) }
   obstacle
+}
+
+// A recipe that breaks a rule counts as unreadable, so the slot ignores it and later sets it aside.
+fn read_recipe(text: Str) -> Recipe? {
+  recipe = try json.try_decode<Recipe>(text)
+  if recipe.plan() is none { none } else { recipe }
 }
 
 fn save(changed: Plan) { @stored.set(changed.recipe()) }
