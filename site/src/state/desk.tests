@@ -1,5 +1,7 @@
 import test_tabs { BrowserTab, css }
-import ../views/helpers { banner, first_outline, knock_out, marker, open_page, outline, row, says }
+import ../views/helpers {
+  banner, first_outline, knock_out, marker, open_page, outline, row, says, sleep_through,
+}
 
 with test_tabs
 
@@ -101,4 +103,32 @@ test "a stored plan that's damaged while the page is open costs neither the plan
   tab.reload()
   expect outline(tab).ends_with("..R2 ...T6 ...G1 ..S8")
   expect tab.stored(:local, "kaldra.plan.unread") == damaged
+}
+
+test "a tab that slept through another's move doesn't erase it, by a move or by Undo" {
+  tab = open_page()
+  tab.drag(row(:s8), row(:beacon))
+  tab.drag(row(:tor), row(:beacon))
+  theirs = stored_text(tab)
+  tab.click("Undo")
+  sleep_through(tab, "kaldra.plan", theirs)
+
+  is_move = each(true, false)
+  if is_move { tab.drag(row(:raven), row(:cinder)) } else { tab.click("Undo") }
+  tab.reload()
+  expect outline(tab).ends_with("..S8 ..R2 ...T6 ...G1")
+  expect outline(tab).contains("....G3 ....R4") == is_move
+}
+
+test "moves that couldn't be stored are kept, and are stored with the next one that can be" {
+  tab = open_page()
+  tab.drag(row(:s8), row(:beacon))
+  tab.set_storage_full(true)
+  tab.drag(row(:tor), row(:beacon))
+  tab.drag(row(:g5), row(:beacon))
+  expect tab.has_text(css("[role=alert]"), "couldn't be saved")
+  tab.set_storage_full(false)
+  tab.drag(row(:g6), row(:beacon))
+  tab.reload()
+  expect outline(tab).ends_with("..S8 ..R2 ...T6 ...G1 ..G5 ..G6")
 }

@@ -1,5 +1,5 @@
 import test_tabs { BrowserTab, css }
-import ./helpers { first_outline, knock_out, open_page, outline, row }
+import ./helpers { first_outline, knock_out, open_page, outline, row, sleep_through }
 
 with test_tabs
 
@@ -79,4 +79,20 @@ test "a blank or reserved name saves nothing" {
   tab.click("Compare")
   for name in ["  ", "as built", "Working plan"] { save_as(tab, name) }
   expect lines(tab).size == 2 and tab.is_visible("That name is taken. Choose another.")
+}
+
+test "she's asked before an arrangement that this tab isn't showing is replaced" {
+  tab = open_with_east_route()
+  renamed = (tab.stored(:local, "kaldra.shelf") else "").replace("East route", "Theirs")
+  is_damaged = each(false, true)
+  theirs = if is_damaged {
+    renamed.replace(`"parent":"cinder"`, `"parent":"mill"`)
+  } else {
+    renamed
+  }
+
+  sleep_through(tab, "kaldra.shelf", theirs)
+  tab.click("Undo")
+  save_as(tab, "Theirs")
+  expect tab.stored(:local, "kaldra.shelf") == theirs and tab.is_visible("Replace")
 }
