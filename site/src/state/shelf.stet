@@ -26,6 +26,9 @@ pub live rival = @arrangements.first_where(it => it.name == @rival_name) else @a
 
 pub fn is_saved(name: Str) -> Bool { @saved.any(it => it.name == name) }
 
+// Whether saving under this name would replace anything, even an entry that's being ignored.
+pub fn is_taken(name: Str) -> Bool { @stored.value.entries.any(entry => entry.name == name) }
+
 pub fn is_reserved(name: Str) -> Bool {
   name.equals_no_case_ascii(working_name) or name.equals_no_case_ascii(as_built_name)
 }

@@ -96,3 +96,19 @@ test "she's asked before an arrangement that this tab isn't showing is replaced"
   save_as(tab, "Theirs")
   expect tab.stored(:local, "kaldra.shelf") == theirs and tab.is_visible("Replace")
 }
+
+test "a tab that wakes shows what a new one would, whichever saves it missed" {
+  set_time_limit(120s)
+  tab = open_with_east_route()
+  saves = tab.stored_keys(:local).map(key => (key, tab.stored(:local, key)))
+  tab.drag(row(:tor), row(:beacon))
+  save_as(tab, "West route")
+  expect saves.size >= 2
+  for (key, text) in saves {
+    sleep_through(tab, key, text)
+    fresh = open_page()
+    fresh.click("Compare")
+    expect (outline(tab), lines(tab)) == (outline(fresh), lines(fresh))
+    fresh.close()
+  }
+}
