@@ -28,7 +28,8 @@ claim before shelf.discard(_) { dialog.confirm returned true }
 
 type Command = undo | redo | let_go | help
 
-const commands = [
+// As a const, this would stall the proofs above on the `where` of its keys.
+live commands = [
   shortcuts.Command { id: Command.undo, label: "Undo", keys: "mod+z" },
   shortcuts.Command { id: Command.redo, label: "Redo", keys: "mod+shift+z" },
   shortcuts.Command { id: Command.let_go, label: "Abandon a drag", keys: "escape" },
@@ -52,7 +53,7 @@ view Page() {
 
   <div
     class="manual"
-    on.keydown={if @listener.press(event, commands) is some(command) { run(command) }}
+    on.keydown={if @listener.press(event, @commands) is some(command) { run(command) }}
   >
     <Masthead/>
     <main>
@@ -68,7 +69,7 @@ view Page() {
       <Bench/>
     </main>
     if @shows_help {
-      <Help on.close={@shows_help = false}><shortcuts.Sheet commands={commands}/></Help>
+      <Help on.close={@shows_help = false}><shortcuts.Sheet commands={@commands}/></Help>
     }
     <dialog.ConfirmDialog/>
     <toasts.ToastList/>

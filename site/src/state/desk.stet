@@ -65,3 +65,11 @@ fn read_recipe(text: Str) -> Recipe? {
 fn save(changed: Plan) { @stored.set(changed.recipe()) }
 
 fn catch_up() { @current.apply(:outside_change(@stored_plan)) }
+
+// A tab that was frozen may not have heard of another's save.
+task read_on_waking {
+  loop {
+    await Window.wait_for(["visibilitychange"])
+    @stored.read_again()
+  }
+}

@@ -114,7 +114,7 @@ test "a tab that slept through another's move doesn't erase it, by a move or by 
   sleep_through(tab, "kaldra.plan", theirs)
 
   is_move = each(true, false)
-  if is_move { tab.drag(row(:raven), row(:cinder)) } else { tab.click("Undo") }
+  if is_move { tab.drag(row(:raven), row(:cinder)) } else { tab.press("ctrl+z") }
   tab.reload()
   expect outline(tab).ends_with("..S8 ..R2 ...T6 ...G1")
   expect outline(tab).contains("....G3 ....R4") == is_move
@@ -127,6 +127,9 @@ test "moves that couldn't be stored are kept, and are stored with the next one t
   tab.drag(row(:tor), row(:beacon))
   tab.drag(row(:g5), row(:beacon))
   expect tab.has_text(css("[role=alert]"), "couldn't be saved")
+  tab.hide()
+  tab.show()
+  expect tab.is_enabled("Undo")
   tab.set_storage_full(false)
   tab.drag(row(:g6), row(:beacon))
   tab.reload()

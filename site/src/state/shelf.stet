@@ -47,3 +47,11 @@ pub fn save(name: Str) {
 pub fn discard(name: Str) {
   @stored.change(it => it.entries.retain(entry => entry.name != name))
 }
+
+// A tab that was frozen may not have heard of another's save.
+task read_on_waking {
+  loop {
+    await Window.wait_for(["visibilitychange"])
+    @stored.read_again()
+  }
+}

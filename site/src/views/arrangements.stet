@@ -79,13 +79,14 @@ view SaveForm() {
     skip if running
 
     if not @can_save { return }
-    if shelf.is_saved(@name) {
-      if not await dialog.confirm("Replace “{@name}” with the working plan?", accept: "Replace") {
+    chosen = copy @name
+    if shelf.is_taken(chosen) {
+      if not await dialog.confirm("Replace “{chosen}” with the working plan?", accept: "Replace") {
         return
       }
     }
 
-    shelf.save(@name)
+    shelf.save(chosen)
     @typed = ""
   }
 
