@@ -121,3 +121,27 @@ test "a trial can still be printed from another tab, which has no steps for the 
   tab.set_printing(true)
   expect banner(tab).contains("Trial without Rime Ridge") and tab.count(css(".steps")) == 0
 }
+
+fn hidden_markers(tab: BrowserTab) -> Int {
+  frame = tab.bounding_box(css(".drawing .frame"))
+  tab.bounding_boxes(css(".marker")).count(box => not box.overlaps(frame))
+}
+
+test "the sheet has the whole volcano even if she has zoomed in, and the zoom then comes back" {
+  tab = open_two_steps()
+  tab.click("Zoom in")
+  test_tabs.wait(1s)
+  tab.set_printing(true)
+  expect hidden_markers(tab) == 0
+  tab.set_printing(false)
+  test_tabs.wait(1s)
+  expect hidden_markers(tab) > 0
+}
+
+test "the step that's on the drawing isn't picked out on the sheet" {
+  tab = open_two_steps()
+  tab.click("Show step 2")
+  expect tab.count(css(".steps .shown")) == 1
+  tab.set_printing(true)
+  expect tab.count(css(".steps .shown")) == 0
+}
