@@ -1,5 +1,5 @@
 #!/usr/bin/env python3
-"""Prints the crew's sheet from the built site, during a trial.
+"""Prints the crew's sheet from the built site, during a trial and after each control is pressed.
 
 A page test only sees a page that has settled. This sees what the browser would put on paper.
 """
@@ -7,6 +7,9 @@ import base64, functools, http.server, json, os, re, shutil, subprocess, tempfil
 
 BANNER = "document.querySelector('.banner').textContent"
 MARKS = "document.querySelectorAll('#drawing :is(.cross, .silent, .watch-unwatched)').length"
+
+# All that can be pressed on the sheet's own parts of the screen.
+CONTROLS = "document.querySelectorAll('.plates button, .steps button')"
 
 
 class QuietHandler(http.server.SimpleHTTPRequestHandler):
@@ -53,7 +56,8 @@ class Tab:
 
     def pdf(self):
         """The printed pages, without their dates and the ids of their elements."""
-        return re.sub(rb"D:\d+|node\d+", b"", base64.b64decode(self.call("Page.printToPDF")["data"]))
+        printed = self.call("Page.printToPDF", printBackground=True)
+        return re.sub(rb"D:\d+|node\d+", b"", base64.b64decode(printed["data"]))
 
 
 def check(tab):
@@ -73,6 +77,10 @@ def check(tab):
     banner, marks = tab.wait_for("window.printed")
     assert "Every instrument reports." in banner and marks == 0, (banner, marks)
     tab.wait_for(trial_shows)
+
+    for i, name in enumerate(tab.wait_for(f"[...{CONTROLS}].map(it => it.ariaLabel ?? it.textContent)")):
+        tab.wait_for(f"{CONTROLS}[{i}].click(), true")
+        assert tab.pdf() == plain, f"pressing {name!r} changes the sheet"
 
 
 def main():
