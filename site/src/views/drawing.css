@@ -39,6 +39,13 @@ svg { display: block; width: 100%; user-select: none; }
   .plate, .marker text { scale: 1.3; }
 }
 
+/* The crew's sheet has the whole volcano, however far she has zoomed in. */
+.whole :global(.zoomable-picture) {
+  scale: 1 !important;
+  translate: 0 0 !important;
+  transition: none !important;
+}
+
 @media print {
   .frame { max-width: 14cm; }
 }

@@ -6,6 +6,7 @@ import ../rules/moves { Move }
 import ../rules/sites { Hub, Kind, Site }
 import ../state/hand
 import ../state/job
+import ../state/printer
 import ../state/shelf
 import ../state/scene
 import ../state/selection
@@ -16,7 +17,7 @@ fn sheet_point(event: PointerEvent) -> Point {
 }
 
 pub view Drawing() {
-  <figure class="drawing">
+  <figure class="drawing" class.whole={printer.has_sheet}>
     <figcaption>
       <b>"Fig. 1 "</b>
       "Mount Kaldra from the south. "

@@ -6,6 +6,7 @@ import ../rules/procedure { Step }
 import ../state/desk
 import ../state/job
 import ../state/printer
+import ../state/scene
 
 fn download() {
   Files.download(File([instructions.document(desk.steps)], "kaldra-procedure.txt"))
@@ -32,7 +33,7 @@ pub view FieldSheet() {
 }
 
 view StepItem(step: Step) {
-  live is_shown = job.shown_step == step
+  live is_shown = scene.step == step
 
   <li class.shown={@is_shown}>
     <span class="numeral">"{step.number}"</span>
