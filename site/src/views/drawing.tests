@@ -1,5 +1,5 @@
 import test_tabs { BrowserTab, css }
-import ./helpers { first_outline, marker, open_page, outline, row, says }
+import ./helpers { first_outline, knock_out, marker, open_page, outline, row, says }
 
 with test_tabs
 
@@ -95,6 +95,24 @@ test "a click beside the selected marker isn't taken for a drag onto its neighbo
   tab.click(marker(:g6))
   (near, far) = (markers.head(:g6), markers.head(:s1))
   tab.point_at(css("#drawing"), near.x + 0.6 * (far.x - near.x), near.y + 0.6 * (far.y - near.y))
+  tab.pointer_down()
+  tab.pointer_up()
+  expect tab.count(css(".toast")) == 0
+}
+
+test "letting go over the outline doesn't reach a hub that zooming has put out of sight" {
+  tab = open_page()
+  tab.click("Zoom in")
+  test_tabs.wait(1s)
+  pull(tab, :g5, :beacon)
+  tab.pointer_up()
+  expect is_joined(tab, :g5, :mill) and tab.is_disabled("Undo")
+}
+
+test "a click on a knocked-out site's cross isn't taken for a drag onto its neighbor" {
+  tab = open_page()
+  knock_out(tab, :g2)
+  tab.point_at(css("#drawing"), markers.head(:g2).x - 10.0, markers.head(:g2).y + 37.0)
   tab.pointer_down()
   tab.pointer_up()
   expect tab.count(css(".toast")) == 0
