@@ -117,3 +117,39 @@ test "a click on a knocked-out site's cross isn't taken for a drag onto its neig
   tab.pointer_up()
   expect tab.count(css(".toast")) == 0
 }
+
+test "a drag finds exactly the hubs that are in view, wherever the drawing has been panned" {
+  set_time_limit(120s)
+  tab = open_page()
+  for key in each("0", "+", "+ left", "+ right up").words() {
+    tab.press_in("Drawing of the volcano", key)
+    test_tabs.wait(1s)
+  }
+
+  frame = tab.bounding_box(css(".drawing .frame"))
+  pull(tab, :g4, :s6)
+  for hub in sites.hubs.filter(hub => hub != :goat) {
+    point_to(tab, hub)
+    plate = tab.bounding_box(css("[data-marker={hub.name}] .plate"))
+    (x, y) = (plate.x + plate.width / 2.0, plate.y + plate.height / 2.0)
+    is_in_view = 0.0 < x - frame.x < frame.width and 0.0 < y - frame.y < frame.height
+    expect tab.has_text(css(".profile"), "to {hub.title()}") == is_in_view
+  }
+}
+
+test "a click at the foot of any marker, where it comes nearest to the next, is never a drop" {
+  set_time_limit(180s)
+  tab = open_page()
+  for site in Site.all { knock_out(tab, site) }
+  sheet = tab.bounding_box(css("#drawing"))
+  scale = sheet_width / sheet.width
+  for across in [0.2, 0.8] {
+    for box in tab.bounding_boxes(css(".marker")) {
+      (x, y) = (box.x + box.width * across, box.y + box.height - 3.0)
+      tab.point_at(css("#drawing"), (x - sheet.x) * scale, (y - sheet.y) * scale)
+      tab.pointer_down()
+      tab.pointer_up()
+      expect tab.count(css(".toast")) == 0 and tab.is_disabled("Undo")
+    }
+  }
+}
