@@ -23,20 +23,20 @@ pub fn grab(site: Site, pointer: Int) {
   selection.select(site)
 }
 
-pub fn pull(pointer: Int, to: Point) {
+pub fn pull(pointer: Int, to: Point, over: Site?) {
   site = held_by(pointer) else return
   @grip = Grip { site, pointer, at: to }
-  if markers.site_at(to) is some(target) and target != site and Hub.of(target) is some(parent) {
+  if over is some(target) and target != site and Hub.of(target) is some(parent) {
     selection.sight(Move { site, parent })
   } else {
     selection.select(site)
   }
 }
 
-pub fn release(pointer: Int, at: Point) {
+pub fn release(pointer: Int, over: Site?) {
   site = held_by(pointer) else return
   cancel()
-  target = markers.site_at(at) else return
+  target = over else return
   if target == site or target == desk.tree.parent(site) { return }
   parent = Hub.of(target) else return selection.refuse(
     "{site.title()} can't send to {target.title()}. An instrument has no receiver."

@@ -20,8 +20,8 @@ svg { display: block; width: 100%; user-select: none; }
 
 .marker { cursor: grab; }
 .offer { fill: var(--clear); fill-opacity: 0.3; stroke: var(--clear); stroke-width: 3; }
-/* A ring may overlap a neighbor, and mustn't take its clicks. */
-.halo, .offer { pointer-events: none; }
+/* A ring or a cross may overlap a neighbor, and mustn't take its clicks. */
+.halo, .offer, .cross { pointer-events: none; }
 .halo { fill: var(--cover); opacity: 0.75; }
 .mast { fill: none; stroke: var(--ink); stroke-width: 1.5; stroke-linejoin: round; }
 .hut { fill: var(--sheet); }

@@ -1,4 +1,5 @@
 // Figure 1: the volcano, with the network's sites and radio paths on it.
+import browser
 import extra/zoomable { Zoomable }
 import ../art/markers
 import ../art/projection { Point, sheet_height, sheet_width }
@@ -16,6 +17,15 @@ fn sheet_point(event: PointerEvent) -> Point {
   Point { x: event.x * sheet_width / event.width, y: event.y * sheet_height / event.height }
 }
 
+// A drag goes on outside the frame, where a zoomed drawing has sites that can't be seen.
+fn site_under(event: PointerEvent) -> Site? {
+  if document.element_from_point(event.client_x, event.client_y)?.closest("#drawing") is none {
+    return none
+  }
+
+  markers.site_at(sheet_point(event))
+}
+
 pub view Drawing() {
   <figure class="drawing" class.whole={printer.has_sheet}>
     <figcaption>
@@ -29,8 +39,8 @@ pub view Drawing() {
         viewBox="0 0 {sheet_width} {sheet_height}"
         role="group"
         aria-label="Sites"
-        on.pointermove={hand.pull(event.id, sheet_point(event))}
-        on.pointerup={hand.release(event.id, sheet_point(event))}
+        on.pointermove={hand.pull(event.id, sheet_point(event), site_under(event))}
+        on.pointerup={hand.release(event.id, site_under(event))}
         on.pointercancel={hand.cancel()}
       >
         <Landscape/>

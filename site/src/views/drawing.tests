@@ -126,12 +126,14 @@ test "a drag finds exactly the hubs that are in view, wherever the drawing has b
     test_tabs.wait(1s)
   }
 
+  window = tab.bounding_box(css("html"))
   frame = tab.bounding_box(css(".drawing .frame"))
   pull(tab, :g4, :s6)
   for hub in sites.hubs.filter(hub => hub != :goat) {
-    point_to(tab, hub)
     plate = tab.bounding_box(css("[data-marker={hub.name}] .plate"))
     (x, y) = (plate.x + plate.width / 2.0, plate.y + plate.height / 2.0)
+    if not (0.0 < x < window.width and 0.0 < y < window.height) { continue }
+    point_to(tab, hub)
     is_in_view = 0.0 < x - frame.x < frame.width and 0.0 < y - frame.y < frame.height
     expect tab.has_text(css(".profile"), "to {hub.title()}") == is_in_view
   }
