@@ -72,3 +72,13 @@ test "a branch that's dropped between two rows lands there" {
   tab.click("Undo")
   expect outline(tab) == first_outline
 }
+
+test "a loop is named even if the row was picked up by its margin" {
+  tab = open_page()
+  tab.point_at(css(".tree-row:has([data-row=horn])"), 6.0, 14.0)
+  tab.pointer_down()
+  tab.point_at(row(:s1), 40.0, 14.0)
+  tab.point_at(row(:raven), 40.0, 14.0)
+  tab.pointer_up()
+  expect says(tab, "a loop")
+}
