@@ -82,3 +82,23 @@ test "a loop is named even if the row was picked up by its margin" {
   tab.pointer_up()
   expect says(tab, "a loop")
 }
+
+test "wherever a row is pressed, a loop is named exactly if an allowed move would be made" {
+  set_time_limit(180s)
+  tab = open_page()
+  whole_row = css(".tree-row:has([data-row=horn])")
+  width = tab.bounding_box(whole_row).width
+  for step in 0..=12 {
+    for target in [Site.raven, Site.tor] {
+      tab.point_at(whole_row, 2.0 + (width - 4.0) * F64(step) / 12.0, 14.0)
+      tab.pointer_down()
+      tab.point_at(row(:s1), 40.0, 14.0)
+      tab.point_at(row(target), 40.0, 14.0)
+      tab.pointer_up()
+    }
+
+    expect says(tab, "a loop") == tab.is_enabled("Undo")
+    tab.press("ctrl+z")
+    if says(tab, "a loop") { tab.click(css(".toast button")) }
+  }
+}
