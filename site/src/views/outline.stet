@@ -1,5 +1,5 @@
 // The plan as an outline, whose branches can be dragged to new parents.
-import page
+import browser
 import extra/tree_view
 import extra/tree_view/movable
 import extra/viewers/trees
@@ -29,11 +29,9 @@ fn drop_row(dropped: movable.Move) {
 
 fn hub_named(id: Str?) -> Hub? { Hub.of(try Site.from_name(try id)) }
 
-fn row_under(event: PointerEvent) -> Site? {
-  Site.all.first_where(site => {
-    box = page.rect(".tree-row:has([data-row={site.name}])") else return false
-    0.0 <= event.client_x - box.x < box.width and 0.0 <= event.client_y - box.y < box.height
-  })
+fn row_of(element: Element) -> Site? {
+  words = try element.closest(".tree-row")?.query_selector("[data-row]")
+  Site.from_name(try words.get_attribute("data-row"))
 }
 
 pub view Outline() {
@@ -50,11 +48,20 @@ pub view Outline() {
     on.select: selection.select(Site.from_name(value) else return),
   )
 
+  // Movable lets a row be dragged by any part but its button, and doesn't let the press bubble.
+  fn hear_presses(section: HTMLElement) {
+    section.on_pointerdown(press => {
+      pressed = document.element_from_point(press.client_x, press.client_y) else return
+      if press.button == 0 and pressed.closest("button") is none { @lifted = row_of(pressed) }
+    }, capture: true)
+  }
+
   // Movable offers no place inside the branch that's lifted, and is silent about a drop there. Such
   // a drop is tried here, so that it's refused with a reason like any other.
   fn let_go(event: PointerEvent) {
     site = @lifted.take() else return
-    row = row_under(event) else return
+    under = document.element_from_point(event.client_x, event.client_y) else return
+    row = row_of(under) else return
     if row != site and desk.tree.relies_on(row, site) {
       selection.try_move(Move { site, parent: Hub.of(row) else desk.tree.parent(row) })
     }
@@ -63,6 +70,7 @@ pub view Outline() {
   <section
     class="outline"
     aria-label="Outline"
+    on.mount={hear_presses(element)}
     on.pointerup={let_go(event)}
     on.pointerleave={@lifted = none}
     on.keyup={if event.key == "Escape" { @lifted = none }}
@@ -78,9 +86,7 @@ pub view Outline() {
       }
     >
       view text(row) {
-        if Site.from_name(row.id) is some(site) {
-          <SiteRow site={site} on.pointerdown={if event.button == 0 { @lifted = site }}/>
-        }
+        if Site.from_name(row.id) is some(site) { <SiteRow site={site}/> }
       }
       view buttons(row) {
         if Site.from_name(row.id) is some(site) { <KnockOut site={site}/> }
@@ -89,11 +95,11 @@ pub view Outline() {
   </section>
 }
 
-view SiteRow(site: Site, ...span) {
+view SiteRow(site: Site) {
   live load = moves.load(desk.tree, site)
   live limit = moves.limit(desk.tree, site)
 
-  <span class="site-row" data-row={site.name} ...>
+  <span class="site-row" data-row={site.name}>
     <Tag site={site} is_silent={@left.is_silent(site)}/>
     <span class="name" class.hub={site.is_hub()}>{site.label}</span>
     if trial.down.has(site) {

@@ -102,3 +102,12 @@ test "wherever a row is pressed, a loop is named exactly if an allowed move woul
     if says(tab, "a loop") { tab.click(css(".toast button")) }
   }
 }
+
+test "a finger's drop inside the branch that it holds is refused as a loop" {
+  tab = open_page()
+  tab.finger_down(row(:horn), 40.0, 14.0)
+  test_tabs.wait(1s)
+  tab.finger_move(row(:raven), 40.0, 14.0)
+  tab.finger_up()
+  expect says(tab, "a loop")
+}
