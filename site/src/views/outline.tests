@@ -111,3 +111,11 @@ test "a finger's drop inside the branch that it holds is refused as a loop" {
   tab.finger_up()
   expect says(tab, "a loop")
 }
+
+test "a drop among a branch's own instruments is refused in words that make sense" {
+  tab = open_page()
+  tab.drag(row(:horn), row(:s2))
+  expect says(tab, "North Horn can't go inside its own branch. That would make a loop.")
+  tab.drag(row(:observatory), row(:mill))
+  expect says(tab, "The observatory can't send to Mill Hill.")
+}
