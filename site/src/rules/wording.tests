@@ -24,3 +24,16 @@ test "an overloaded link is named by where it would point after the move" {
   )
   expect why_not(:horn, :cinder).contains("The link from North Horn to Cinder Knob would")
 }
+
+test "every refusal begins with a capital, and no sentence of it names the site twice" {
+  for site in Site.all {
+    for parent in sites.hubs {
+      words = why_not(site, parent)
+      if words == "allowed" { continue }
+      expect words[0] is 'A'..='Z'
+      for sentence in words.split_text(". ") {
+        expect sentence.lower_ascii().split_text(site.title().lower_ascii()).size <= 2
+      }
+    }
+  }
+}
