@@ -23,7 +23,10 @@ claim never uses desk.save except [desk.apply_and_save]
 claim never uses Session.apply except [desk.apply_and_save, desk.catch_up]
 
 // No arrangement is replaced or deleted without a yes.
-claim before shelf.save(name) { shelf.is_taken(name) returned false or dialog.confirm returned true }
+claim before shelf.save(name) {
+  shelf.is_taken(name) returned false or dialog.confirm returned true
+}
+
 claim before shelf.discard(_) { dialog.confirm returned true }
 
 type Command = undo | redo | let_go | help

@@ -8,6 +8,10 @@ import ./tree { Tree }
 
 // Names what stands in the way of a move.
 pub fn refusal(tree: Tree, move: Move, obstacle: Obstacle) -> Text {
+  if move.site == move.parent {
+    return "{subject(move.site)} can't go inside its own branch. That would make a loop."
+  }
+
   (site, parent) = (move.site.title(), move.parent.title())
   reason = match obstacle {
     :makes_loop => "That would make a loop, since {parent} already sends through {site}."
@@ -19,7 +23,12 @@ pub fn refusal(tree: Tree, move: Move, obstacle: Obstacle) -> Text {
     }
   }
 
-  "{site} can't send to {parent}. {reason}"
+  "{subject(move.site)} can't send to {parent}. {reason}"
+}
+
+// The site's title, at the start of a sentence.
+pub fn subject(site: Site) -> Text {
+  if site == :observatory { "The observatory" } else { site.title() }
 }
 
 fn blockage(move: Move) -> Text {

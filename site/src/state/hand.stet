@@ -3,6 +3,7 @@ import ../art/markers
 import ../art/projection { Point }
 import ../rules/moves { Move }
 import ../rules/sites { Hub, Site }
+import ../rules/wording
 import ./desk
 import ./selection
 
@@ -39,7 +40,7 @@ pub fn release(pointer: Int, over: Site?) {
   target = over else return
   if target == site or target == desk.tree.parent(site) { return }
   parent = Hub.of(target) else return selection.refuse(
-    "{site.title()} can't send to {target.title()}. An instrument has no receiver."
+    "{wording.subject(site)} can't send to {target.title()}. An instrument has no receiver."
   )
 
   selection.try_move(Move { site, parent })
