@@ -112,3 +112,12 @@ test "a tab that wakes shows what a new one would, whichever saves it missed" {
     fresh.close()
   }
 }
+
+test "spaces that can't be seen don't make a new name" {
+  tab = open_with_east_route()
+  for name in ["\u{3000}", "\u{a0}", "As  built", "Working\u{a0}plan"] { save_as(tab, name) }
+  save_as(tab, "East  route")
+  expect tab.is_visible("Replace")
+  tab.click("Replace")
+  expect lines(tab).size == 3
+}
