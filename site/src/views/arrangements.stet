@@ -1,5 +1,6 @@
 // Saving the working plan, and a table of how each arrangement would fare.
 import fields
+import unicode
 import extra/data_table { column }
 import widgets/dialog
 import ../rules/coverage { Coverage }
@@ -72,7 +73,7 @@ view Name(name: Str) {
 
 view SaveForm() {
   var typed = ""
-  live name = Text(@typed.trim())
+  live name = unicode.words(@typed).join(" ")
   live can_save = not @name.is_empty() and not shelf.is_reserved(@name)
 
   action save() {
