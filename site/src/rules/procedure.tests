@@ -60,3 +60,14 @@ test "any plan's work leads to it, and has no idle step" (tries: List<Move>) {
   expect replay(planned.work) == planned.tree
   expect steps(planned.work).all(step => step.before.parent(step.move.site) != step.move.parent)
 }
+
+// Raven Crag is turned twice here.
+const roundabout =
+  "goat>observatory mill>goat beacon>mill raven>goat cinder>horn g2>cinder tor>beacon raven>tor"
+
+test "putting siblings in another order doesn't renumber the crew's steps" {
+  saved = plan.Recipe { work: read_moves(roundabout), order: Plan().order }
+  var planned = saved.plan() else panic("its moves are allowed")
+  planned.move(Move { site: :mill, parent: :goat }, before: :g4)
+  expect planned.work == saved.work
+}
