@@ -34,6 +34,9 @@ pub fn Plan.move(edit self, move: Move, before: Site? = none) {
   claim if fails { identical(self, old self) }
   claim if succeeds { @tree == (old @tree).moved(move.site, move.parent) }
 
+  // A move that only reorders the outline leaves the crew's steps as they were.
+  claim if move.parent == (old @tree).parent(move.site) { @work == old @work }
+
   // All the other sites keep their order, inside the branch and out of it.
   claim @order.filter(site => site != move.site) == (old @order).filter(site => site != move.site)
 
