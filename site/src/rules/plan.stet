@@ -51,9 +51,10 @@ pub fn Plan.move(edit self, move: Move, before: Site? = none) {
 
   spec former = self
   next_sibling = @children(move.parent).first_where(site => site == before)
-  @tree = moves.make(@tree, move)
+  after = moves.make(@tree, move)
+  if after != @tree { @work = procedure.tidy(@work + [move], after) }
+  @tree = after
   @order = relisted(@order, move.site, next_sibling)
-  @work = procedure.tidy(@work + [move], @tree)
   proof lands(former, self, move, before, next_sibling)
 }
 

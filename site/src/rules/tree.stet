@@ -52,6 +52,7 @@ pub fn Tree.differences(self, other: Tree) -> List<Site> {
 pub fn Tree.moved(self, top: Site, parent: Hub) -> Tree {
   require not @relies_on(parent, top)
   claim never panics except ["deep recursion"]
+  claim if parent == @parent(top) { result == self }
   claim every site: Site {
     result.parent(site) == if site == top { parent } else { @parent(site) }
   }
