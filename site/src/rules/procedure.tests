@@ -71,3 +71,11 @@ test "putting siblings in another order doesn't renumber the crew's steps" {
   planned.move(Move { site: :mill, parent: :goat }, before: :g4)
   expect planned.work == saved.work
 }
+
+// Far Tor ends up where it began.
+const there_and_back = "goat>observatory raven>goat mill>rime cinder>mill t3>cinder t4>cinder "
+  + "s8>tor tor>beacon s4>cinder horn>raven s3>horn beacon>rime tor>rime"
+
+test "the crew isn't sent to turn an antenna away and back when another order would do" {
+  expect plan_after(there_and_back).work.all(move => move.site != :tor)
+}
