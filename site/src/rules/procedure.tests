@@ -79,3 +79,27 @@ const there_and_back = "goat>observatory raven>goat mill>rime cinder>mill t3>cin
 test "the crew isn't sent to turn an antenna away and back when another order would do" {
   expect plan_after(there_and_back).work.all(move => move.site != :tor)
 }
+
+// A slow model, which tries every order of turning each antenna once.
+fn can_go_straight(field: Tree, goal: Tree, edit dead_ends: Set<List<Site>>) -> Bool {
+  pending = field.differences(goal)
+  if pending.is_empty() { return true }
+  if not dead_ends.add(pending) { return false }
+  for site in pending {
+    next = moves.make(field, Move { site, parent: goal.parent(site) }) catch _ { continue }
+    if can_go_straight(next, goal, edit dead_ends) { return true }
+  }
+
+  false
+}
+
+// Few random plans are hard to order, so these start from ones that are.
+test "a plan has no detour if some order needs none" (is_roundabout: Bool, tries: List<Move>) {
+  var planned = plan_after(if is_roundabout { roundabout } else { there_and_back })
+  for move in tries {
+    planned.move(move) catch _ { continue }
+    var dead_ends = Set<List<Site>>()
+    expect planned.work.size == as_built.differences(planned.tree).size
+      or not can_go_straight(as_built, planned.tree, edit dead_ends)
+  }
+}
