@@ -19,26 +19,36 @@ pub spec fn leads_to(work: [Move], goal: Tree) -> Bool { replay(work) == goal }
 
 // The moves that made a plan always lead to it, but they include the engineer's second thoughts.
 // This looks for a better way there, and only accepts one that replays.
-pub fn tidy(work: [Move], goal: Tree) -> List<Move> {
+pub fn tidy(work: [Move], goal: Tree, attempts: Size = 8) -> List<Move> {
   proved require leads_to(work, goal)
   claim leads_to(result, goal)
 
-  direct = without_detours(goal)
-  if replay(direct) == goal { direct } else { pruned(work, goal) }
+  var stranded = List<Site>()
+  for _ in 0..attempts {
+    direct = without_detours(goal, stranded)
+    reached = replay(direct) else panic("only allowed moves are chosen")
+    if reached == goal { return direct }
+    stranded.extend(reached.differences(goal))
+  }
+
+  pruned(work, goal)
 }
 
-// Repoints each antenna just once, and stops short if full links leave no way to go on. Moves onto
-// a finished route come first, so that a site isn't put behind an antenna that's still to be
-// turned. Then small branches go before large ones, which gets sites out of a branch before that
+// Repoints each antenna just once, and stops short if full links leave no way to go on. The sites
+// that earlier attempts have most often left `stranded` come first, before their links fill up.
+// Next are moves onto a finished route, so that a site isn't put behind an antenna that's still to
+// be turned. Then small branches go before large ones, which gets sites out of a branch before that
 // goes dark.
-fn without_detours(goal: Tree) -> List<Move> {
+fn without_detours(goal: Tree, stranded: [Site]) -> List<Move> {
   var field = as_built, work = List<Move>()
   loop {
     pending = field.differences(goal)
     wanted = pending.map(site => Move { site, parent: goal.parent(site) })
     allowed = wanted.filter(move => moves.obstacle(field, move) is none)
     next = allowed.min_by(move => {
-      (pending.any(site => field.relies_on(move.parent, site)), field.branch(move.site).size)
+      urgency = stranded.count(site => site == move.site)
+      is_route_unfinished = pending.any(site => field.relies_on(move.parent, site))
+      (-urgency, is_route_unfinished, field.branch(move.site).size)
     }) else return work
 
     field = field.moved(next.site, next.parent)

@@ -46,9 +46,12 @@ test "a step takes offline whatever sends through its site at that time" {
 test "a plan still gets a procedure when the direct search gets stuck" {
   tangle = "g3>goat cinder>mill g2>cinder tor>beacon s1>tor raven>goat horn>raven rime>tor s2>rime "
     + "g6>horn tor>observatory"
-  planned = plan_after(tangle + " t5>mill t5>beacon")
-  expect replay(without_detours(planned.tree)) != planned.tree
-  expect replay(planned.work) == planned.tree and planned.work.all(move => move.site != :t5)
+  tried = tangle + " t5>mill t5>beacon"
+  planned = plan_after(tried)
+  expect replay(without_detours(planned.tree, [])) != planned.tree
+  for work in [planned.work, tidy(read_moves(tried), planned.tree, attempts: 1)] {
+    expect replay(work) == planned.tree and work.all(move => move.site != :t5)
+  }
 }
 
 test "any plan's work leads to it, and has no idle step" (tries: List<Move>) {
