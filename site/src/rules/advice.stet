@@ -11,6 +11,9 @@ fn exposure(tree: Tree) -> List<Int> { coverage.rank_repeaters(tree).map(loss =>
 // Returns none if no single move helps.
 pub fn best_move(tree: Tree) -> Move? {
   claim if result is some(move) { moves.obstacle(tree, move) is none }
+  claim if result is some(move) {
+    exposure(tree.moved(move.site, move.parent)) < exposure(tree)
+  }
 
   candidates = Site.all.flat_map(site => sites.hubs.map(parent => Move { site, parent }))
   allowed = candidates.filter(move => moves.obstacle(tree, move) is none)

@@ -39,6 +39,11 @@ pub fn instruments_on(flank: Flank) -> List<Site> {
 pub fn Coverage.watch(self, flank: Flank) -> Watch {
   // A flank is never called covered when nothing reports from it, or unwatched when something does.
   claim (result == :unwatched) == (every site in instruments_on(flank) { @is_silent(site) })
+  claim (result == :watched)
+    == ((any site in instruments_on(flank) { not @is_silent(site) and site.kind == :seismometer })
+      and (any site in instruments_on(flank) {
+        not @is_silent(site) and site.kind != :seismometer
+      }))
 
   reporting = instruments_on(flank).filter(site => not @is_silent(site))
   if reporting.is_empty() { return :unwatched }

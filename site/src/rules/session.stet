@@ -55,6 +55,15 @@ pub fn Session.apply(edit self, event: Event) -> ignorable Obstacle? {
     @down == old @down
   }
 
+  // Knocking a site out, or bringing it back, affects that site alone.
+  claim if event is :toggle(chosen) {
+    every site: Site {
+      (@down.has(site) != (old @down).has(site)) == (site == chosen)
+    }
+  }
+
+  claim if event is :end_trial { @down.is_empty() }
+
   // These give the claims about whole runs, which are in timeline.stet.
   claim if event is :move(move, before) { @plan == attempt(old @plan, move, before) }
   claim if event is :open(next) { @plan == next }
