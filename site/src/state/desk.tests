@@ -135,3 +135,12 @@ test "moves that couldn't be stored are kept, and are stored with the next one t
   tab.reload()
   expect outline(tab).ends_with("..S8 ..R2 ...T6 ...G1 ..G5 ..G6")
 }
+
+test "waking loses nothing if no plan could be stored, or if the stored one is unreadable" {
+  tab = open_page()
+  is_full = each(true, false)
+  tab.set_storage_full(is_full)
+  tab.drag(row(:tor), row(:beacon))
+  sleep_through(tab, "kaldra.plan", if is_full { none } else { some("not a plan") })
+  expect outline(tab).ends_with("..R2 ...T6 ...G1") and tab.is_enabled("Undo")
+}
