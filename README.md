@@ -9,6 +9,14 @@ A page for planning the radio network on Mount Kaldra, an invented volcano. Twen
 
 It has no server. It's written in Stet, whose pages are experimental, and it has only been tried in Chromium.
 
+## Questions for the owner
+
+The brief is silent on these. Each is a way for work to be lost.
+
+- **Should Open ask first?** It replaces the working plan, which Undo brings back only until a reload or another tab's change. It could ask whenever that plan isn't saved under a name.
+- **Should the page say when saved text can't be read?** It silently starts from the network as built, and one garbled arrangement hides all the others. The next save sets that text aside, under a key that ends in `.unread`. It could show a notice, and rescue the rest.
+- **Is the browser's ordinary storage safe enough?** A killed browser can lose a minute of saves, two tabs that save within milliseconds can lose one, and clearing the site's data resets even an open page. It could use sturdier storage, or export a file.
+
 ## Using it
 
 - **Move a branch** by dragging it onto a repeater or the observatory, in the outline or on the drawing. The Site tab does the same with buttons, and shows the terrain toward each choice in Fig. 2.
@@ -22,18 +30,19 @@ It has no server. It's written in Stet, whose pages are experimental, and it has
 - A move is allowed exactly when it makes no loop, has line of sight and overloads no link on the way home. A refusal names the obstacle and changes nothing.
 - Trial failures never alter the plan. They aren't saved or undone, and they make no difference to which moves are allowed, to the ranking or to the procedure.
 - Undo restores a whole branch in its former order, however many changes ago it moved.
-- The crew's sheet shows the plan alone, whether it's printed by the Procedure tab's button or by the browser. A trial goes on afterward. Any other tab prints the drawing as it is on the screen.
+- The crew's sheet shows the whole plan and nothing else, however the drawing is zoomed, and whether it's printed by the Procedure tab's button or by the browser. A trial goes on afterward. Any other tab prints the drawing as it is on the screen.
 
 The brief left the rest to be invented.
 
 - Instruments are leaves, so only a repeater or the observatory can be a parent.
-- A branch that's dropped between two rows lands there. Otherwise it goes last among its new siblings.
+- A branch that's dropped between two rows lands there, and one that's dropped on an instrument's row lands beside it. Otherwise it goes last among its new siblings. On the drawing, only a site that's in view takes a drop.
 - A path has line of sight if no ground rises above the straight beam between its masts. The earth's curve and the Fresnel zone are left out, so don't plan a real network with this.
 - A link of up to 8.0 km carries 160 kbit/s, one of up to 12.0 km carries 128, and a longer one 64. It may be filled exactly.
 - A seismometer sends 16 kbit/s and gives 8% of the coverage, a tiltmeter 4 kbit/s and 4%, and a gas sensor 8 kbit/s and 2%.
 - A flank is *watched* while a seismometer and an instrument of another kind report from it, *thin* with less, and *unwatched* with nothing.
-- The procedure always starts from the network as built. It usually turns each antenna once. If it finds no such order, it keeps one of your detours and marks that step as temporary. It isn't always the shortest.
-- The working plan and the saved arrangements are kept in the browser, and shared by its tabs. Undo's history ends at a reload, or when another tab changes the plan. A saved plan that breaks a rule is ignored.
+- The procedure always starts from the network as built. It usually turns each antenna once. If eight attempts find no such order, it keeps some of your detours and marks those steps as temporary. It doesn't look for the order with the least time offline.
+- In an arrangement's name, any run of white space counts as one space.
+- The working plan and the saved arrangements are kept in the browser, and shared by its tabs. Undo's history ends at a reload, or when another tab changes the plan. A saved plan that breaks a rule is ignored, and an open page keeps the plan that it has.
 
 ## What's proved
 
@@ -49,32 +58,33 @@ These are about calls that return. The claims are in site/src/rules, apart from 
 **Undo and trials,** after any run of moves, refusals, trials, undos, redos, opened arrangements and changes by another tab (timeline.stet)
 
 - Undo brings back the whole plan from before the latest change that's still in effect, with every site's parent and order. Redo brings back the plan that was last undone, until there's a new change. Each is offered exactly when it has a plan to bring back, and another tab's change leaves neither with any.
-- Leaving the trials out of the run gives the same plan and the same history. Nothing but a trial changes which sites are knocked out.
+- Leaving the trials out of the run gives the same plan and the same history. Nothing but a trial changes which sites are knocked out. Knocking a site out or bringing it back changes that for no other, and ending a trial brings them all back.
 
 **The procedure and coverage**
 
-- Each step of a plan's procedure is an allowed move, and the last one leaves exactly the plan's routes.
+- Each step of a plan's procedure is an allowed move, and the last one leaves exactly the plan's routes. Reordering siblings leaves the steps as they were.
 - A step's Offline line has the codes of exactly the site whose antenna is turned and those that send through it, once the earlier steps are done. No two sites share a code, and the step reroutes no site that it doesn't list.
-- A site is silent exactly when it, or a site on its way home, is down. A flank is unwatched exactly when all its instruments are silent.
+- A site is silent exactly when it, or a site on its way home, is down. A flank is unwatched exactly when all its instruments are silent, and watched exactly when a seismometer and another kind report.
 - The ranking has every repeater once, with the costliest first. A suggested move is allowed.
 
-**What's stored.** The first two are in state/ and app.stet, and assume that a page runs as Stet's experimental model says.
+**What's stored.** The first three are in state/ and app.stet, and assume that a page runs as Stet's experimental model says.
 
 - The working plan is saved exactly when this tab changes it, so never by a refused move or a trial. What's saved is the new plan. Nothing else saves, apart from saving or deleting an arrangement.
 - Trying a move asks for that move and nothing more. Knocking a site out, bringing it back and ending a trial ask only for a change to the trial.
+- An arrangement is deleted only after a yes, and saved only after a yes or under a name that was found to be free. Looking the name up, and what the question says, are only tested.
 - The record that's made of a plan rebuilds that same plan.
 
 ## What's only tested
 
 - What those claims build on: the terrain, line of sight, links' limits, following a route and adding up its load, which flank a site is on, and the coverage figures. Moves, and the download's Offline lines, are also compared with slow models.
-- That each gesture and button asks for the right thing, such as the sibling to land ahead of, and that the page keeps and draws the answer. That includes which sites a trial knocks out.
-- The two refusals that come before there's a move to try: a drop on an instrument, and one outside the observatory.
-- The browser's storage: writing a plan's record there, reading it back, and hearing of another tab's change. After every event in a page test, the stored plan is compared with the one that's shown. A released page doesn't check that.
-- That a suggested move helps, and that a procedure has no needless steps.
+- That each gesture and button asks for the right thing, such as the sibling to land ahead of, and that the page keeps and draws the answer.
+- The two refusals that come before there's a move to try: a drop on an instrument's marker, and one outside the observatory.
+- The browser's storage: writing a plan's record there, reading it back, and hearing of another tab's change, at once or on waking. After every event in a page test, the record that was last read or saved is compared with the plan that's shown. A released page doesn't check that.
+- That a move is suggested at all, and that a procedure has no needless steps. Procedures are compared with a search of every order.
 - All that the page draws and says, including the outline's order, the refusals' words and the antennas' aims. The tests read these back in Chromium.
-- That the crew's sheet shows the plan alone. test/print.py also prints it to PDF with and without a trial, and expects the same pages.
+- That the crew's sheet shows the plan alone. test/print.py also prints it to PDF with and without a trial, a zoom or a shown step, and expects the same pages.
 
-One rule is checked as the page runs. A procedure that's been shortened, or read from storage, is replayed before it's used. The search for a shorter one isn't proved.
+Two rules are checked on every call. A procedure that's been shortened, or read from storage, is replayed before it's used. And a move is suggested only if it lowers the worst loss, or on a tie the next worst, and so on. Neither search is proved to find the best.
 
 ## The code
 
