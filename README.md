@@ -9,14 +9,6 @@ A page for planning the radio network on Mount Kaldra, an invented volcano. Twen
 
 It has no server. It's written in Stet, whose pages are experimental, and it has only been tried in Chromium.
 
-## Questions for the owner
-
-The brief is silent on these. Each is a way for work to be lost.
-
-- **Should Open ask first?** It replaces the working plan, which Undo brings back only until a reload or another tab's change. It could ask whenever that plan isn't saved under a name.
-- **Should the page say when saved text can't be read?** It silently starts from the network as built, and one garbled arrangement hides all the others. The next save sets that text aside, under a key that ends in `.unread`. It could show a notice, and rescue the rest.
-- **Is the browser's ordinary storage safe enough?** A killed browser can lose a minute of saves, two tabs that save within milliseconds can lose one, and clearing the site's data resets even an open page. It could use sturdier storage, or export a file.
-
 ## Using it
 
 - **Move a branch** by dragging it onto a repeater or the observatory, in the outline or on the drawing. The Site tab does the same with buttons, and shows the terrain toward each choice in Fig. 2.
@@ -31,6 +23,10 @@ The brief is silent on these. Each is a way for work to be lost.
 - Trial failures never alter the plan. They aren't saved or undone, and they make no difference to which moves are allowed, to the ranking or to the procedure.
 - Undo restores a whole branch in its former order, however many changes ago it moved.
 - The crew's sheet shows the whole plan and nothing else, however the drawing is zoomed, and whether it's printed by the Procedure tab's button or by the browser. A trial goes on afterward. Any other tab prints the drawing as it is on the screen.
+- Open never replaces a plan that's kept nowhere else, unless you said yes to losing that plan. It asks when the working plan is the same as no listed arrangement, counting "As built". The same means the same parents and the same order of siblings. If the plan changes while it asks, a yes opens nothing.
+- Damage inside one arrangement never costs another. One that can't be read, or that breaks a rule, is left out. If the text is too broken to tell them apart, none is listed.
+- Saved work is never left out without a notice, which names it, stays until it's dismissed and is never printed. The damaged text stays in the browser.
+- Cancelling, dismissing a notice or showing a step never alters the plan or its history.
 
 The brief left the rest to be invented.
 
@@ -43,6 +39,14 @@ The brief left the rest to be invented.
 - The procedure always starts from the network as built. It usually turns each antenna once. If eight attempts find no such order, it keeps some of your detours and marks those steps as temporary. It doesn't look for the order with the least time offline.
 - In an arrangement's name, any run of white space counts as one space.
 - The working plan and the saved arrangements are kept in the browser, and shared by its tabs. Undo's history ends at a reload, or when another tab changes the plan. A saved plan that breaks a rule is ignored, and an open page keeps the plan that it has.
+
+## Limits
+
+Plans live in this browser's ordinary storage alone, and there's no export.
+
+- Clearing the site's data erases them, and resets even an open page.
+- A browser that's killed can lose a minute of saves.
+- Two tabs that save within milliseconds of each other can lose one of those saves.
 
 ## What's proved
 
