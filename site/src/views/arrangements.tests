@@ -1,24 +1,11 @@
-import test_tabs { BrowserTab, css }
+import test_tabs { css }
 import ./helpers { first_outline, knock_out, open_page, outline, row, sleep_through }
+import ./shelf_helpers {
+  lines, name_field, open_with_both_routes, open_with_east_route, save_as, spoil_west_route,
+  stored_shelf,
+}
 
 with test_tabs
-
-const name_field = "Name for the working plan"
-
-fn lines(tab: BrowserTab) -> List<Text> { tab.texts(css(".arrangements tbody tr")) }
-
-fn save_as(tab: BrowserTab, name: Str) {
-  tab.type(name_field, name)
-  tab.press("enter")
-}
-
-fn open_with_east_route() -> BrowserTab {
-  tab = open_page()
-  tab.click("Compare")
-  tab.drag(row(:raven), row(:cinder))
-  save_as(tab, " East route ")
-  tab
-}
 
 test "a saved arrangement is scored beside the others, and outlasts later changes" {
   tab = open_with_east_route()
@@ -120,4 +107,19 @@ test "spaces that can't be seen don't make a new name" {
   expect tab.is_visible("Replace")
   tab.click("Replace")
   expect lines(tab).size == 3
+}
+
+test "one damaged arrangement doesn't hide the rest, even after another is saved" {
+  tab = open_with_both_routes()
+  parent = each("beacom", "goat")
+  spoil_west_route(tab, parent)
+  tab.reload()
+  tab.click("Compare")
+  expect lines(tab)[2..] == ["East route 52% 68% 1"]
+
+  save_as(tab, "Third")
+  tab.reload()
+  tab.click("Compare")
+  expect lines(tab)[2..] == ["East route 52% 68% 1", "Third 52% 68% 2"]
+  expect stored_shelf(tab).contains(`{"site":"tor","parent":"` + parent)
 }

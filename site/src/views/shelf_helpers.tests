@@ -1,0 +1,36 @@
+import test_tabs { BrowserTab, css }
+import ./helpers { open_page, row }
+
+pub const name_field = "Name for the working plan"
+
+pub fn lines(tab: BrowserTab) -> List<Text> { tab.texts(css(".arrangements tbody tr")) }
+
+pub fn save_as(tab: BrowserTab, name: Str) {
+  tab.type(name_field, name)
+  tab.press("enter")
+}
+
+pub fn open_with_east_route() -> BrowserTab {
+  tab = open_page()
+  tab.click("Compare")
+  tab.drag(row(:raven), row(:cinder))
+  save_as(tab, " East route ")
+  tab
+}
+
+pub fn open_with_both_routes() -> BrowserTab {
+  tab = open_with_east_route()
+  tab.drag(row(:tor), row(:beacon))
+  save_as(tab, "West route")
+  tab
+}
+
+pub fn stored_shelf(tab: BrowserTab) -> Text {
+  tab.stored(:local, "kaldra.shelf") else panic("nothing has been saved")
+}
+
+// Changes the parent that West route's stored text gives to Far Tor.
+pub fn spoil_west_route(tab: BrowserTab, parent: Str) {
+  spoiled = stored_shelf(tab).replace(`"parent":"beacon"`, "\"parent\":\"{parent}\"")
+  tab.store(:local, "kaldra.shelf", spoiled)
+}
