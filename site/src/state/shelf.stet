@@ -1,18 +1,15 @@
 // The saved arrangements, and the one that the working plan is being compared with.
-import json { Json }
 import storage
-import ../rules/plan { Plan, Recipe }
+import ../rules/archive { Entry, Shelf }
+import ../rules/plan { Plan }
 import ./desk
 
 pub const working_name = "Working plan"
 pub const as_built_name = "As built"
 
-data Entry is Json { name: Text, recipe: Recipe }
-data Shelf is Json { entries: List<Entry> = [] }
-
 pub data Arrangement { name: Text, plan: Plan }
 
-live stored = storage.slot("kaldra.shelf", Shelf {})
+live stored = storage.slot("kaldra.shelf", Shelf {}, from_text: archive.read)
 var rival_name = Text(as_built_name)
 
 live saved = @stored.value.entries.filter_map(entry => {
