@@ -1,11 +1,105 @@
-// The saved arrangements, and the text that they're stored as.
-import json { Json }
+// The saved arrangements, and the text that they're stored as. Each is read by itself, so that
+// damage inside one never costs another.
+import json { Json, RawJson }
 import ./plan { Recipe }
+
+pub const working_name = "Working plan"
+pub const as_built_name = "As built"
 
 pub data Entry { name: Text, recipe: Recipe }
 pub Entry is Json
 
-pub data Shelf { entries: List<Entry> = [] }
+// `damaged` keeps each arrangement that can't be read, or that breaks a rule. One that isn't even
+// JSON is kept in quotes, so that it can't break the list again.
+pub data Shelf { entries: List<Entry> = [], damaged: List<RawJson> = [] }
 pub Shelf is Json
 
-pub fn read(text: Str) -> Shelf? { json.try_decode<Shelf>(text) }
+// A stored Shelf whose arrangements are still to be read.
+data Listing is Json { entries: List<RawJson>, damaged: List<RawJson> = [] }
+
+data Label is Json { name: Text }
+
+// How an arrangement's text begins, and what follows its name. Neither can be part of a name, whose
+// quotes are escaped.
+const opening = `{"name":`
+const after_name = `,"recipe":`
+
+// Returns none if the text is too broken to tell the arrangements apart.
+pub fn read(text: Str) -> Shelf? {
+  listing = json.try_decode<Listing>(text) else try cut_apart(text)
+  sort_out(listing.entries + listing.damaged)
+}
+
+// One stray quote or bracket spoils the JSON of the whole list. Its arrangements can still be told
+// apart, so long as it has both its ends and no two have run together.
+fn cut_apart(text: Str) -> Listing? {
+  inside = try text.strip_prefix(`{"entries":[` + opening)?.strip_suffix("]}")
+  (listed, damaged) = inside.cut_text(`],"damaged":[`)
+  pieces = listed.split_text("," + opening).list().map(rest => opening + rest)
+  has_run_together = pieces.any(piece => piece.split_text(after_name).list().size > 2)
+  if has_run_together or not listed.ends_with("}") { return none }
+
+  Listing {
+    entries: pieces.map(piece => RawJson.read_json(piece) else json.encode_raw(piece)),
+    damaged: try json.try_decode<List<RawJson>>("[{damaged else ""}]"),
+  }
+}
+
+// Each is read as a Shelf of its own, since that's the type that saved/ keeps a history of.
+fn sound_entry(piece: RawJson) -> Entry? {
+  alone = try json.try_decode<Shelf>(`{"entries":[` + piece.text() + "]}")
+  entry = try alone.entries.first()
+  if entry.recipe.plan() is none { none } else { entry }
+}
+
+fn sort_out(pieces: [RawJson]) -> Shelf {
+  Shelf {
+    entries: named_apart(pieces.filter_map(piece => sound_entry(piece))),
+    damaged: pieces.filter(piece => sound_entry(piece) is none),
+  }
+}
+
+// Damage can turn one name into another. The later one then gets a number, as in "Route A (2)", so
+// that each can still be chosen, replaced or deleted by itself.
+fn named_apart(entries: [Entry]) -> List<Entry> {
+  var named = List<Entry>()
+  for entry in entries {
+    var name = copy entry.name, number = 1
+    while name == working_name
+        or name == as_built_name
+        or named.any(other => other.name == name)
+        or (number > 1 and entries.any(other => other.name == name)) {
+      number += 1
+      name = "{entry.name} ({number})"
+    }
+
+    named.push(Entry { ..entry, name })
+  }
+
+  named
+}
+
+// The name of a damaged arrangement, if that much can be read.
+pub fn name_in(piece: RawJson) -> Text? {
+  text = if json.unquote(piece.text()) is some(broken) {
+    broken.cut_text(after_name).0 + "}"
+  } else {
+    piece.json()
+  }
+
+  json.try_decode<Label>(text)?.name
+}
+
+// Whether saving under this name would replace anything, even a damaged arrangement.
+pub fn Shelf.has_name(self, name: Str) -> Bool {
+  @entries.any(entry => entry.name == name) or @damaged.any(piece => name_in(piece) == name)
+}
+
+// Adds an arrangement, in place of any with the same name.
+pub fn Shelf.put(edit self, entry: Entry) {
+  @remove(entry.name)
+  @damaged.retain(piece => name_in(piece) != entry.name)
+  @entries.push(entry)
+}
+
+pub fn Shelf.remove(edit self, name: Str) { @entries.retain(entry => entry.name != name) }

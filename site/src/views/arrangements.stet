@@ -3,6 +3,7 @@ import fields
 import unicode
 import extra/data_table { column }
 import widgets/dialog
+import ../rules/archive { working_name }
 import ../rules/coverage { Coverage }
 import ../rules/moves
 import ../rules/plan { Plan }
@@ -35,7 +36,7 @@ pub view Arrangements() {
     },
     column("steps", "Steps", numeric: true),
   ]
-  live lines: List<Line> = [line_for(shelf.working_name, desk.working)]
+  live lines: List<Line> = [line_for(working_name, desk.working)]
     + shelf.arrangements.map(it => line_for(it.name, it.plan))
   live table = data_table.table(@lines, line => line.name, @columns)
 
@@ -56,7 +57,7 @@ pub view Arrangements() {
 }
 
 view Name(name: Str) {
-  if name == shelf.working_name {
+  if name == working_name {
     <b>{name}</b>
   } else {
     <label class="rival">

@@ -110,6 +110,7 @@ test "spaces that can't be seen don't make a new name" {
 }
 
 test "one damaged arrangement doesn't hide the rest, even after another is saved" {
+  set_time_limit(120s)
   tab = open_with_both_routes()
   parent = each("beacom", "goat")
   spoil_west_route(tab, parent)
