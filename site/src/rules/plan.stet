@@ -90,6 +90,12 @@ pub fn Recipe.plan(self) -> Plan? {
   Plan { tree: try procedure.replay(@work), order: @order, work: @work }
 }
 
+// A recipe that breaks a rule counts as unreadable.
+pub fn read_recipe(text: Str) -> Recipe? {
+  recipe = try json.try_decode<Recipe>(text)
+  if recipe.plan() is none { none } else { recipe }
+}
+
 pub proof fn reads_back(plan: Plan) {
   claim if plan.recipe().plan() returns restored { restored == plan }
 }

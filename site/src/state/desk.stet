@@ -1,18 +1,21 @@
 // The session, whose plan is kept in the browser. Only this file can change either.
-import json
 import storage
 import ../rules/moves { Obstacle }
-import ../rules/plan { Plan, Recipe }
+import ../rules/plan { Plan }
 import ../rules/procedure
 import ../rules/session { Event, Session }
+import ./notices
+
+const storage_key = "kaldra.plan"
 
 live stored = storage.slot(
-  "kaldra.plan",
+  storage_key,
   Plan().recipe(),
-  from_text: read_recipe,
+  from_text: plan.read_recipe,
   on.outside_change: catch_up(),
 )
 
+live damage_watch = notices.watch(:plan, storage_key)
 live stored_plan = @stored.value.plan() else panic("only a sound recipe is read or saved")
 
 var current = Session(@stored_plan)
@@ -56,13 +59,12 @@ fn apply_and_save(edit kept: Session, event: Event) -> Obstacle? {
   obstacle
 }
 
-// A recipe that breaks a rule counts as unreadable, so the slot ignores it and later sets it aside.
-fn read_recipe(text: Str) -> Recipe? {
-  recipe = try json.try_decode<Recipe>(text)
-  if recipe.plan() is none { none } else { recipe }
+// A save sets damaged text aside, so that's reported first, and then forgotten.
+fn save(changed: Plan) {
+  @damage_watch.check()
+  @stored.set(changed.recipe())
+  @damage_watch.check()
 }
-
-fn save(changed: Plan) { @stored.set(changed.recipe()) }
 
 fn catch_up() { @current.apply(:outside_change(@stored_plan)) }
 

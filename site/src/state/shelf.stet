@@ -3,10 +3,14 @@ import storage
 import ../rules/archive { Entry, Shelf, as_built_name, working_name }
 import ../rules/plan { Plan }
 import ./desk
+import ./notices
+
+const storage_key = "kaldra.shelf"
 
 pub data Arrangement { name: Text, plan: Plan }
 
-live stored = storage.slot("kaldra.shelf", Shelf {}, from_text: archive.read)
+live stored = storage.slot(storage_key, Shelf {}, from_text: archive.read)
+live damage_watch = notices.watch(:shelf, storage_key)
 
 var rival_name = Text(as_built_name)
 
@@ -36,10 +40,16 @@ pub fn compare_with(name: Str) { @rival_name = name }
 // Saves the working plan, in place of any arrangement with the same name.
 pub fn save(name: Str) {
   entry = Entry { name, recipe: desk.working.recipe() }
+  @damage_watch.check()
   @stored.change(it => it.put(entry))
+  @damage_watch.check()
 }
 
-pub fn discard(name: Str) { @stored.change(it => it.remove(name)) }
+pub fn discard(name: Str) {
+  @damage_watch.check()
+  @stored.change(it => it.remove(name))
+  @damage_watch.check()
+}
 
 // A tab that was frozen may not have heard of another's save.
 task read_on_waking {

@@ -1,0 +1,133 @@
+import test_tabs { BrowserTab, css }
+import ../views/helpers { first_outline, open_page, outline, row, sleep_through }
+import ../views/shelf_helpers {
+  lines, open_with_both_routes, open_with_east_route, save_as, spoil_west_route, stored_shelf,
+}
+
+with test_tabs
+
+const west_is_left_out = "The arrangement “West route” couldn't be read, so it's left out."
+
+const none_is_listed =
+  "The whole list of saved arrangements couldn't be read, so none of them is listed."
+
+const plan_is_kept =
+  "The saved working plan couldn't be read, so the plan that this tab already had is shown instead."
+
+fn notices(tab: BrowserTab) -> List<Text> {
+  tab.texts(css(".toast[data-kind=warning]")).map(text => text.replace("×", "").trim())
+}
+
+fn all_stored(tab: BrowserTab) -> List<(Text, Text?)> {
+  tab.stored_keys(:local).map(key => (key, tab.stored(:local, key)))
+}
+
+test "neither a first visit nor sound work gets a notice" {
+  expect notices(open_page()) == []
+  tab = open_with_east_route()
+  tab.reload()
+  expect notices(tab) == []
+}
+
+test "a damaged arrangement is named until that's dismissed, which changes no saved work" {
+  set_time_limit(120s)
+  tab = open_with_both_routes()
+  spoil_west_route(tab, each("beacom", "goat"))
+  saved = all_stored(tab)
+  tab.reload()
+  test_tabs.wait(5m)
+  expect notices(tab) == [west_is_left_out]
+  tab.click("Dismiss")
+  expect all_stored(tab) == saved
+
+  // It's only reported again when the page is next loaded.
+  tab.click("Compare")
+  save_as(tab, "Third")
+  tab.hide()
+  tab.show()
+  expect notices(tab) == []
+  tab.reload()
+  expect notices(tab) == [west_is_left_out]
+}
+
+test "an unreadable working plan gives way to the network as built, with a notice that isn't printed" {
+  set_time_limit(120s)
+  tab = open_with_east_route()
+  planned = outline(tab)
+  tab.store(:local, "kaldra.plan", "not a plan")
+  tab.reload()
+  notice = "The saved working plan couldn't be read, so the network as built is shown instead."
+  expect notices(tab) == [notice] and outline(tab) == first_outline
+
+  tab.click("Compare")
+  tab.click("East route")
+  tab.click("Open")
+  expect outline(tab) == planned and tab.stored(:local, "kaldra.plan.unread") == "not a plan"
+  for job in ["Compare", "Procedure"] {
+    tab.click(job)
+    tab.set_printing(true)
+    expect not tab.is_visible(css(".toast"))
+    tab.set_printing(false)
+    expect tab.is_visible(css(".toast")) and notices(tab) == [notice]
+  }
+}
+
+test "a list that's too broken to tell apart lists none, and is set aside at the next save" {
+  set_time_limit(120s)
+  tab = open_with_both_routes()
+  cut_short = stored_shelf(tab).cut_text("West").0 + "West"
+  tab.store(:local, "kaldra.shelf", cut_short)
+  is_reloaded = each(true, false)
+  if is_reloaded { tab.reload() }
+  tab.click("Compare")
+  expect notices(tab) == [none_is_listed] and lines(tab).size == 2
+
+  // A page that has stayed open still has the sound list, and stores that again.
+  save_as(tab, "Third")
+  expect lines(tab).size == if is_reloaded { 3 } else { 5 }
+  expect tab.stored(:local, "kaldra.shelf.unread") == cut_short
+}
+
+type Discovery = at_once | on_waking | on_saving
+
+test "damage while the page is open gets a notice each time, and costs neither plan nor history" {
+  set_time_limit(180s)
+  tab = open_with_both_routes()
+  discovery = each(Discovery.at_once, :on_waking, :on_saving)
+  spoiled = stored_shelf(tab).replace(`"parent":"beacon"`, `"parent":"beacom"`)
+  cases = [
+    ("kaldra.plan", "not a plan", plan_is_kept),
+    ("kaldra.plan", "not a plan", plan_is_kept),
+    ("kaldra.shelf", "not a list", none_is_listed),
+    ("kaldra.shelf", "not a list", none_is_listed),
+    ("kaldra.shelf", spoiled[..], west_is_left_out),
+  ]
+
+  for i, (key, text, notice) in cases {
+    if discovery == :on_waking {
+      sleep_through(tab, key, text)
+    } else {
+      tab.store(:local, key, text, is_heard: discovery == :at_once)
+    }
+
+    expect discovery == :on_saving or notices(tab) == [notice]
+    save_as(tab, "Copy {i}")
+    tab.click(if i % 2 == 0 { "Undo" } else { "Redo" })
+    expect notices(tab) == [notice]
+    saved = all_stored(tab)
+    tab.click("Dismiss")
+    expect all_stored(tab) == saved and tab.is_enabled("Redo") == (i % 2 == 0)
+  }
+
+  tab.reload()
+  tab.click("Compare")
+  expect lines(tab)[2..] == ["East route 52% 68% 1", "Copy 4 52% 68% 2"]
+}
+
+test "one notice has every arrangement that's left out, with or without a name" {
+  tab = open_page()
+  tab.store(:local, "kaldra.shelf", `{"entries":[{"name":"West route"},7]}`)
+  expect notices(tab) == [
+    west_is_left_out + " An arrangement couldn't be read, and nor could its name. It's left out.",
+  ]
+}
