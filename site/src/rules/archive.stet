@@ -1,7 +1,7 @@
 // The saved arrangements, and the text that they're stored as. Each is read by itself, so that
 // damage inside one never costs another.
 import json { Json, RawJson }
-import ./plan { Recipe }
+import ./plan { Plan, Recipe }
 
 pub const working_name = "Working plan"
 pub const as_built_name = "As built"
@@ -93,6 +93,12 @@ pub fn name_in(piece: RawJson) -> Text? {
 // Whether saving under this name would replace anything, even a damaged arrangement.
 pub fn Shelf.has_name(self, name: Str) -> Bool {
   @entries.any(entry => entry.name == name) or @damaged.any(piece => name_in(piece) == name)
+}
+
+// Whether a plan is the same as the network as built, or as one of the arrangements.
+pub fn Shelf.keeps(self, working: Plan) -> Bool {
+  working.is_same_as(Plan())
+    or @entries.any(entry => entry.recipe.plan() is some(saved) and working.is_same_as(saved))
 }
 
 // Adds an arrangement, in place of any with the same name.

@@ -27,6 +27,15 @@ pub fn Plan.children(self, hub: Site) -> List<Site> {
   @order.filter(site => site != hub and @tree.parent(site) == hub)
 }
 
+// Whether two plans have the same outline, however each was reached. Their `order` and `work` may
+// still differ.
+pub fn Plan.is_same_as(self, other: Plan) -> Bool {
+  Site.all.all(
+    site => @tree.parent(site) == other.tree.parent(site)
+      and @children(site) == other.children(site)
+  )
+}
+
 // Moves a branch and lists it just ahead of `before`, or else last. It fails with an Obstacle.
 pub fn Plan.move(edit self, move: Move, before: Site? = none) {
   claim succeeds == (moves.obstacle(old @tree, move) is none)

@@ -33,3 +33,15 @@ test "a site goes last if the one that's named isn't among its new siblings" {
 test "any recipe reads back from the text that's stored for it" (saved: Recipe) {
   expect json.try_decode<Recipe>(json.encode(saved)) == saved
 }
+
+test "plans are the same if their outlines are, however they were reached" {
+  var plan = Plan()
+  plan.move(Move { site: :s8, parent: :rime }, before: :tor)
+  expect not plan.is_same_as(Plan())
+  plan.move(Move { site: :s8, parent: :rime }, before: :g6)
+  plan.move(Move { site: :tor, parent: :beacon })
+  expect not plan.is_same_as(Plan())
+  plan.move(Move { site: :tor, parent: :rime }, before: :horn)
+  plan.move(Move { site: :g1, parent: :tor })
+  expect plan.is_same_as(Plan()) and plan != Plan()
+}

@@ -41,6 +41,21 @@ pub fn apply(event: Event) -> ignorable Obstacle? {
   obstacle
 }
 
+// The plans that opening another would replace. There's a second only if this tab's saves are
+// failing, when the stored plan isn't the one that's shown.
+pub fn at_stake() -> List<Plan> {
+  @stored.read_again()
+  in_storage = plan.read_recipe(Storage.get(:local, storage_key) else "")?.plan()
+  if in_storage is some(other) and other != @working { [@working, other] } else { [@working] }
+}
+
+// Makes `next` the working plan, unless what it would replace has changed since that was looked at.
+pub fn open(next: Plan, replaced: [Plan]) -> Bool {
+  if at_stake() != replaced { return false }
+  apply(:open(next))
+  true
+}
+
 fn apply_and_save(edit kept: Session, event: Event) -> Obstacle? {
   claim result
     == if event is :move(move, _) { moves.obstacle(old kept.plan.tree, move) } else { none }

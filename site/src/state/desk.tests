@@ -55,6 +55,7 @@ test "an opened arrangement is stored, undone and redone like a move, while a tr
   knock_out(tab, :rime)
   tab.click("Compare")
   tab.click("Open")
+  tab.click("Open anyway")
   opened = snapshot(tab)
   expect opened.0 == first_outline and opened.1 != moved.1
   tab.click("Undo")

@@ -31,6 +31,13 @@ pub fn is_saved(name: Str) -> Bool { @saved.any(it => it.name == name) }
 
 pub fn is_taken(name: Str) -> Bool { @stored.value.has_name(name) }
 
+// Whether each of these plans could be opened again. This goes by what's really stored, since an
+// arrangement is listed even if saving it failed.
+pub fn keeps(plans: [Plan]) -> Bool {
+  in_storage = archive.read(Storage.get(:local, storage_key) else "") else Shelf {}
+  plans.all(it => in_storage.keeps(it))
+}
+
 pub fn is_reserved(name: Str) -> Bool {
   name.equals_no_case_ascii(working_name) or name.equals_no_case_ascii(as_built_name)
 }

@@ -29,6 +29,7 @@ test "the working plan is set beside the arrangement that's chosen" {
   expect tab.texts(css(".losses tbody tr")).has("Mill Hill 10% 52%")
   rival_path = tab.attribute(css(".rival-link"), "d")
   tab.click("Open")
+  tab.click("Open anyway")
   expect tab.attribute(css("[data-link=goat]"), "d") == rival_path
   expect tab.count(css(".rival-link")) == 0
 }

@@ -2,6 +2,7 @@
 import fields
 import extra/data_table { column }
 import widgets/dialog
+import widgets/toasts
 import ../rules/coverage { Coverage }
 import ../rules/sites
 import ../state/desk
@@ -10,6 +11,31 @@ import ./loss_bar { LossBar }
 
 data Line { name: Text, ours: Int, theirs: Int }
 Line is fields.Fields
+
+action ask_to_open(chosen: Arrangement) {
+  skip if running
+
+  replaced = desk.at_stake()
+  if not shelf.keeps(replaced) {
+    is_willing = await dialog.confirm(
+      "Open “{chosen.name}”?",
+      detail: "The working plan has no name, and will be replaced.",
+      accept: "Open anyway",
+      decline: "Cancel",
+      is_destructive: true,
+    )
+
+    if not is_willing { return }
+  }
+
+  if not desk.open(chosen.plan, replaced) {
+    toasts.show(
+      "The working plan changed while you were being asked, so “{chosen.name}” wasn't opened.",
+      kind: :error,
+      duration: 10s,
+    )
+  }
+}
 
 action ask_to_discard(name: Text) {
   skip if running
@@ -28,7 +54,7 @@ pub view Comparison(rival: Arrangement) {
       class="small"
       disabled={rival.plan == desk.working}
       data-tip="Make it the working plan. You can undo this."
-      on.click={desk.apply(:open(rival.plan))}
+      on.click={ask_to_open(rival)}
     >
       "Open"
     </button>

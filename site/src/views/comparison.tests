@@ -1,0 +1,132 @@
+import test_tabs { BrowserTab }
+import ../rules/sites { Site }
+import ./helpers { banner, first_outline, knock_out, open_page, outline, row, says }
+import ./shelf_helpers {
+  lines, open_with_both_routes, open_with_east_route, save_as, spoil_west_route,
+}
+
+with test_tabs
+
+// Presses Open beside an arrangement, and says whether that brings up the question.
+fn asks_to_open(tab: BrowserTab, name: Str) -> Bool {
+  tab.click(name)
+  tab.click("Open")
+  tab.is_visible("The working plan has no name, and will be replaced.")
+}
+
+fn open_with_unnamed_plan() -> BrowserTab {
+  tab = open_page()
+  tab.click("Compare")
+  tab.drag(row(:raven), row(:cinder))
+  tab
+}
+
+fn drop_above(tab: BrowserTab, site: Site, next: Site) {
+  tab.hover(row(site))
+  tab.pointer_down()
+  tab.point_at(row(:g1), 40.0, 14.0)
+  tab.point_at(row(next), 40.0, 2.0)
+  tab.pointer_up()
+}
+
+test "Open asks before it replaces an unnamed plan, and Cancel changes nothing" {
+  set_time_limit(120s)
+  tab = open_with_unnamed_plan()
+  tab.drag(row(:tor), row(:beacon))
+  tab.click("Undo")
+  knock_out(tab, :mill)
+  (planned, saved) = (outline(tab), tab.stored(:local, "kaldra.plan"))
+  expect asks_to_open(tab, "As built")
+  if each(true, false) { tab.click("Cancel") } else { tab.press("escape") }
+  expect banner(tab).starts_with("48% ") and outline(tab) == planned
+  expect tab.is_enabled("Redo") and tab.stored(:local, "kaldra.plan") == saved
+
+  expect asks_to_open(tab, "As built")
+  tab.click("Open anyway")
+  expect banner(tab).starts_with("74% ") and outline(tab) == first_outline
+  tab.click("Undo")
+  expect banner(tab).starts_with("48% ") and outline(tab) == planned
+}
+
+test "Open doesn't ask if the plan has a listed outline, however she got there" {
+  set_time_limit(120s)
+  tab = open_with_east_route()
+  expect not asks_to_open(tab, "As built") and outline(tab) == first_outline
+  expect not asks_to_open(tab, "East route") and outline(tab) != first_outline
+  drop_above(tab, :s8, :tor)
+  expect outline(tab).starts_with("OBS .R1 ..G6 ..S8 ..R2") and asks_to_open(tab, "As built")
+  tab.click("Cancel")
+  drop_above(tab, :s8, :g6)
+  expect not asks_to_open(tab, "As built") and outline(tab) == first_outline
+
+  // Going out and back leaves another record, for the same outline.
+  tab.drag(row(:raven), row(:cinder))
+  tab.drag(row(:raven), row(:horn))
+  expect not asks_to_open(tab, "East route") and outline(tab) != first_outline
+}
+
+test "Open asks if the plan's arrangement is damaged, deleted or couldn't be stored" {
+  set_time_limit(120s)
+  tab = open_with_both_routes()
+  match each("damaged", "deleted", "unstored") {
+    "damaged" => spoil_west_route(tab, "beacom")
+    "deleted" => tab.store(:local, "kaldra.shelf", `{"entries":[]}`, is_heard: false)
+    else => {
+      tab.drag(row(:s8), row(:beacon))
+      tab.set_storage_full(true)
+      save_as(tab, "Third")
+      expect lines(tab).size == 5
+    }
+  }
+
+  expect asks_to_open(tab, "As built")
+}
+
+test "no answer replaces a plan that another tab made while the question was up" {
+  set_time_limit(120s)
+  (first, second) = (open_with_unnamed_plan(), open_page())
+  expect asks_to_open(first, "As built")
+  second.drag(row(:tor), row(:beacon))
+  both_moves = outline(second)
+  answer = each("Open anyway", "Cancel")
+  first.click(answer)
+  expect outline(first) == both_moves and outline(second) == both_moves
+  expect both_moves.contains("....G3 ....R4") and both_moves.ends_with("..R2 ...T6 ...G1")
+  expect says(first, "“As built” wasn't opened") == (answer == "Open anyway")
+}
+
+test "a yes spares another tab's plan even if this tab hasn't taken it in" {
+  set_time_limit(120s)
+  tab = open_with_unnamed_plan()
+  tab.drag(row(:tor), row(:beacon))
+  theirs = tab.stored(:local, "kaldra.plan")
+  tab.click("Undo")
+  has_failed_save = each(false, true)
+  tab.set_storage_full(has_failed_save)
+  tab.drag(row(:s8), row(:beacon))
+  tab.set_storage_full(false)
+
+  expect asks_to_open(tab, "As built")
+  tab.store(:local, "kaldra.plan", theirs, is_heard: has_failed_save)
+  tab.click("Open anyway")
+  expect tab.stored(:local, "kaldra.plan") == theirs
+}
+
+test "Open asks about another tab's unnamed plan that this tab hasn't yet heard of" {
+  tab = open_with_both_routes()
+  tab.drag(row(:s8), row(:beacon))
+  theirs = tab.stored(:local, "kaldra.plan")
+  tab.click("Undo")
+  tab.store(:local, "kaldra.plan", theirs, is_heard: false)
+  expect asks_to_open(tab, "As built")
+}
+
+test "Undo's key does nothing while the question is up" {
+  tab = open_with_unnamed_plan()
+  tab.drag(row(:tor), row(:beacon))
+  expect asks_to_open(tab, "As built")
+  planned = outline(tab)
+  tab.press("ctrl+z")
+  tab.click("Cancel")
+  expect outline(tab) == planned
+}
