@@ -145,3 +145,21 @@ test "the step that's on the drawing isn't picked out on the sheet" {
   tab.set_printing(true)
   expect tab.count(css(".steps .shown")) == 0
 }
+
+fn silent_rows(tab: BrowserTab) -> Text { tab.texts(css("[data-row] .tag.silent")).join(" ") }
+
+test "the outline marks a shown step's offline sites, and then the trial's again" {
+  tab = open_page()
+  tab.drag(row(:raven), row(:cinder))
+  knock_out(tab, :beacon)
+  tab.click("Procedure")
+  tab.click("Show step 1")
+  expect silent_rows(tab) == "R4 S3 S4 T2 T3 G2" and silent_markers(tab) == silent_rows(tab)
+  expect tab.texts(css("[data-row] .out")) == List<Text>.filled(6, "silent")
+  expect banner(tab).starts_with("74% ")
+
+  tab.click("Back to the plan")
+  expect silent_rows(tab) == "R8 S7 T5" and silent_markers(tab) == silent_rows(tab)
+  expect tab.texts(css("[data-row] .out")) == ["down", "silent", "silent"]
+  expect banner(tab).starts_with("88% ")
+}
