@@ -163,3 +163,30 @@ test "the outline marks a shown step's offline sites, and then the trial's again
   expect tab.texts(css("[data-row] .out")) == ["down", "silent", "silent"]
   expect banner(tab).starts_with("88% ")
 }
+
+// The codes that are marked as silent anywhere under a part of the page, in sorted order.
+fn marked_in(tab: BrowserTab, part: Str) -> List<Text> {
+  tab.texts(css("{part} :is(.tag.silent, .marker.silent text)")).sorted()
+}
+
+test "every part of the page marks just a shown step's offline sites, whatever is on trial" {
+  set_time_limit(180s)
+  tab = open_two_steps()
+  planned = outline(tab)
+  for knocked_out in [none, some(Site.s1), some(Site.raven), some(Site.observatory)] {
+    if knocked_out is some(site) { knock_out(tab, site) }
+    on_trial = marked_in(tab, ".outline")
+    expect on_trial == marked_in(tab, ".drawing")
+    for step in 1..=2 {
+      tab.click("Show step {step}")
+      offline = tab.texts(css(".shown dd"))[1].split_text(", ").list().map(it => Text(it)).sorted()
+      expect marked_in(tab, ".outline") == offline and marked_in(tab, ".drawing") == offline
+      expect marked_in(tab, ".flanks") == offline.filter(code => not code.starts_with("R"))
+      expect tab.texts(css("[data-row]:has(.out) .tag")).sorted() == offline
+    }
+
+    expect outline(tab) == planned and tab.is_disabled("Redo")
+    tab.click("Back to the plan")
+    expect marked_in(tab, ".outline") == on_trial
+  }
+}
