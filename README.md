@@ -15,7 +15,7 @@ It has no server. It's written in Stet, whose pages are experimental, and it has
 - **Knock out** any sites, from their rows or the Site tab, to see what goes silent.
 - **Weak points** ranks the repeaters by the coverage that their loss would cost, and suggests a move.
 - **Compare** saves the working plan under a name, and sets it beside the others. Open "As built" there to start over.
-- **Procedure** has the numbered steps for the field, each with its aim and who is offline. You can see a step on the drawing, and print or download them all.
+- **Procedure** has the numbered steps for the field, each with its aim and who is offline. You can print or download them all, or see one on the drawing. The outline then marks that step's offline sites in place of the trial's, and keeps the plan's rows and loads.
 
 ## Its rules
 

@@ -6,13 +6,10 @@ import extra/viewers/trees
 import ../rules/moves { Move }
 import ../rules/sites { Hub, Site }
 import ../state/desk
+import ../state/scene
 import ../state/selection
-import ../rules/coverage { Coverage }
-import ../state/trial
 import ./knock_out { KnockOut }
 import ./tag { Tag }
-
-live left = Coverage(desk.tree, trial.down)
 
 fn item_for(site: Site) -> trees.Item {
   trees.Item { id: site.name, label: site.label, is_branch: site.is_hub(), starts_open: true }
@@ -95,16 +92,17 @@ pub view Outline() {
   </section>
 }
 
+// The rows and their loads are always the plan's, but what's silent is as the drawing shows it.
 view SiteRow(site: Site) {
   live load = moves.load(desk.tree, site)
   live limit = moves.limit(desk.tree, site)
 
   <span class="site-row" data-row={site.name}>
-    <Tag site={site} is_silent={@left.is_silent(site)}/>
+    <Tag site={site} is_silent={scene.left.is_silent(site)}/>
     <span class="name" class.hub={site.is_hub()}>{site.label}</span>
-    if trial.down.has(site) {
+    if scene.step is none and scene.down.has(site) {
       <span class="load out down">"down"</span>
-    } else if @left.is_silent(site) {
+    } else if scene.left.is_silent(site) {
       <span class="load out">"silent"</span>
     } else if site.kind == :repeater {
       <span
