@@ -1,4 +1,4 @@
-import test_tabs { css }
+import test_tabs { BrowserTab, css }
 import ./views/helpers { banner, first_outline, knock_out, open_page, outline, row }
 
 with test_tabs
@@ -51,6 +51,21 @@ test "every tab fits a phone, a tablet and a small laptop" {
       }
     }
   }
+}
+
+// Whether all of a part lies in the window, which is `height` pixels tall.
+fn is_in_view(tab: BrowserTab, part: Str, height: Int) -> Bool {
+  box = tab.bounding_box(css(part))
+  box.y >= 0.0 and box.y + box.height <= F64(height)
+}
+
+test "a laptop shows both figures whole when a path is blocked" {
+  tab = open_page()
+  tab.resize(1366, 768)
+  tab.drag(row(:raven), row(:mill))
+  expect tab.has_text(css(".profile"), "blocked by the summit cone")
+  expect tab.texts(css(".names text")) == ["R4 Raven Crag", "15.6 km", "R7 Mill Hill"]
+  for part in ["#drawing", ".crest", ".names", ".profile"] { expect is_in_view(tab, part, 768) }
 }
 
 test "the first screen's advice can be followed, and the help gives the rules" {
