@@ -1,4 +1,5 @@
 import test_tabs { BrowserTab, css }
+import ./rules/sites { Site }
 import ./views/helpers { banner, first_outline, knock_out, open_page, outline, row }
 
 with test_tabs
@@ -66,6 +67,36 @@ test "a laptop shows both figures whole when a path is blocked" {
   expect tab.has_text(css(".profile"), "blocked by the summit cone")
   expect tab.texts(css(".names text")) == ["R4 Raven Crag", "15.6 km", "R7 Mill Hill"]
   for part in ["#drawing", ".crest", ".names", ".profile"] { expect is_in_view(tab, part, 768) }
+}
+
+fn expect_plates_to_fit(tab: BrowserTab, height: Int) {
+  parts = [".banner", ".drawing", ".flanks", ".profile"]
+  for part in parts { expect is_in_view(tab, part, height) }
+  boxes = parts.map(part => tab.bounding_box(css(part)))
+  for i, box in boxes { expect not boxes[..i].any(other => other.overlaps(box)) }
+
+  // A line that's 10 pixels tall has letters of about 9, and no code may run into another.
+  codes = tab.bounding_boxes(css(".marker text"))
+  for i, code in codes {
+    expect code.height >= 10.0 and not codes[..i].any(other => other.overlaps(code))
+  }
+}
+
+test "from a laptop up, the middle column needs no scrolling and its codes can be read" {
+  set_time_limit(180s)
+  (width, height) = each((1366, 768), (1280, 720), (1440, 900), (1536, 864), (1920, 1080))
+  tab = open_page()
+  tab.drag(row(:raven), row(:cinder))
+  tab.resize(width, height)
+  expect_plates_to_fit(tab, height)
+
+  // These give the banner and Fig. 2 long sentences.
+  for site in [Site.rime, :s8, :g6, :s6] { knock_out(tab, site) }
+  tab.drag(row(:t6), row(:observatory))
+  expect_plates_to_fit(tab, height)
+  tab.click("Procedure")
+  tab.click("Show step 1")
+  expect_plates_to_fit(tab, height)
 }
 
 test "the first screen's advice can be followed, and the help gives the rules" {
