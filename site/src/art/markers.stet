@@ -2,6 +2,8 @@
 import ../rules/sites { Site }
 import ./projection { Point }
 
+const label_radius = 17.0
+
 pub fn foot(site: Site) -> Point { projection.on_ground(site.place) }
 
 // The middle of the label at the top of the site's mast, where its radio paths meet.
@@ -14,6 +16,10 @@ pub fn path(from: Site, to: Site) -> Text { projection.stroke([head(from), head(
 
 // The site whose label or mast is at a point of the sheet, or close to it.
 pub fn site_at(point: Point) -> Site? {
+  if Site.all.first_where(site => head(site).distance_to(point) <= label_radius) is some(labeled) {
+    return labeled
+  }
+
   nearest = try Site.all.min_by(site => distance(site, point))
   if distance(nearest, point) <= 28.0 { nearest } else { none }
 }
