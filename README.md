@@ -48,6 +48,8 @@ Plans live in this browser's ordinary storage alone, and there's no export.
 - A browser that's killed can lose a minute of saves.
 - Two tabs that save within milliseconds of each other can lose one of those saves.
 
+The banner, both figures and the flanks need a window of about 1260 by 660 to be seen without scrolling.
+
 ## What's proved
 
 These are about calls that return. The claims are in site/src/rules, apart from the last group.

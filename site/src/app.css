@@ -54,3 +54,10 @@ hgroup p { margin: 0; color: inherit; font: italic 0.95rem var(--font-serif); }
 
   .plates { overflow-y: auto; border-inline: 1px solid var(--ink); }
 }
+
+/* A laptop is too short to stack both figures and the flanks, so those go beside Fig. 1. */
+@media screen and (width >= 1260px) and (height < 860px) {
+  .plates { display: grid; grid-template-columns: minmax(0, 1fr) auto; align-content: start; }
+  .plates > :global(:is(.banner, .profile)) { grid-column: 1 / -1; }
+  .plates > :global(.flanks) { grid-template-columns: auto; gap: 0; align-content: space-between; }
+}

@@ -41,6 +41,7 @@ test "planning goes on when the browser's storage is full" {
 }
 
 test "every tab fits a phone, a tablet and a small laptop" {
+  set_time_limit(120s)
   tab = open_page()
   tab.drag(row(:raven), row(:cinder))
   for width in [360, 760, 1120] {

@@ -1,5 +1,12 @@
-/* The drawing shrinks to leave room for the flanks and the profile below it. */
-.frame { max-width: max(36rem, (100dvh - 25rem) * 1000 / 770); margin-inline: auto; }
+/* The drawing shrinks to leave room for the profile, and for the `--rest` of its column. */
+.frame {
+  --smallest: 36rem;
+  --rest: 16.5rem;
+  --profile: min(11rem, 100cqw * 132 / 720);
+  max-width: max(var(--smallest), (100dvh - var(--rest) - var(--profile)) * 1000 / 770);
+  margin-inline: auto;
+}
+
 svg { display: block; width: 100%; user-select: none; }
 .legend text { fill: var(--ink); font: italic 18px var(--font-serif); }
 .legend .letter { font: 700 16px var(--font-sans); }
@@ -37,6 +44,13 @@ svg { display: block; width: 100%; user-select: none; }
 
 @container (width < 30rem) {
   .plate, .marker text { scale: 1.3; }
+}
+
+/* On a laptop the flanks are beside the drawing (app.css), whose codes are enlarged as it shrinks. */
+@media screen and (width >= 1260px) and (height < 860px) {
+  .frame { --smallest: 27rem; --rest: 12.25rem; }
+  .plate { scale: 1.1; }
+  .marker text { scale: 1.2; }
 }
 
 /* The crew's sheet has the whole volcano, however far she has zoomed in. */
