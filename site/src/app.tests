@@ -107,6 +107,7 @@ test "the first screen's advice can be followed, and the help gives the rules" {
   expect not tab.is_visible("Start here")
   tab.click("Help")
   expect tab.is_visible("8% of the coverage, for 16 kbit/s")
+  expect tab.has_text(css("dialog"), "live in this browser alone, and go when its data is cleared.")
   tab.click("Close")
   expect tab.count(css("dialog")) == 0
 }

@@ -30,6 +30,10 @@ pub view Help(on.close, children: view()) {
     <p>
       "A flank is watched while a seismometer and an instrument of another kind report from it. With less than that it's thin, and with nothing it's unwatched."
     </p>
+    <h3>"Where plans are kept"</h3>
+    <p>
+      "The working plan and the saved arrangements live in this browser alone, and go when its data is cleared."
+    </p>
     <h3>"Keys"</h3>
     children()
     <p>"In the outline, Alt, Shift and an arrow move the current row."</p>
