@@ -29,6 +29,18 @@ claim before shelf.save(name) {
 
 claim before shelf.discard(_) { dialog.confirm returned true }
 
+// Open only replaces a plan that's kept elsewhere, or one that's still there after a yes to losing
+// it.
+claim before desk.apply(event) {
+  event is not :open(_) or shelf.keeps returned true or desk.is_still_at_stake returned true
+}
+
+claim before shelf.keeps(plans) { desk.at_stake() returned plans }
+
+claim before desk.is_still_at_stake(plans) {
+  shelf.keeps(plans) returned false and dialog.confirm returned true
+}
+
 type Command = undo | redo | let_go | help
 
 // As a const, this would stall the proofs above on the `where` of its keys.

@@ -53,6 +53,17 @@ fn sound_entry(piece: RawJson) -> Entry? {
 }
 
 fn sort_out(pieces: [RawJson]) -> Shelf {
+  // Whatever state the others are in, a sound arrangement is listed and a damaged one is kept.
+  claim every piece in pieces {
+    if sound_entry(piece) is some(entry) {
+      any listed in result.entries { listed.recipe == entry.recipe }
+    } else {
+      result.damaged.has(piece)
+    }
+  }
+
+  claim every listed in result.entries { listed.recipe.plan() is not none }
+
   Shelf {
     entries: named_apart(pieces.filter_map(piece => sound_entry(piece))),
     damaged: pieces.filter(piece => sound_entry(piece) is none),
@@ -62,8 +73,19 @@ fn sort_out(pieces: [RawJson]) -> Shelf {
 // Damage can turn one name into another. The later one then gets a number, as in "Route A (2)", so
 // that each can still be chosen, replaced or deleted by itself.
 fn named_apart(entries: [Entry]) -> List<Entry> {
+  claim result.size == entries.size
+  claim every i in 0..entries.size { result[i].recipe == entries[i].recipe }
+  claim every i in 0..result.size {
+    every j in 0..i { result[j].name != result[i].name }
+  }
+
   var named = List<Entry>()
-  for entry in entries {
+  for done, entry in entries {
+    invariant named.size == done and every i in 0..done { named[i].recipe == entries[i].recipe }
+    invariant every i in 0..done {
+      every j in 0..i { named[j].name != named[i].name }
+    }
+
     var name = copy entry.name, number = 1
     while name == working_name
         or name == as_built_name
@@ -103,9 +125,18 @@ pub fn Shelf.keeps(self, working: Plan) -> Bool {
 
 // Adds an arrangement, in place of any with the same name.
 pub fn Shelf.put(edit self, entry: Entry) {
+  claim @entries.has(entry)
+  claim every other in old @entries { other.name == entry.name or @entries.has(other) }
+  claim every piece in old @damaged { name_in(piece) == entry.name or @damaged.has(piece) }
+
   @remove(entry.name)
   @damaged.retain(piece => name_in(piece) != entry.name)
   @entries.push(entry)
 }
 
-pub fn Shelf.remove(edit self, name: Str) { @entries.retain(entry => entry.name != name) }
+pub fn Shelf.remove(edit self, name: Str) {
+  claim every entry in old @entries { @entries.has(entry) == (entry.name != name) }
+  claim @damaged == old @damaged
+
+  @entries.retain(entry => entry.name != name)
+}

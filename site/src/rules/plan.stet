@@ -30,6 +30,10 @@ pub fn Plan.children(self, hub: Site) -> List<Site> {
 // Whether two plans have the same outline, however each was reached. Their `order` and `work` may
 // still differ.
 pub fn Plan.is_same_as(self, other: Plan) -> Bool {
+  claim result
+    == ((every site: Site { @tree.parent(site) == other.tree.parent(site) })
+      and (every hub: Site { @children(hub) == other.children(hub) }))
+
   Site.all.all(
     site => @tree.parent(site) == other.tree.parent(site)
       and @children(site) == other.children(site)

@@ -49,12 +49,7 @@ pub fn at_stake() -> List<Plan> {
   if in_storage is some(other) and other != @working { [@working, other] } else { [@working] }
 }
 
-// Makes `next` the working plan, unless what it would replace has changed since that was looked at.
-pub fn open(next: Plan, replaced: [Plan]) -> Bool {
-  if at_stake() != replaced { return false }
-  apply(:open(next))
-  true
-}
+pub fn is_still_at_stake(plans: [Plan]) -> Bool { at_stake() == plans }
 
 fn apply_and_save(edit kept: Session, event: Event) -> Obstacle? {
   claim result

@@ -26,15 +26,16 @@ action ask_to_open(chosen: Arrangement) {
     )
 
     if not is_willing { return }
+    if not desk.is_still_at_stake(replaced) {
+      return toasts.show(
+        "The working plan changed while you were being asked, so “{chosen.name}” wasn't opened.",
+        kind: :error,
+        duration: 10s,
+      )
+    }
   }
 
-  if not desk.open(chosen.plan, replaced) {
-    toasts.show(
-      "The working plan changed while you were being asked, so “{chosen.name}” wasn't opened.",
-      kind: :error,
-      duration: 10s,
-    )
-  }
+  desk.apply(:open(chosen.plan))
 }
 
 action ask_to_discard(name: Text) {
