@@ -1,5 +1,5 @@
 #!/usr/bin/env python3
-"""Prints the crew's sheet from the built site, during a trial and after each control is pressed.
+"""Prints the crew's sheet from the built site, with a trial, a notice or any control pressed.
 
 A page test only sees a page that has settled. This sees what the browser would put on paper.
 """
@@ -81,6 +81,12 @@ def check(tab):
     for i, name in enumerate(tab.wait_for(f"[...{CONTROLS}].map(it => it.ariaLabel ?? it.textContent)")):
         tab.wait_for(f"{CONTROLS}[{i}].click(), true")
         assert tab.pdf() == plain, f"pressing {name!r} changes the sheet"
+
+    tab.wait_for("localStorage['kaldra.shelf'] = 'not a list', location.reload(), true")
+    tab.wait_for("document.querySelector('.toast')?.textContent.includes('whole list')")
+    tab.click("Procedure")
+    tab.wait_for("document.querySelectorAll('.steps li').length == 1")
+    assert tab.pdf() == plain, "a notice changes the sheet"
 
 
 def main():
