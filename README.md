@@ -25,7 +25,7 @@ It has no server. It's written in Stet, whose pages are experimental, and it has
 - The crew's sheet shows the whole plan and nothing else, however the drawing is zoomed, and whether it's printed by the Procedure tab's button or by the browser. A trial goes on afterward. Any other tab prints the drawing as it is on the screen.
 - Open never replaces a plan that's kept nowhere else, unless you said yes to losing that plan. It asks when the working plan is the same as no listed arrangement, counting "As built". The same means the same parents and the same order of siblings. If the plan changes while it asks, a yes opens nothing.
 - Damage inside one arrangement never costs another. One that can't be read, or that breaks a rule, is left out. If the text is too broken to tell them apart, none is listed.
-- Saved work is never left out without a notice, which names it, stays until it's dismissed and is never printed. The damaged text stays in the browser.
+- Saved work is never left out without a notice, which says what couldn't be read, stays until it's dismissed and is never printed. The damaged text stays in the browser.
 - Cancelling, dismissing a notice or showing a step never alters the plan or its history.
 
 The brief left the rest to be invented.
@@ -38,7 +38,11 @@ The brief left the rest to be invented.
 - A flank is *watched* while a seismometer and an instrument of another kind report from it, *thin* with less, and *unwatched* with nothing.
 - The procedure always starts from the network as built. It usually turns each antenna once. If eight attempts find no such order, it keeps some of your detours and marks those steps as temporary. It doesn't look for the order with the least time offline.
 - In an arrangement's name, any run of white space counts as one space.
-- The working plan and the saved arrangements are kept in the browser, and shared by its tabs. Undo's history ends at a reload, or when another tab changes the plan. A saved plan that breaks a rule is ignored, and an open page keeps the plan that it has.
+- The working plan and the saved arrangements are kept in the browser, and shared by its tabs. Undo's history ends at a reload, or when another tab changes the plan.
+- If the stored working plan can't be read or breaks a rule, an open page keeps the plan that it has, and a new one starts from the network as built. The next save sets that text aside, under a key such as `kaldra.plan.unread`. An unreadable list is set aside in the same way, and a page that had read it before the damage then stores its arrangements again.
+- Arrangements can't be told apart if the list is cut short, or if its own punctuation or that between two of them is broken.
+- A damaged arrangement stays in the stored list, and is reported at each load until you replace it by saving under its name. If damage gives two the same name, the later is listed with a number, as in "Route A (2)".
+- When storage is full, Open goes by what was really stored. So it asks even if the plan is listed, when saving that arrangement failed.
 
 ## Limits
 
@@ -47,6 +51,7 @@ Plans live in this browser's ordinary storage alone, and there's no export.
 - Clearing the site's data erases them, and resets even an open page.
 - A browser that's killed can lose a minute of saves.
 - Two tabs that save within milliseconds of each other can lose one of those saves.
+- Damage that leaves another sound plan or name can't be noticed.
 
 The banner, both figures and the flanks need a window of about 1260 by 660 to be seen without scrolling.
 
@@ -73,12 +78,15 @@ These are about calls that return. The claims are in site/src/rules, apart from 
 - A site is silent exactly when it, or a site on its way home, is down. A flank is unwatched exactly when all its instruments are silent, and watched exactly when a seismometer and another kind report.
 - The ranking has every repeater once, with the costliest first. A suggested move is allowed.
 
-**What's stored.** The first three are in state/ and app.stet, and assume that a page runs as Stet's experimental model says.
+**What's stored.** The first four are in state/ and app.stet, and assume that a page runs as Stet's experimental model says.
 
 - The working plan is saved exactly when this tab changes it, so never by a refused move or a trial. What's saved is the new plan. Nothing else saves, apart from saving or deleting an arrangement.
 - Trying a move asks for that move and nothing more. Knocking a site out, bringing it back and ending a trial ask only for a change to the trial.
 - An arrangement is deleted only after a yes, and saved only after a yes or under a name that was found to be free. Looking the name up, and what the question says, are only tested.
+- An arrangement is opened only if the plan that it replaces was found to be kept, or there was a yes and that plan was then found unchanged. Two plans count as the same exactly when every site has the same parent and the same children in the same order. Finding the plan among the stored arrangements, and noticing a change, are only tested.
 - The record that's made of a plan rebuilds that same plan.
+- Once the stored list has been cut into arrangements, each one that reads as a sound plan is taken in and each other one is kept as damaged, whatever state the rest are in. Cutting the list and decoding each piece are only tested.
+- Saving or deleting an arrangement removes none with another name from the list, and deleting removes no damaged text.
 
 ## What's only tested
 
@@ -86,15 +94,17 @@ These are about calls that return. The claims are in site/src/rules, apart from 
 - That each gesture and button asks for the right thing, such as the sibling to land ahead of, and that the page keeps and draws the answer.
 - The two refusals that come before there's a move to try: a drop on an instrument's marker, and one outside the observatory.
 - The browser's storage: writing a plan's record there, reading it back, and hearing of another tab's change, at once or on waking. After every event in a page test, the record that was last read or saved is compared with the plan that's shown. A released page doesn't check that.
+- That damaged work gets a notice, and what that says. One test drops or changes every character of three stored arrangements in turn, and expects the other two to be read.
+- That Open asks no more often than it should, and that Cancel, Dismiss and showing a step change nothing.
 - That a move is suggested at all, and that a procedure has no needless steps. Procedures are compared with a search of every order.
-- All that the page draws and says, including the outline's order, the refusals' words and the antennas' aims. The tests read these back in Chromium.
-- That the crew's sheet shows the plan alone. test/print.py also prints it to PDF with and without a trial, a zoom or a shown step, and expects the same pages.
+- All that the page draws and says, including the outline's order and marks, the refusals' words, the antennas' aims and what fits on a screen. The tests read these back in Chromium.
+- That the crew's sheet shows the plan alone. test/print.py also prints it to PDF with and without a trial, a zoom, a notice or a shown step, and expects the same pages.
 
 Two rules are checked on every call. A procedure that's been shortened, or read from storage, is replayed before it's used. And a move is suggested only if it lowers the worst loss, or on a tie the next worst, and so on. Neither search is proved to find the best.
 
 ## The code
 
-In site/src, rules/ has the rules, with no vars or views. Its session.stet holds the plan, its history and the trial, and its proofs/ has the longer lemmas. art/ lays the terrain out as pen strokes, state/ has the page's vars, and views/ draws them.
+In site/src, rules/ has the rules, with no vars or views. Its session.stet holds the plan, its history and the trial, its archive.stet reads the saved arrangements, and its proofs/ has the longer lemmas. art/ lays the terrain out as pen strokes, state/ has the page's vars, and views/ draws them.
 
 Of Stet's parts it uses the look, tree_view, data_table, zoomable, undo, icons, tabs, dialog, toasts, tooltips and shortcuts. It leaves out these:
 
