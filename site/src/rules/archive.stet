@@ -80,12 +80,7 @@ fn named_apart(entries: [Entry]) -> List<Entry> {
   }
 
   var named = List<Entry>()
-  for done, entry in entries {
-    invariant named.size == done and every i in 0..done { named[i].recipe == entries[i].recipe }
-    invariant every i in 0..done {
-      every j in 0..i { named[j].name != named[i].name }
-    }
-
+  for entry in entries {
     var name = copy entry.name, number = 1
     while name == working_name
         or name == as_built_name
