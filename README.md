@@ -40,8 +40,8 @@ The brief left the rest to be invented.
 - In an arrangement's name, any run of white space counts as one space.
 - The working plan and the saved arrangements are kept in the browser, and shared by its tabs. Undo's history ends at a reload, or when another tab changes the plan.
 - If the stored working plan can't be read or breaks a rule, an open page keeps the plan that it has, and a new one starts from the network as built. The next save sets that text aside, under a key such as `kaldra.plan.unread`. An unreadable list is set aside in the same way, and a page that had read it before the damage then stores its arrangements again.
-- Arrangements can't be told apart if the list is cut short, or if its own punctuation or that between two of them is broken.
-- A damaged arrangement stays in the stored list, and is reported at each load until you replace it by saving under its name. If damage gives two the same name, the later is listed with a number, as in "Route A (2)".
+- Arrangements can't be told apart if the list is cut short, or if the punctuation at the very edge of one is broken.
+- A damaged arrangement stays in the stored list, and is reported at each load until you replace it by saving under its name. One whose name can't be read goes on being reported. If damage gives two the same name, the later is listed with a number, as in "Route A (2)".
 - When storage is full, Open goes by what was really stored. So it asks even if the plan is listed, when saving that arrangement failed.
 
 ## Limits
@@ -94,7 +94,7 @@ These are about calls that return. The claims are in site/src/rules, apart from 
 - That each gesture and button asks for the right thing, such as the sibling to land ahead of, and that the page keeps and draws the answer.
 - The two refusals that come before there's a move to try: a drop on an instrument's marker, and one outside the observatory.
 - The browser's storage: writing a plan's record there, reading it back, and hearing of another tab's change, at once or on waking. After every event in a page test, the record that was last read or saved is compared with the plan that's shown. A released page doesn't check that.
-- That damaged work gets a notice, and what that says. One test drops or changes every character of three stored arrangements in turn, and expects the other two to be read.
+- That damaged work gets a notice, and what that says. One test drops or changes every character of three stored arrangements in turn, and expects the other two to be read unless it broke an edge.
 - That Open asks no more often than it should, and that Cancel, Dismiss and showing a step change nothing.
 - That a move is suggested at all, and that a procedure has no needless steps. Procedures are compared with a search of every order.
 - All that the page draws and says, including the outline's order and marks, the refusals' words, the antennas' aims and what fits on a screen. The tests read these back in Chromium.

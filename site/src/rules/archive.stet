@@ -39,9 +39,10 @@ fn cut_apart(text: Str) -> Listing? {
   has_run_together = pieces.any(piece => piece.split_text(after_name).list().size > 2)
   if has_run_together or not listed.ends_with("}") { return none }
 
+  set_aside = damaged else ""
   Listing {
     entries: pieces.map(piece => RawJson.read_json(piece) else json.encode_raw(piece)),
-    damaged: try json.try_decode<List<RawJson>>("[{damaged else ""}]"),
+    damaged: json.try_decode<List<RawJson>>("[{set_aside}]") else [json.encode_raw(set_aside)],
   }
 }
 

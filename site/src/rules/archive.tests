@@ -90,3 +90,9 @@ test "arrangements that have come to share a name are all listed, under names of
   expect shelf.entries.map(it => it.name).join(", ")
     == "A, A (3), A (2), As built (2), Working plan (2), A (4)"
 }
+
+test "a stray quote in an arrangement that's already damaged costs no sound one" {
+  text = list_of([json.encode(east)], ending: `],"damaged":[{"name":"West route","recipe":7"}]}`)
+  shelf = read(text) else panic("the list can be read")
+  expect shelf.entries == [east] and shelf.damaged.map(it => name_in(it)) == [some("West route")]
+}
