@@ -14,16 +14,23 @@ It has no server. It's written in Stet, whose pages are experimental, and it has
 - **Move a branch** by dragging it onto a repeater or the observatory, in the outline or on the drawing. The Site tab does the same with buttons, and shows the terrain toward each choice in Fig. 2.
 - **Knock out** any sites, from their rows or the Site tab, to see what goes silent.
 - **Weak points** ranks the repeaters by the coverage that their loss would cost, and suggests a move.
-- **Compare** saves the working plan under a name, and sets it beside the others. Open "As built" there to start over.
-- **Procedure** has the numbered steps for the field, each with its aim and who is offline. You can print or download them all, or see one on the drawing. The outline then marks that step's offline sites in place of the trial's, and keeps the plan's rows and loads.
+- **Compare** saves the working plan under a name, and sets it beside the others. Open "As built" there to start over, or "In the field" to start from the work that's been logged.
+- **Procedure** has the numbered steps that are left to do in the field, each with its aim and who is offline. You can print or download them all, or see one on the drawing. The outline then marks that step's offline sites in place of the trial's, and keeps the plan's rows and loads.
+- **The field log,** below the steps, records what the crew has done. Press Done on a step, or use "Log other work" for anything unplanned. "Take back" removes the last entry. The outline marks each antenna that doesn't yet point as planned, and the Site tab says where it really points.
 
 ## Its rules
 
 - A move is allowed exactly when it makes no loop, has line of sight and overloads no link on the way home. A refusal names the obstacle and changes nothing.
 - Trial failures never alter the plan. They aren't saved or undone, and they make no difference to which moves are allowed, to the ranking or to the procedure.
 - Undo restores a whole branch in its former order, however many changes ago it moved.
-- The crew's sheet shows the whole plan and nothing else, however the drawing is zoomed, and whether it's printed by the Procedure tab's button or by the browser. A trial goes on afterward. Any other tab prints the drawing as it is on the screen.
-- Open never replaces a plan that's kept nowhere else, unless you said yes to losing that plan. It asks when the working plan is the same as no listed arrangement, counting "As built". The same means the same parents and the same order of siblings. If the plan changes while it asks, a yes opens nothing.
+- The *field network* is the network as built, after the log's entries in order. It never has a loop, a blocked link or an overloaded link.
+- A move is logged exactly when it's allowed on the field network and really turns an antenna, whatever the plan or a trial says. A refusal names the obstacle, with the field network's figures, and changes nothing. An entry is taken back only after a yes.
+- Planning never changes the log. Logging and taking back never change the plan, its history, the trial or a saved arrangement.
+- There's always a procedure from the field network to the plan. Each step is allowed and lists exactly who's offline, and the last leaves exactly the plan's routes. It's empty when all the parents match, and its numbers go on from the log's.
+- Done on the first step leaves all the others exactly as they were, even after a reload.
+- Done or Take back does nothing, and says so, if another tab has since changed the log. If storage is full, the log stays as it was, and the page says so.
+- The crew's sheet shows the whole plan, the remaining steps and what they start from, and nothing else, however the drawing is zoomed, and whether it's printed by the Procedure tab's button or by the browser. A trial goes on afterward. Any other tab prints the drawing as it is on the screen.
+- Open never replaces a plan that's kept nowhere else, unless you said yes to losing that plan. It asks when the working plan is the same as no listed arrangement, counting "As built" and "In the field". The same means the same parents and the same order of siblings. If the plan changes while it asks, a yes opens nothing.
 - Damage inside one arrangement never costs another. One that can't be read, or that breaks a rule, is left out. If the text is too broken to tell them apart, none is listed.
 - Saved work is never left out without a notice, which says what couldn't be read, stays until it's dismissed and is never printed. The damaged text stays in the browser.
 - Cancelling, dismissing a notice or showing a step never alters the plan or its history.
@@ -36,17 +43,22 @@ The brief left the rest to be invented.
 - A link of up to 8.0 km carries 160 kbit/s, one of up to 12.0 km carries 128, and a longer one 64. It may be filled exactly.
 - A seismometer sends 16 kbit/s and gives 8% of the coverage, a tiltmeter 4 kbit/s and 4%, and a gas sensor 8 kbit/s and 2%.
 - A flank is *watched* while a seismometer and an instrument of another kind report from it, *thin* with less, and *unwatched* with nothing.
-- The procedure always starts from the network as built. It usually turns each antenna once. If eight attempts find no such order, it keeps some of your detours and marks those steps as temporary. It doesn't look for the order with the least time offline.
+- The procedure usually turns each antenna once. If eight attempts find no such order, it keeps some of your detours or undoes some of the crew's work, and marks those steps as temporary. It doesn't look for the order with the least time offline.
+- Logging the first step's move as other work counts as Done. Any other entry has the procedure worked out afresh, and taking it back restores the steps.
+- "Log other work" goes by the newest log, even if another tab has just changed it.
+- An entry has the date on the device when it was logged, written as in 2027-03-01.
+- "In the field" is listed while the log has entries, and can't be replaced or deleted. It has the order of "As built", with each logged site going last among its new siblings. An arrangement that was saved under that name, in capitals or not, gets a number, as in "In the field (2)".
 - In an arrangement's name, any run of white space counts as one space.
-- The working plan and the saved arrangements are kept in the browser, and shared by its tabs. Undo's history ends at a reload, or when another tab changes the plan.
+- The working plan, the saved arrangements and the log are kept in the browser, and shared by its tabs. Undo's history ends at a reload, or when another tab changes the plan.
 - If the stored working plan can't be read or breaks a rule, an open page keeps the plan that it has, and a new one starts from the network as built. The next save sets that text aside, under a key such as `kaldra.plan.unread`. An unreadable list is set aside in the same way, and a page that had read it before the damage then stores its arrangements again.
+- A stored log that can't be read or breaks a rule is treated like such a plan: an open page keeps the log that it has, a new one starts with none, and the next save sets the text aside. It costs no plan or arrangement.
 - Arrangements can't be told apart if the list is cut short, or if the punctuation at the very edge of one is broken.
 - A damaged arrangement stays in the stored list, and is reported at each load until you replace it by saving under its name. One whose name can't be read goes on being reported. If damage gives two the same name, the later is listed with a number, as in "Route A (2)".
-- When storage is full, Open goes by what was really stored. So it asks even if the plan is listed, when saving that arrangement failed.
+- When storage is full, Open goes by what was really stored. So it asks even if the plan is listed, when saving that arrangement failed. Likewise "In the field" doesn't count while the stored log is damaged.
 
 ## Limits
 
-Plans live in this browser's ordinary storage alone, and there's no export.
+Plans and the log live in this browser's ordinary storage alone, and there's no export.
 
 - Clearing the site's data erases them, and resets even an open page.
 - A browser that's killed can lose a minute of saves.
