@@ -37,7 +37,7 @@ pub fn details(step: Step, all_steps: [Step]) -> List<(Text, Text)> {
   ]
 
   site = step.move.site
-  if all_steps[step.number..].first_where(later => later.move.site == site) is some(again) {
+  if all_steps.first_where(it => it.number > step.number and it.move.site == site) is some(again) {
     lines.push(("Note", "This is temporary. The antenna is turned again in step {again.number}."))
   }
 

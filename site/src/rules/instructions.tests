@@ -1,12 +1,23 @@
+import ./as_built { as_built }
 import ./moves { Move }
 import ./plan { Plan }
 
 test "a step says so if its antenna will be turned again" {
-  steps = procedure.steps([Move { site: :s8, parent: :tor }, Move { site: :s8, parent: :beacon }])
+  steps = procedure.steps(as_built, [
+    Move { site: :s8, parent: :tor },
+    Move { site: :s8, parent: :beacon },
+  ])
   expect details(steps[0], steps)[3].1
     == "This is temporary. The antenna is turned again in step 2."
   expect details(steps[1], steps).size == 3
   expect heading(steps[1]) == "At S8 Moraine, turn the antenna from Far Tor to Old Beacon."
+}
+
+test "a temporary step is still marked when the numbers don't start at 1" {
+  work = [Move { site: :s8, parent: :tor }, Move { site: :s8, parent: :beacon }]
+  steps = procedure.steps(as_built, work, done: 7)
+  expect details(steps[0], steps)[3].1.ends_with("turned again in step 9.")
+  expect details(steps[1], steps).size == 3
 }
 
 test "a tilt too small to set is called level" {
@@ -44,6 +55,6 @@ test "a crew that follows the download loses just the sites that it lists" (
     parents[Int(move.site)] = move.parent
   }
 
-  download = document(procedure.steps(planned.work))
+  download = document(procedure.steps(as_built, planned.work))
   expect download.lines().filter(line => line.contains("Offline")).join("\n") == expected.join("\n")
 }

@@ -8,7 +8,7 @@ import ./tree { Tree }
 
 part proofs/plan
 
-// The outline lists siblings as they come in `order`. `work` is what a crew has to do in the field.
+// The outline lists siblings as they come in `order`. `work` leads here from the network as built.
 pub type Plan {
   pub readonly tree: Tree,
   pub readonly order: List<Site>,
@@ -17,7 +17,7 @@ pub type Plan {
   // Whatever is done to a plan, all its links have line of sight and none is overloaded.
   claim moves.is_sound(@tree)
   // Each step of the work is an allowed move, and the last one leaves exactly this plan.
-  claim procedure.leads_to(@work, @tree)
+  claim procedure.leads_to(as_built, @work, @tree)
   // No site is ever lost from the outline, or listed twice.
   claim lists_each_once(@order)
 
@@ -65,7 +65,7 @@ pub fn Plan.move(edit self, move: Move, before: Site? = none) {
   spec former = self
   next_sibling = @children(move.parent).first_where(site => site == before)
   after = moves.make(@tree, move)
-  if after != @tree { @work = procedure.tidy(@work + [move], after) }
+  if after != @tree { @work = procedure.tidy(as_built, @work + [move], after) }
   @tree = after
   @order = relisted(@order, move.site, next_sibling)
   proof lands(former, self, move, before, next_sibling)
@@ -100,7 +100,7 @@ pub fn Plan.recipe(self) -> Recipe { Recipe { work: @work, order: @order } }
 
 pub fn Recipe.plan(self) -> Plan? {
   if not lists_each_once(@order) { return none }
-  Plan { tree: try procedure.replay(@work), order: @order, work: @work }
+  Plan { tree: try procedure.replay(as_built, @work), order: @order, work: @work }
 }
 
 // A recipe that breaks a rule counts as unreadable.

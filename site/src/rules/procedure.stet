@@ -1,37 +1,36 @@
-// The order in which a crew repoints antennas, to turn the network as built into a plan.
-import ./as_built { as_built }
+// The order in which a crew repoints antennas, to turn the network in the field into a plan.
 import ./coverage { Coverage }
 import ./moves { Move }
 import ./sites { Site }
 import ./tree { Tree, reroutes }
 
 // The network that these moves leave in the field, or none if any of them would be refused.
-pub fn replay(work: [Move]) -> Tree? {
+pub fn replay(start: Tree, work: [Move]) -> Tree? {
   // A crew can stop after any step, and leave no link blocked or overloaded.
-  claim if result is some(field) { moves.is_sound(field) }
+  claim if moves.is_sound(start) and result is some(field) { moves.is_sound(field) }
 
-  last = work.last() else return as_built
-  before = try replay(work[..work.size - 1])
+  last = work.last() else return copy start
+  before = try replay(start, work[..work.size - 1])
   moves.make(before, last) catch _ { return none }
 }
 
-pub spec fn leads_to(work: [Move], goal: Tree) -> Bool { replay(work) == goal }
+pub spec fn leads_to(start: Tree, work: [Move], goal: Tree) -> Bool { replay(start, work) == goal }
 
 // The moves that made a plan always lead to it, but they include the engineer's second thoughts.
 // This looks for a better way there, and only accepts one that replays.
-pub fn tidy(work: [Move], goal: Tree, attempts: Size = 8) -> List<Move> {
-  proved require leads_to(work, goal)
-  claim leads_to(result, goal)
+pub fn tidy(start: Tree, work: [Move], goal: Tree, attempts: Size = 8) -> List<Move> {
+  proved require leads_to(start, work, goal)
+  claim leads_to(start, result, goal)
 
   var stranded = List<Site>()
   for _ in 0..attempts {
-    direct = without_detours(goal, stranded)
-    reached = replay(direct) else panic("only allowed moves are chosen")
+    direct = without_detours(start, goal, stranded)
+    reached = replay(start, direct) else panic("only allowed moves are chosen")
     if reached == goal { return direct }
     stranded.extend(reached.differences(goal))
   }
 
-  pruned(work, goal)
+  pruned(start, work, goal)
 }
 
 // Repoints each antenna just once, and stops short if full links leave no way to go on. The sites
@@ -39,8 +38,8 @@ pub fn tidy(work: [Move], goal: Tree, attempts: Size = 8) -> List<Move> {
 // Next are moves onto a finished route, so that a site isn't put behind an antenna that's still to
 // be turned. Then small branches go before large ones, which gets sites out of a branch before that
 // goes dark.
-fn without_detours(goal: Tree, stranded: [Site]) -> List<Move> {
-  var field = as_built, work = List<Move>()
+fn without_detours(start: Tree, goal: Tree, stranded: [Site]) -> List<Move> {
+  var field = copy start, work = List<Move>()
   loop {
     pending = field.differences(goal)
     wanted = pending.map(site => Move { site, parent: goal.parent(site) })
@@ -57,15 +56,15 @@ fn without_detours(goal: Tree, stranded: [Site]) -> List<Move> {
 }
 
 // Drops moves for as long as the rest still lead to the goal.
-fn pruned(work: [Move], goal: Tree) -> List<Move> {
-  proved require leads_to(work, goal)
+fn pruned(start: Tree, work: [Move], goal: Tree) -> List<Move> {
+  proved require leads_to(start, work, goal)
   decreases work.size
-  claim leads_to(result, goal)
+  claim leads_to(start, result, goal)
 
   for i in 0..work.size {
-    if replay(work[..i]) == goal { return pruned(work[..i], goal) }
+    if replay(start, work[..i]) == goal { return pruned(start, work[..i], goal) }
     shorter = work[..i] + work[i + 1..]
-    if replay(shorter) == goal { return pruned(shorter, goal) }
+    if replay(start, shorter) == goal { return pruned(start, shorter, goal) }
   }
 
   work
@@ -101,16 +100,17 @@ pub proof fn spares_the_unlisted(step: Step, after: Tree, site: Site, via: Site)
   reroutes(step.before, after, step.move.site, site, via)
 }
 
-pub fn steps(work: [Move]) -> List<Step> {
+// The numbers go on from the `done` steps that came before.
+pub fn steps(start: Tree, work: [Move], done: Size = 0) -> List<Step> {
   claim result.size == work.size
   claim every i in 0..work.size {
-    result[i].number == i + 1
+    result[i].number == done + i + 1
       and result[i].move == work[i]
-      and replay(work[..i]) == result[i].before
+      and replay(start, work[..i]) == result[i].before
   }
 
   List.filled_by(work.size, i => {
-    before = replay(work[..i]) else panic("a plan's work is never refused")
-    Step { number: i + 1, move: work[i], before }
+    before = replay(start, work[..i]) else panic("a plan's work is never refused")
+    Step { number: done + i + 1, move: work[i], before }
   })
 }

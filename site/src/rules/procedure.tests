@@ -1,3 +1,4 @@
+import ./as_built { as_built }
 import ./plan { Plan }
 import ./sites { Hub, Site }
 
@@ -25,7 +26,7 @@ test "second thoughts make no work" {
 
 test "room is made on a link before more is put on it" {
   expect plan_after("tor>beacon s5>raven").work == read_moves("tor>beacon s5>raven")
-  expect replay(read_moves("s5>raven tor>beacon")) is none
+  expect replay(as_built, read_moves("s5>raven tor>beacon")) is none
 }
 
 test "a branch is turned around from its far end, so that there's never a loop" {
@@ -39,7 +40,7 @@ test "an instrument leaves a branch before that's moved, and joins one afterward
 
 test "a step takes offline whatever sends through its site at that time" {
   planned = plan_after("raven>cinder horn>raven")
-  offline = steps(planned.work).map(step => step.left().silent_instruments())
+  offline = steps(as_built, planned.work).map(step => step.left().silent_instruments())
   expect offline == [[:s3, :s4, :t2, :t3, :g2], [:s1, :s2, :t1]]
 }
 
@@ -48,9 +49,9 @@ test "a plan still gets a procedure when the direct search gets stuck" {
     + "g6>horn tor>observatory"
   tried = tangle + " t5>mill t5>beacon"
   planned = plan_after(tried)
-  expect replay(without_detours(planned.tree, [])) != planned.tree
-  for work in [planned.work, tidy(read_moves(tried), planned.tree, attempts: 1)] {
-    expect replay(work) == planned.tree and work.all(move => move.site != :t5)
+  expect replay(as_built, without_detours(as_built, planned.tree, [])) != planned.tree
+  for work in [planned.work, tidy(as_built, read_moves(tried), planned.tree, attempts: 1)] {
+    expect replay(as_built, work) == planned.tree and work.all(move => move.site != :t5)
   }
 }
 
@@ -60,8 +61,9 @@ test "any plan's work leads to it, and has no idle step" (tries: List<Move>) {
     planned.move(move) catch _ { continue }
   }
 
-  expect replay(planned.work) == planned.tree
-  expect steps(planned.work).all(step => step.before.parent(step.move.site) != step.move.parent)
+  expect replay(as_built, planned.work) == planned.tree
+  expect steps(as_built, planned.work)
+    .all(step => step.before.parent(step.move.site) != step.move.parent)
 }
 
 // Raven Crag is turned twice here.
@@ -105,4 +107,13 @@ test "a plan has no detour if some order needs none" (is_roundabout: Bool, tries
     expect planned.work.size == as_built.differences(planned.tree).size
       or not can_go_straight(as_built, planned.tree, edit dead_ends)
   }
+}
+
+test "a procedure can start from any network, and go on from earlier steps' numbers" {
+  start = plan_after("tor>horn").tree
+  work = tidy(start, read_moves("tor>beacon tor>rime horn>tor"), plan_after("horn>tor").tree)
+  expect work == read_moves("tor>rime horn>tor")
+  numbered = steps(start, work, done: 1)
+  expect numbered.map(step => step.number) == [2, 3] and numbered[0].before == start
+  expect numbered[0].left().silent == [:tor, :t6, :g1]
 }
