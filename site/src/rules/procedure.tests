@@ -1,22 +1,7 @@
 import ./as_built { as_built }
+import ./helpers { plan_after, read_moves }
 import ./plan { Plan }
 import ./sites { Hub, Site }
-
-// Reads moves such as "raven>goat s8>beacon".
-fn read_moves(text: Str) -> List<Move> {
-  text.words().list().map(word => {
-    (site, parent) = word.cut('>')
-    Move { site: site_named(site), parent: site_named(parent else "") }
-  })
-}
-
-fn site_named(name: Str) -> Site { Site.from_name(name) else panic("there's no such site") }
-
-fn plan_after(text: Str) -> Plan {
-  var planned = Plan()
-  for move in read_moves(text) { planned.move(move) }
-  planned
-}
 
 test "second thoughts make no work" {
   expect plan_after("raven>goat raven>cinder").work == read_moves("raven>cinder")

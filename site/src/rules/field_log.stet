@@ -1,0 +1,77 @@
+// The work that the crew has done, and the network that it has left in the field.
+import json { Json }
+import time { Date }
+import ./as_built { as_built }
+import ./moves { Move, Obstacle }
+import ./tree { Tree }
+
+pub data Entry { move: Move, date: Date }
+pub Entry is Json
+
+pub type Refusal = blocked(Obstacle) | already_there
+
+// `networks[n]` is the network in the field after n entries.
+pub type Log { pub readonly entries: List<Entry>, pub readonly networks: List<Tree> }
+  claim @networks.size == @entries.size + 1 and @networks[0] == as_built
+  // Each entry is an allowed move that really turns an antenna, and nothing else changes the field.
+  claim every i in 0..@entries.size { is_turned(@networks[i], @entries[i].move, @networks[i + 1]) }
+  // Whatever is logged or taken back, no link in the field is blocked or overloaded.
+  claim every network in @networks { moves.is_sound(network) }
+
+spec fn is_turned(before: Tree, move: Move, after: Tree) -> Bool {
+  moves.obstacle(before, move) is none
+    and before.parent(move.site) != move.parent
+    and after == before.moved(move.site, move.parent)
+}
+
+pub fn Log.new() -> Log { Log { entries: [], networks: [as_built] } }
+
+pub fn Log.network(self) -> Tree { @networks[@entries.size] }
+
+// Adds an entry, or fails with a Refusal.
+pub fn Log.add(edit self, entry: Entry) {
+  spec obstacle = moves.obstacle(old @network(), entry.move)
+  spec is_idle = (old @network()).parent(entry.move.site) == entry.move.parent
+  claim succeeds == (obstacle is none and not is_idle)
+  claim if fails Refusal(:blocked(named)) { obstacle == named }
+  claim if fails Refusal(:already_there) { is_idle }
+  claim if fails { identical(self, old self) } else { @entries == old @entries + [entry] }
+
+  before = @network()
+  after = moves.make(before, entry.move) catch found { fail Refusal.blocked(found) }
+  if before.parent(entry.move.site) == entry.move.parent { fail Refusal.already_there }
+  @entries.push(entry)
+  @networks.push(after)
+}
+
+pub fn Log.take_back(edit self) {
+  require not @entries.is_empty()
+  claim @entries == (old @entries)[..old @entries.size - 1]
+
+  @entries.truncate(@entries.size - 1)
+  @networks.truncate(@entries.size + 1)
+}
+
+// A log as it's saved. Its entries are made again when it's read, so no saved text can break a
+// rule.
+pub data Record { entries: List<Entry> }
+pub Record is Json
+
+pub fn Log.record(self) -> Record { Record { entries: @entries } }
+
+pub fn Record.log(self) -> Log? {
+  claim if result is some(log) { log.entries == @entries }
+
+  var log = Log()
+  for entry in @entries {
+    log.add(entry) catch _ { return none }
+  }
+
+  log
+}
+
+// A record that breaks a rule counts as unreadable.
+pub fn read_record(text: Str) -> Record? {
+  record = try json.try_decode<Record>(text)
+  if record.log() is none { none } else { record }
+}
