@@ -3,9 +3,13 @@ import json { Json }
 import time { Date }
 import ./as_built { as_built }
 import ./moves { Move, Obstacle }
+import ./plan { Plan }
+import ./procedure { Step }
 import ./tree { Tree }
 
-pub data Entry { move: Move, date: Date }
+// If the move was a procedure's first step, `rest` has the others. The crew already holds that
+// sheet, and a new search might put it in another order.
+pub data Entry { move: Move, date: Date, rest: List<Move> = [] }
 pub Entry is Json
 
 pub type Refusal = blocked(Obstacle) | already_there
@@ -50,6 +54,37 @@ pub fn Log.take_back(edit self) {
 
   @entries.truncate(@entries.size - 1)
   @networks.truncate(@entries.size + 1)
+}
+
+// The entry for a move that's made while the crew is working toward `goal`.
+pub fn Log.entry_for(self, move: Move, date: Date, goal: Plan) -> Entry {
+  work = @work_to(goal)
+  Entry { move, date, rest: if work.first() == move { work[1..] } else { [] } }
+}
+
+// What's left for the crew to do.
+pub fn Log.work_to(self, goal: Plan) -> List<Move> { @work_after(@entries.size, goal) }
+
+pub fn Log.steps_to(self, goal: Plan) -> List<Step> {
+  procedure.steps(@network(), @work_to(goal), done: @entries.size)
+}
+
+// The way to a plan from the network that the first `count` entries left.
+fn Log.work_after(self, count: Size, goal: Plan) -> List<Move> {
+  require count <= @entries.size
+  decreases count
+  claim procedure.leads_to(@networks[count], result, goal.tree)
+
+  field = @networks[count]
+  if field == goal.tree { return [] }
+  if count == 0 { return copy goal.work }
+  last = @entries[count - 1]
+  if procedure.replay(field, last.rest) == goal.tree { return last.rest }
+  if procedure.direct(field, goal.tree) is some(work) { return work }
+
+  // An antenna can always be turned back, and there was a way from there.
+  back = Move { site: last.move.site, parent: @networks[count - 1].parent(last.move.site) }
+  procedure.pruned(field, [back] + @work_after(count - 1, goal), goal.tree)
 }
 
 // A log as it's saved. Its entries are made again when it's read, so no saved text can break a

@@ -4,6 +4,8 @@ import ./moves { Move }
 import ./sites { Site }
 import ./tree { Tree, reroutes }
 
+const usual_attempts = 8
+
 // The network that these moves leave in the field, or none if any of them would be refused.
 pub fn replay(start: Tree, work: [Move]) -> Tree? {
   // A crew can stop after any step, and leave no link blocked or overloaded.
@@ -18,19 +20,26 @@ pub spec fn leads_to(start: Tree, work: [Move], goal: Tree) -> Bool { replay(sta
 
 // The moves that made a plan always lead to it, but they include the engineer's second thoughts.
 // This looks for a better way there, and only accepts one that replays.
-pub fn tidy(start: Tree, work: [Move], goal: Tree, attempts: Size = 8) -> List<Move> {
+pub fn tidy(start: Tree, work: [Move], goal: Tree, attempts: Size = usual_attempts) -> List<Move> {
   proved require leads_to(start, work, goal)
   claim leads_to(start, result, goal)
 
+  direct(start, goal, attempts: attempts) else pruned(start, work, goal)
+}
+
+// Looks for an order that turns each antenna just once.
+pub fn direct(start: Tree, goal: Tree, attempts: Size = usual_attempts) -> List<Move>? {
+  claim if result is some(work) { leads_to(start, work, goal) }
+
   var stranded = List<Site>()
   for _ in 0..attempts {
-    direct = without_detours(start, goal, stranded)
-    reached = replay(start, direct) else panic("only allowed moves are chosen")
-    if reached == goal { return direct }
+    work = without_detours(start, goal, stranded)
+    reached = replay(start, work) else panic("only allowed moves are chosen")
+    if reached == goal { return work }
     stranded.extend(reached.differences(goal))
   }
 
-  pruned(start, work, goal)
+  none
 }
 
 // Repoints each antenna just once, and stops short if full links leave no way to go on. The sites
@@ -56,7 +65,7 @@ fn without_detours(start: Tree, goal: Tree, stranded: [Site]) -> List<Move> {
 }
 
 // Drops moves for as long as the rest still lead to the goal.
-fn pruned(start: Tree, work: [Move], goal: Tree) -> List<Move> {
+pub fn pruned(start: Tree, work: [Move], goal: Tree) -> List<Move> {
   proved require leads_to(start, work, goal)
   decreases work.size
   claim leads_to(start, result, goal)

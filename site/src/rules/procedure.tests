@@ -1,5 +1,5 @@
 import ./as_built { as_built }
-import ./helpers { plan_after, read_moves }
+import ./helpers { can_go_straight, plan_after, read_moves, roundabout, there_and_back }
 import ./plan { Plan }
 import ./sites { Hub, Site }
 
@@ -51,10 +51,6 @@ test "any plan's work leads to it, and has no idle step" (tries: List<Move>) {
     .all(step => step.before.parent(step.move.site) != step.move.parent)
 }
 
-// Raven Crag is turned twice here.
-const roundabout =
-  "goat>observatory mill>goat beacon>mill raven>goat cinder>horn g2>cinder tor>beacon raven>tor"
-
 test "putting siblings in another order doesn't renumber the crew's steps" {
   saved = plan.Recipe { work: read_moves(roundabout), order: Plan().order }
   var planned = saved.plan() else panic("its moves are allowed")
@@ -62,25 +58,8 @@ test "putting siblings in another order doesn't renumber the crew's steps" {
   expect planned.work == saved.work
 }
 
-// Far Tor ends up where it began.
-const there_and_back = "goat>observatory raven>goat mill>rime cinder>mill t3>cinder t4>cinder "
-  + "s8>tor tor>beacon s4>cinder horn>raven s3>horn beacon>rime tor>rime"
-
 test "the crew isn't sent to turn an antenna away and back when another order would do" {
   expect plan_after(there_and_back).work.all(move => move.site != :tor)
-}
-
-// A slow model, which tries every order of turning each antenna once.
-fn can_go_straight(field: Tree, goal: Tree, edit dead_ends: Set<List<Site>>) -> Bool {
-  pending = field.differences(goal)
-  if pending.is_empty() { return true }
-  if not dead_ends.add(pending) { return false }
-  for site in pending {
-    next = moves.make(field, Move { site, parent: goal.parent(site) }) catch _ { continue }
-    if can_go_straight(next, goal, edit dead_ends) { return true }
-  }
-
-  false
 }
 
 // Few random plans are hard to order, so these start from ones that are.
