@@ -8,8 +8,8 @@ import base64, functools, http.server, json, os, re, shutil, subprocess, tempfil
 BANNER = "document.querySelector('.banner').textContent"
 MARKS = "document.querySelectorAll('#drawing :is(.cross, .silent, .watch-unwatched)').length"
 
-# All that can be pressed on the sheet's own parts of the screen.
-CONTROLS = "document.querySelectorAll('.plates button, .steps button')"
+# All that can be pressed on the sheet's own parts of the screen, but Done, which takes a step off it.
+CONTROLS = "document.querySelectorAll('.plates button, .steps button:not(.done)')"
 
 
 class QuietHandler(http.server.SimpleHTTPRequestHandler):
@@ -87,6 +87,10 @@ def check(tab):
     tab.click("Procedure")
     tab.wait_for("document.querySelectorAll('.steps li').length == 1")
     assert tab.pdf() == plain, "a notice changes the sheet"
+
+    tab.click("Done with step 1")
+    tab.wait_for("document.querySelectorAll('.entries tbody tr').length == 1")
+    assert tab.pdf() != plain, "a step that's done is still on the sheet"
 
 
 def main():

@@ -5,6 +5,7 @@ import widgets/toasts
 import widgets/tooltips
 import ./rules/session { Session }
 import ./state/desk
+import ./state/field
 import ./views/banner { Banner }
 import ./views/flanks { Flanks }
 import ./state/hand
@@ -18,7 +19,7 @@ import ./views/help { Help }
 import ./views/outline { Outline }
 
 // No handler can go around the claims about what's saved, which are in state/desk.stet.
-claim never uses Storage.set except [desk.save, shelf.save, shelf.discard]
+claim never uses Storage.set except [desk.save, shelf.save, shelf.discard, field.save]
 claim never uses desk.save except [desk.apply_and_save]
 claim never uses Session.apply except [desk.apply_and_save, desk.catch_up]
 

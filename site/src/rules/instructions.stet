@@ -1,4 +1,5 @@
 // The words of the field procedure, which the page and the downloaded copy share.
+import ./field_log { Log }
 import ./procedure { Step }
 import ./radio
 import ./sites { Site }
@@ -44,11 +45,18 @@ pub fn details(step: Step, all_steps: [Step]) -> List<(Text, Text)> {
   lines
 }
 
-pub const caution =
-  "Do the steps in order, and wait for every site to report again before the next."
+// What the steps start from.
+pub fn origin(log: Log) -> Text {
+  last = log.entries.last() else return "the network as built"
+  "the network after log entry {log.entries.size} ({last.date})"
+}
 
-pub fn document(all_steps: [Step]) -> Text {
-  var text = "MOUNT KALDRA: REPOINTING THE ANTENNAS\n{caution}\n"
+const caution = "Do the steps in order, and wait for every site to report again before the next."
+
+pub fn preamble(log: Log) -> Text { "From {origin(log)} to this plan. {caution}" }
+
+pub fn document(log: Log, all_steps: [Step]) -> Text {
+  var text = "MOUNT KALDRA: REPOINTING THE ANTENNAS\n{preamble(log)}\n"
   for step in all_steps {
     text.add("\n{step.number}. {heading(step)}\n")
     for (label, detail) in details(step, all_steps) { text.add("   {label}: {detail}\n") }

@@ -55,6 +55,6 @@ test "a crew that follows the download loses just the sites that it lists" (
     parents[Int(move.site)] = move.parent
   }
 
-  download = document(procedure.steps(as_built, planned.work))
+  download = document(Log(), Log().steps_to(planned))
   expect download.lines().filter(line => line.contains("Offline")).join("\n") == expected.join("\n")
 }

@@ -1,5 +1,6 @@
 // The sentences in which the page explains its rules.
 import ./coverage { Coverage }
+import ./field_log { Refusal }
 import ./sites { Site }
 import ./moves { Move, Obstacle }
 import ./radio
@@ -24,6 +25,16 @@ pub fn refusal(tree: Tree, move: Move, obstacle: Obstacle) -> Text {
   }
 
   "{subject(move.site)} can't send to {parent}. {reason}"
+}
+
+// Says why a move wasn't logged. `field` is the network that it was tried on.
+pub fn log_refusal(field: Tree, move: Move, refused: Refusal) -> Text {
+  reason = match refused {
+    :blocked(obstacle) => refusal(field, move, obstacle)
+    :already_there => "{subject(move.site)} already points at {move.parent.title()}."
+  }
+
+  "That can't be done in the field, so it wasn't logged. {reason}"
 }
 
 // The site's title, at the start of a sentence.

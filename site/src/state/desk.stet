@@ -1,9 +1,7 @@
 // The session, whose plan is kept in the browser. Only this file can change either.
 import storage
-import ../rules/as_built { as_built }
 import ../rules/moves { Obstacle }
 import ../rules/plan { Plan }
-import ../rules/procedure
 import ../rules/session { Event, Session }
 import ./notices
 
@@ -26,7 +24,6 @@ tested claim @stored.value == @current.plan.recipe()
 
 pub live working = @current.plan
 pub live tree = @working.tree
-pub live steps = procedure.steps(as_built, @working.work)
 pub live down = @current.down
 pub live can_undo = @current.can_undo()
 pub live can_redo = @current.can_redo()

@@ -1,6 +1,6 @@
 // Which of the workbench's tabs is open, and which step of the procedure is on the drawing.
 import ../rules/procedure { Step }
-import ./desk
+import ./field
 
 pub table Job | label: Str {
   site        | "Site"
@@ -13,7 +13,7 @@ pub var current = Job.site
 var chosen_step: Step? = none
 
 // A step is only shown while it's still part of the plan's procedure.
-pub live shown_step = desk.steps.first_where(step => step == @chosen_step)
+pub live shown_step = field.steps.first_where(step => step == @chosen_step)
 
 pub fn turn_to(job: Job) {
   @current = job

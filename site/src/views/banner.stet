@@ -2,6 +2,7 @@
 import ../rules/coverage
 import ../rules/wording
 import ../state/desk
+import ../state/field
 import ../state/job
 import ../state/scene
 import ../state/trial
@@ -9,10 +10,11 @@ import ../state/trial
 data Words { headline: Text, detail: Text, button: Text }
 
 live worst = coverage.worst_loss(desk.tree)
+live last_number = field.log.entries.size + field.steps.size
 
 live words = if scene.step is some(step) {
   Words {
-    headline: "Step {step.number} of {desk.steps.size}, while {step.move.site.title()} is repointed.",
+    headline: "Step {step.number} of {@last_number}, while {step.move.site.title()} is repointed.",
     detail: wording.outage(scene.left),
     button: "Back to the plan",
   }

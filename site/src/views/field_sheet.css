@@ -1,4 +1,4 @@
-.steps { margin: 0; padding: 0; border-top: 1px solid var(--ink); list-style: none; }
+.steps { margin: 0; padding: 0; border-top: 1px solid var(--ink); outline: none; list-style: none; }
 
 li {
   display: grid;
@@ -13,6 +13,7 @@ li {
 
 li p { margin: 0; font-weight: 700; line-height: 1.3; }
 .facts { grid-column: 2 / -1; }
+.done { grid-column: 2; justify-self: start; }
 .shown { background: var(--highlight); }
 
 .numeral {

@@ -1,38 +1,41 @@
 // The plan as a numbered procedure for the crew.
 import browser
 import icons { Icon }
+import ../rules/field_log { Log }
 import ../rules/instructions
 import ../rules/procedure { Step }
-import ../state/desk
+import ../state/field
 import ../state/job
 import ../state/printer
 import ../state/scene
+import ./logbook { Logbook }
 
 fn download() {
-  Files.download(File([instructions.document(desk.steps)], "kaldra-procedure.txt"))
+  Files.download(File([instructions.document(field.log, field.steps)], "kaldra-procedure.txt"))
 }
 
 pub view FieldSheet() {
   <h2>"Repointing the antennas"</h2>
-  if desk.steps.is_empty() {
+  if field.steps.is_empty() {
     <p class="hint">
-      "This plan is the network as built, so there's nothing to do in the field. Move a branch, and its steps will appear here."
+      "This plan is {instructions.origin(field.log)}, so there's nothing to do in the field. Move a branch, and its steps will appear here."
     </p>
   } else {
-    <p class="hint">"From the network as built to this plan. {instructions.caution}"</p>
+    <p class="hint">{instructions.preamble(field.log)}</p>
     <div class="row on-screen">
       <button class="small" on.click={printer.print_sheet()}>
         <Icon name={icons.printer}/>"Print"
       </button>
       <button class="small" on.click={download()}><Icon name={icons.download}/>"Download"</button>
     </div>
-    <ol class="steps">
-      for step in desk.steps { <StepItem step={step}/> }
+    <ol class="steps" tabindex="-1">
+      for step in field.steps { <StepItem step={step} log={field.log}/> }
     </ol>
   }
+  <Logbook log={field.log}/>
 }
 
-view StepItem(step: Step) {
+view StepItem(step: Step, log: Log) {
   live is_shown = scene.step == step
 
   <li class.shown={@is_shown}>
@@ -48,10 +51,17 @@ view StepItem(step: Step) {
       <Icon name={icons.eye}/>
     </button>
     <dl class="facts">
-      for (label, detail) in instructions.details(step, desk.steps) key label {
+      for (label, detail) in instructions.details(step, field.steps) key label {
         <dt>{label}</dt>
         <dd>{detail}</dd>
       }
     </dl>
+    <button
+      class="small done on-screen"
+      aria-label="Done with step {step.number}"
+      on.click={if field.is_still(log) { field.add(step.move) }}
+    >
+      <Icon name={icons.check}/>"Done"
+    </button>
   </li>
 }

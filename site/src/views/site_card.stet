@@ -42,7 +42,7 @@ pub view SiteCard(site: Site) {
     </ul>
     <p class="hint">"Pick a line to see its terrain in Fig. 2."</p>
   }
-  if desk.steps.is_empty() {
+  if desk.working.work.is_empty() {
     <aside class="note">
       <h3>"Start here"</h3>
       <p>

@@ -1,0 +1,59 @@
+// The field log, which is kept in the browser. Only this file can change it.
+import json
+import locale
+import storage
+import widgets/toasts
+import ../rules/field_log { Log, Record }
+import ../rules/moves { Move }
+import ../rules/wording
+import ./desk
+import ./job
+
+const storage_key = "kaldra.log"
+
+// The slot only reads. If it saved too, it would go on showing an entry that couldn't be stored.
+live stored = storage.slot(storage_key, Log().record(), from_text: field_log.read_record)
+
+pub live log = @stored.value.log() else panic("only a sound record is read or saved")
+pub live tree = @log.network()
+pub live steps = @log.steps_to(desk.working)
+
+// Whether the log is still the one that was `seen`. If it isn't, this says so.
+pub fn is_still(seen: Log) -> Bool {
+  catch_up()
+  if @log == seen { return true }
+  refuse("The field log has changed in another tab, so nothing was done.")
+  false
+}
+
+// Logs a move, if it's allowed in the field.
+pub fn add(move: Move) {
+  today = locale.local_date(Clock.now()) else panic("the device has a time zone")
+  var next = copy @log
+  next.add(@log.entry_for(move, today, desk.working)) catch refusal {
+    return refuse(wording.log_refusal(@tree, move, refusal))
+  }
+
+  save(next)
+}
+
+fn save(changed: Log) {
+  if not Storage.set(:local, storage_key, json.encode(changed.record())) {
+    return refuse("The field log couldn't be saved, so it's as it was. The browser's storage is full.")
+  }
+
+  catch_up()
+  job.leave_step()
+}
+
+fn refuse(reason: Str) { toasts.show(reason, kind: :error, duration: 10s) }
+
+fn catch_up() { @stored.read_again() }
+
+// A tab that was frozen may not have heard of another's save.
+task read_on_waking {
+  loop {
+    await Window.wait_for(["visibilitychange"])
+    catch_up()
+  }
+}

@@ -1,0 +1,29 @@
+import test_tabs { BrowserTab, css }
+import ../rules/sites { Site }
+import ./helpers { open_page, row }
+
+// Opens the Procedure tab, with these moves planned.
+pub fn open_with(planned: [(Site, Site)]) -> BrowserTab {
+  tab = open_page()
+  tab.click("Procedure")
+  for (site, parent) in planned { tab.drag(row(site), row(parent)) }
+  tab
+}
+
+pub fn reload(tab: BrowserTab) {
+  tab.reload()
+  tab.click("Procedure")
+}
+
+pub fn press_done(tab: BrowserTab, number: Int) { tab.click("Done with step {number}") }
+
+// The newest comes first.
+pub fn entries(tab: BrowserTab) -> List<Text> { tab.texts(css(".entries tbody tr")) }
+
+// Each step's number and heading.
+pub fn steps(tab: BrowserTab) -> List<Text> {
+  (numbers, headings) = (tab.texts(css(".steps .numeral")), tab.texts(css(".steps li p")))
+  List.filled_by(numbers.size, i => "{numbers[i]}. {headings[i]}")
+}
+
+pub fn stored_log(tab: BrowserTab) -> Text? { tab.stored(:local, "kaldra.log") }
