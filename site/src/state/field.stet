@@ -26,24 +26,34 @@ pub fn is_still(seen: Log) -> Bool {
   false
 }
 
-// Logs a move, if it's allowed in the field.
-pub fn add(move: Move) {
+// Logs a move if it's allowed in the field, as the newest log has it. Returns whether it did.
+pub fn add(move: Move) -> ignorable Bool {
+  catch_up()
   today = locale.local_date(Clock.now()) else panic("the device has a time zone")
   var next = copy @log
   next.add(@log.entry_for(move, today, desk.working)) catch refusal {
-    return refuse(wording.log_refusal(@tree, move, refusal))
+    refuse(wording.log_refusal(@tree, move, refusal))
+    return false
   }
 
   save(next)
 }
 
-fn save(changed: Log) {
+pub fn take_back(seen: Log) {
+  var next = copy seen
+  next.take_back()
+  if is_still(seen) { save(next) }
+}
+
+fn save(changed: Log) -> ignorable Bool {
   if not Storage.set(:local, storage_key, json.encode(changed.record())) {
-    return refuse("The field log couldn't be saved, so it's as it was. The browser's storage is full.")
+    refuse("The browser's storage is full or turned off, so the field log stays as it was.")
+    return false
   }
 
   catch_up()
   job.leave_step()
+  true
 }
 
 fn refuse(reason: Str) { toasts.show(reason, kind: :error, duration: 10s) }

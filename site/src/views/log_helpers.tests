@@ -17,6 +17,12 @@ pub fn reload(tab: BrowserTab) {
 
 pub fn press_done(tab: BrowserTab, number: Int) { tab.click("Done with step {number}") }
 
+pub fn log_other(tab: BrowserTab, site: Site, parent: Site) {
+  tab.type("Site turned", "{site.code} {site.label}")
+  tab.type("New parent", "{parent.code} {parent.label}")
+  tab.click("Log other work")
+}
+
 // The newest comes first.
 pub fn entries(tab: BrowserTab) -> List<Text> { tab.texts(css(".entries tbody tr")) }
 

@@ -8,3 +8,7 @@
 
 header { display: flex; justify-content: space-between; align-items: center; }
 .entries :global(td:not(.date)) { white-space: normal; }
+
+form { display: grid; grid-template-columns: repeat(2, minmax(0, 1fr)); gap: 0.4rem; }
+form > button { grid-column: 1 / -1; justify-self: start; }
+select { background-color: var(--sheet); }

@@ -1,15 +1,42 @@
 // The log of the work that's been done in the field.
 import fields
 import extra/data_table { column }
+import widgets/dialog
 import ../rules/field_log { Log }
+import ../rules/moves { Move }
+import ../rules/sites { Hub, Site }
 import ../rules/wording
+import ../state/field
 
 data Line { number: Int, site: Text, from: Text, to: Text, date: Text }
 Line is fields.Fields
 
+action ask_to_take_back(seen: Log) {
+  skip if running
+
+  if not field.is_still(seen) { return }
+  last = seen.entries.last() else panic("only a log with entries offers Take back")
+  number = seen.entries.size
+  former = seen.networks[number - 1].parent(last.move.site)
+  is_willing = await dialog.confirm(
+    "Take back entry {number}?",
+    detail: "The log will then say that {last.move.site.title()} points at {former.title()}, and not at {last.move.parent.title()}.",
+    accept: "Take it back",
+    is_destructive: true,
+  )
+
+  if is_willing { field.take_back(seen) }
+}
+
 pub view Logbook(log: Log) {
   <section class="logbook on-screen" aria-label="Field log" tabindex="-1">
-    <header><h2>"Field log"</h2></header>
+    <header>
+      <h2>"Field log"</h2>
+      if not log.entries.is_empty() {
+        <button class="small" on.click={ask_to_take_back(log)}>"Take back"</button>
+      }
+    </header>
+    <OtherWork/>
     if log.entries.is_empty() {
       <p class="hint">"No work has been logged, so the network in the field is as it was built."</p>
     } else {
@@ -42,4 +69,36 @@ view Entries(log: Log) {
 
   <data_table.Table table={@table} label="Entries" class="ledger entries" cards={false}/>
   if @table.page_count > 1 { <data_table.Footer table={@table}/> }
+}
+
+view OtherWork() {
+  var site: Site? = none
+  var parent: Site? = none
+  live move: Move? = if @site is some(site)
+      and @parent is some(chosen)
+      and Hub.of(chosen) is some(parent) {
+    Move { site, parent }
+  } else {
+    none
+  }
+
+  <form on.submit={if @move is some(move) and field.add(move) { (@site, @parent) = (none, none) }}>
+    <label>
+      "Site turned"
+      <SiteSelect choices={Site.all.filter(it => it != :observatory)} chosen={edit @site}/>
+    </label>
+    <label>
+      "New parent" <SiteSelect choices={Site.all.filter(it => it.is_hub())} chosen={edit @parent}/>
+    </label>
+    <button class="small" disabled={@move is none}>"Log other work"</button>
+  </form>
+}
+
+view SiteSelect(choices: List<Site>, edit chosen: Site?) {
+  <select value={edit @chosen}>
+    <option value="">"Choose…"</option>
+    for site in choices {
+      <option value={site.name}>"{site.code} {site.label}"</option>
+    }
+  </select>
 }

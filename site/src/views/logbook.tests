@@ -1,6 +1,7 @@
 import test_tabs { css }
+import ../rules/sites { Site }
 import ./helpers { banner, first_outline, knock_out, outline, row, says, silent_markers }
-import ./log_helpers { entries, open_with, press_done, reload, steps, stored_log }
+import ./log_helpers { entries, log_other, open_with, press_done, reload, steps, stored_log }
 
 with test_tabs
 
@@ -87,4 +88,78 @@ test "an entry has the device's date, and keeps it" {
   test_tabs.wait(2h)
   reload(tab)
   expect entries(tab) == ["1 Raven Crag North Horn Cinder Knob 2027-02-28"]
+}
+
+test "a refusal gives the field network's figures, and logs nothing" {
+  set_time_limit(120s)
+  tab = open_with([(:tor, :beacon), (:s5, :raven)])
+  overload = "from Rime Ridge to the observatory would be overloaded, with 136 kbit/s where 128 fit"
+  press_done(tab, 2)
+  expect says(tab, overload)
+  tab.click("Dismiss")
+  for (site, parent, reason) in [
+    (Site.s5, Site.raven, overload),
+    (Site.raven, Site.mill, "no line of sight: the summit cone"),
+    (Site.raven, Site.horn, "Raven Crag already points at North Horn."),
+    (Site.raven, Site.raven, "a loop"),
+  ] {
+    expect not says(tab, reason)
+    log_other(tab, site, parent)
+    expect says(tab, reason)
+    tab.click("Dismiss")
+  }
+
+  expect entries(tab) == [] and stored_log(tab) is none
+  press_done(tab, 1)
+  press_done(tab, 2)
+  expect entries(tab)[0] == "2 S5 Lava Tube Cinder Knob Raven Crag 2027-03-01"
+}
+
+test "other work is logged whatever the plan says, and is taken back only after a yes" {
+  set_time_limit(120s)
+  tab = open_with([(:horn, :tor)])
+  knock_out(tab, :horn)
+  planned = (outline(tab), banner(tab), tab.stored(:local, "kaldra.plan"))
+  expect tab.is_disabled("Log other work") and not tab.is_visible("Take back")
+  log_other(tab, :tor, :horn)
+  expect (outline(tab), banner(tab), tab.stored(:local, "kaldra.plan")) == planned
+  both: List<Text> = [
+    "2. At Far Tor, turn the antenna from North Horn to Rime Ridge.",
+    "3. At North Horn, turn the antenna from Rime Ridge to Far Tor.",
+  ]
+  expect steps(tab) == both and tab.texts(css(".steps dd"))[1] == "R2, T6, G1"
+
+  logged = stored_log(tab)
+  tab.click("Take back")
+  expect tab.has_text(css("dialog"), "Far Tor points at Rime Ridge, and not at North Horn.")
+  tab.click("Cancel")
+  expect steps(tab) == both and entries(tab).size == 1 and stored_log(tab) == logged
+  tab.click("Take back")
+  tab.click("Take it back")
+  expect entries(tab) == []
+  expect steps(tab) == ["1. At North Horn, turn the antenna from Rime Ridge to Far Tor."]
+  expect (outline(tab), banner(tab), tab.stored(:local, "kaldra.plan")) == planned
+  tab.click("Undo")
+  expect outline(tab) == first_outline and tab.is_disabled("Undo")
+}
+
+test "a procedure with a temporary step keeps its numbers and words through every reload" {
+  set_time_limit(180s)
+  tab = open_with([(:tor, :beacon), (:horn, :tor), (:mill, :rime)])
+  log_other(tab, :mill, :beacon)
+  held = tab.texts(css(".steps li"))
+  expect held.size == 4 and held[0].contains("temporary. The antenna is turned again in step 5.")
+  for done in 0..4 {
+    press_done(tab, done + 2)
+    reload(tab)
+    expect tab.texts(css(".steps li")) == held[done + 1..]
+  }
+
+  expect entries(tab).map(line => line.replace(" 2027-03-01", "")) == [
+    "5 Mill Hill Observatory Rime Ridge",
+    "4 North Horn Rime Ridge Far Tor",
+    "3 Far Tor Rime Ridge Old Beacon",
+    "2 Mill Hill Old Beacon Observatory",
+    "1 Mill Hill Observatory Old Beacon",
+  ]
 }
