@@ -8,11 +8,13 @@ import ../rules/moves { Move }
 import ../rules/wording
 import ./desk
 import ./job
+import ./notices
 
 const storage_key = "kaldra.log"
 
 // The slot only reads. If it saved too, it would go on showing an entry that couldn't be stored.
 live stored = storage.slot(storage_key, Log().record(), from_text: field_log.read_record)
+live damage_watch = notices.watch(:log, storage_key)
 
 pub live log = @stored.value.log() else panic("only a sound record is read or saved")
 pub live tree = @log.network()
@@ -46,7 +48,7 @@ pub fn take_back(seen: Log) {
 }
 
 fn save(changed: Log) -> ignorable Bool {
-  if not Storage.set(:local, storage_key, json.encode(changed.record())) {
+  if not (set_damage_aside() and Storage.set(:local, storage_key, json.encode(changed.record()))) {
     refuse("The browser's storage is full or turned off, so the field log stays as it was.")
     return false
   }
@@ -56,14 +58,30 @@ fn save(changed: Log) -> ignorable Bool {
   true
 }
 
+// Copies a stored log that can't be read to a key of its own. Returns false if there's no room.
+fn set_damage_aside() -> Bool {
+  if not @stored.is_unreadable { return true }
+  damaged = Storage.get(:local, storage_key) else return true
+  var key = "{storage_key}.unread", number = 1
+  while Storage.get(:local, key) is some(earlier) and earlier != damaged {
+    number += 1
+    key = "{storage_key}.unread.{number}"
+  }
+
+  Storage.set(:local, key, damaged)
+}
+
 fn refuse(reason: Str) { toasts.show(reason, kind: :error, duration: 10s) }
 
-fn catch_up() { @stored.read_again() }
+fn catch_up() {
+  @stored.read_again()
+  @damage_watch.check()
+}
 
 // A tab that was frozen may not have heard of another's save.
 task read_on_waking {
   loop {
     await Window.wait_for(["visibilitychange"])
-    catch_up()
+    @stored.read_again()
   }
 }

@@ -1,5 +1,5 @@
 import test_tabs { BrowserTab, css }
-import ../views/helpers { first_outline, open_page, outline, row, sleep_through }
+import ../views/helpers { first_outline, notices, open_page, outline, row, sleep_through }
 import ../views/shelf_helpers {
   lines, open_with_both_routes, open_with_east_route, save_as, spoil_west_route, stored_shelf,
 }
@@ -13,10 +13,6 @@ const none_is_listed =
 
 const plan_is_kept =
   "The saved working plan couldn't be read, so the plan that this tab already had is shown instead."
-
-fn notices(tab: BrowserTab) -> List<Text> {
-  tab.texts(css(".toast[data-kind=warning]")).map(text => text.replace("×", "").trim())
-}
 
 fn all_stored(tab: BrowserTab) -> List<(Text, Text?)> {
   tab.stored_keys(:local).map(key => (key, tab.stored(:local, key)))

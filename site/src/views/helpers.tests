@@ -32,6 +32,10 @@ pub fn says(tab: BrowserTab, words: Str) -> Bool {
   tab.texts(css(".toast")).any(toast => toast.contains(words))
 }
 
+pub fn notices(tab: BrowserTab) -> List<Text> {
+  tab.texts(css(".toast[data-kind=warning]")).map(text => text.replace("×", "").trim())
+}
+
 pub fn banner(tab: BrowserTab) -> Text { tab.texts(css(".banner p")).join(" | ") }
 
 pub fn knock_out(tab: BrowserTab, site: Site) {

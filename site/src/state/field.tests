@@ -1,0 +1,142 @@
+import test_tabs { BrowserTab }
+import ../views/helpers { notices, outline, says, sleep_through }
+import ../views/log_helpers { entries, log_other, open_with, press_done, reload, steps, stored_log }
+import ../views/shelf_helpers { lines, open_with_east_route }
+
+with test_tabs
+
+const has_changed = "The field log has changed in another tab"
+
+// Another tab logs Raven Crag's move, and this one doesn't hear of it.
+fn open_behind() -> BrowserTab {
+  tab = open_with([(:raven, :cinder), (:s8, :beacon)])
+  log_other(tab, :t5, :mill)
+  seen = stored_log(tab)
+  log_other(tab, :raven, :cinder)
+  theirs = stored_log(tab)
+  tab.store(:local, "kaldra.log", seen)
+  tab.store(:local, "kaldra.log", theirs, is_heard: false)
+  expect entries(tab).size == 1
+  tab
+}
+
+test "Done in a tab that hasn't heard of another's Done does nothing, and says so" {
+  set_time_limit(120s)
+  (first, second) = (open_with([(:raven, :cinder)]), open_with([]))
+  press_done(first, 1)
+  logged = stored_log(first)
+  expect entries(second) == entries(first) and steps(second) == []
+
+  // This puts the second tab back where it was before it heard.
+  second.store(:local, "kaldra.log", none)
+  second.store(:local, "kaldra.log", logged, is_heard: false)
+  press_done(second, 1)
+  expect says(second, has_changed) and stored_log(second) == logged
+  expect entries(second).size == 1 and entries(first) == entries(second)
+}
+
+test "Done and Take back do nothing to a log that has changed, even if they'd be allowed" {
+  set_time_limit(120s)
+  tab = open_behind()
+  theirs = stored_log(tab)
+  expect steps(tab)[0].starts_with("2. At S8 Moraine")
+  tab.click(each("Done with step 2", "Take back"))
+  expect says(tab, has_changed) and stored_log(tab) == theirs and entries(tab).size == 2
+}
+
+test "other work is judged on the newest log, and goes after it" {
+  set_time_limit(120s)
+  tab = open_behind()
+  log_other(tab, :horn, :raven)
+  expect entries(tab).size == 3 and entries(tab)[0].starts_with("3 North Horn Rime Ridge Raven")
+}
+
+test "no answer takes back an entry if another tab has logged one while the question was up" {
+  set_time_limit(120s)
+  (first, second) = (open_with([(:raven, :cinder)]), open_with([]))
+  press_done(first, 1)
+  first.click("Take back")
+  log_other(second, :tor, :beacon)
+  answer = each("Take it back", "Cancel")
+  first.click(answer)
+  expect entries(first).size == 2 and entries(second) == entries(first)
+  expect says(first, has_changed) == (answer == "Take it back")
+}
+
+test "a tab that wakes takes in the entries that it missed" {
+  set_time_limit(120s)
+  tab = open_behind()
+  tab.hide()
+  tab.show()
+  expect entries(tab).size == 2
+}
+
+test "when storage is full the log stays as it was, and the page says so" {
+  set_time_limit(120s)
+  tab = open_with([(:raven, :cinder), (:horn, :raven)])
+  press_done(tab, 1)
+  before = (entries(tab), steps(tab), stored_log(tab))
+  tab.set_storage_full(true)
+  if each(true, false) { press_done(tab, 2) } else { log_other(tab, :tor, :beacon) }
+  expect says(tab, "storage is full") and (entries(tab), steps(tab), stored_log(tab)) == before
+  tab.set_storage_full(false)
+  press_done(tab, 2)
+  reload(tab)
+  expect entries(tab).size == 2 and steps(tab) == []
+}
+
+test "a damaged log gets a notice and is set aside, and costs no plan or arrangement" {
+  set_time_limit(120s)
+  tab = open_with_east_route()
+  planned = (outline(tab), lines(tab))
+  tab.click("Procedure")
+  press_done(tab, 1)
+  damaged = each("not a log", (stored_log(tab) else "").replace("cinder", "mill"))
+  tab.store(:local, "kaldra.log", damaged)
+  tab.reload()
+  expect notices(tab)
+    == ["The field log couldn't be read, so procedures start from the network as built."]
+  tab.click("Dismiss")
+  tab.click("Compare")
+  expect (outline(tab), lines(tab)) == planned
+
+  tab.click("Procedure")
+  expect steps(tab) == ["1. At Raven Crag, turn the antenna from North Horn to Cinder Knob."]
+  press_done(tab, 1)
+  reload(tab)
+  expect entries(tab).size == 1 and notices(tab) == []
+  expect tab.stored(:local, "kaldra.log.unread") == damaged
+}
+
+test "an open page keeps its log through any damage, and no damaged text replaces another" {
+  set_time_limit(180s)
+  tab = open_with([(:raven, :cinder), (:horn, :raven), (:s8, :beacon)])
+  press_done(tab, 1)
+  discovery = each("at once", "on waking", "on saving")
+  for number, damaged in ["not a log", "nor this"] {
+    if discovery == "on waking" {
+      sleep_through(tab, "kaldra.log", damaged)
+    } else {
+      tab.store(:local, "kaldra.log", damaged, is_heard: discovery == "at once")
+    }
+
+    expect discovery == "on saving" or notices(tab).size == 1
+    press_done(tab, number + 2)
+    expect notices(tab)
+      == ["The saved field log couldn't be read, so this tab keeps the log that it already had."]
+    tab.click("Dismiss")
+  }
+
+  reload(tab)
+  expect entries(tab).size == 3 and tab.stored(:local, "kaldra.log.unread") == "not a log"
+  expect tab.stored(:local, "kaldra.log.unread.2") == "nor this"
+}
+
+test "damaged text isn't replaced if there's no room to set it aside" {
+  tab = open_with([(:raven, :cinder)])
+  damaged = "not a log ".repeat(50)
+  tab.store(:local, "kaldra.log", damaged)
+  tab.set_storage_full(true)
+  press_done(tab, 1)
+  expect says(tab, "storage is full") and stored_log(tab) == damaged and entries(tab) == []
+}
