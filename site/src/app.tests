@@ -1,6 +1,7 @@
 import test_tabs { BrowserTab, css }
 import ./rules/sites { Site }
 import ./views/helpers { banner, first_outline, knock_out, open_page, outline, row }
+import ./views/log_helpers { log_other }
 
 with test_tabs
 
@@ -44,11 +45,13 @@ test "every tab fits a phone, a tablet and a small laptop" {
   set_time_limit(120s)
   tab = open_page()
   tab.drag(row(:raven), row(:cinder))
+  tab.click("Procedure")
+  log_other(tab, :t5, :mill)
   for width in [360, 760, 1120] {
     tab.resize(width, 800)
     for name in ["Site", "Weak points", "Compare", "Procedure"] {
       tab.click(name)
-      for part in ["html", ".job", ".plates", ".ranking", ".arrangements", ".losses"] {
+      for part in ["html", ".job", ".plates", ".ranking", ".arrangements", ".losses", ".entries"] {
         expect tab.count(css(part)) == 0 or not tab.overflows_horizontally(css(part))
       }
     }
@@ -108,6 +111,7 @@ test "the first screen's advice can be followed, and the help gives the rules" {
   tab.click("Help")
   expect tab.is_visible("8% of the coverage, for 16 kbit/s")
   expect tab.has_text(css("dialog"), "live in this browser alone, and go when its data is cleared.")
+  expect tab.has_text(css("dialog"), "Planning never changes the log")
   tab.click("Close")
   expect tab.count(css("dialog")) == 0
 }

@@ -30,9 +30,16 @@ pub view Help(on.close, children: view()) {
     <p>
       "A flank is watched while a seismometer and an instrument of another kind report from it. With less than that it's thin, and with nothing it's unwatched."
     </p>
+    <h3>"The field log"</h3>
+    <p>
+      "When the crew has turned an antenna, press Done on its step in the Procedure tab, or use “Log other work” if it wasn't planned. Either is taken only if the move is allowed on the network as it stands in the field. “Take back” removes the last entry."
+    </p>
+    <p>
+      "The procedure leads from the logged work to the plan, and a wrench in the outline marks each antenna that's still to be turned. Planning never changes the log, and logging never changes a plan."
+    </p>
     <h3>"Where plans are kept"</h3>
     <p>
-      "The working plan and the saved arrangements live in this browser alone, and go when its data is cleared."
+      "The working plan, the saved arrangements and the field log live in this browser alone, and go when its data is cleared."
     </p>
     <h3>"Keys"</h3>
     children()

@@ -10,9 +10,31 @@ header {
 small { color: var(--faint); }
 .rows { flex: 1; min-height: 0; padding: 0 0.5rem 0.5rem; }
 
-.site-row { display: flex; flex: 1; gap: 0.4rem; align-items: center; min-width: 0; height: 28px; }
+.site-row {
+  position: relative;
+  display: flex;
+  flex: 1;
+  gap: 0.4rem;
+  align-items: center;
+  min-width: 0;
+  height: 28px;
+}
+
 .name { flex: 1; overflow: hidden; text-overflow: ellipsis; white-space: nowrap; }
 .hub { font-weight: 700; }
+
+/* It's pinned to the code's corner, since a deep row has no width to spare. */
+.unturned {
+  position: absolute;
+  inset: 0 auto auto 1.15rem;
+  display: flex;
+  padding: 2px;
+  border-radius: 50%;
+  background: var(--cover);
+  color: #22201b;
+}
+
+.unturned :global(svg) { width: 0.65rem; height: 0.65rem; stroke-width: 3; }
 
 .load {
   color: var(--faint);

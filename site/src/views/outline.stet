@@ -1,11 +1,13 @@
 // The plan as an outline, whose branches can be dragged to new parents.
 import browser
+import icons { Icon }
 import extra/tree_view
 import extra/tree_view/movable
 import extra/viewers/trees
 import ../rules/moves { Move }
 import ../rules/sites { Hub, Site }
 import ../state/desk
+import ../state/field
 import ../state/scene
 import ../state/selection
 import ./knock_out { KnockOut }
@@ -100,6 +102,12 @@ view SiteRow(site: Site) {
   <span class="site-row" data-row={site.name}>
     <Tag site={site} is_silent={scene.left.is_silent(site)}/>
     <span class="name" class.hub={site.is_hub()}>{site.label}</span>
+    if field.tree.parent(site) != desk.tree.parent(site) {
+      words = "Still to be turned. In the field it points at {field.tree.parent(site).title()}."
+      <span class="unturned" role="img" aria-label={words} data-tip={words}>
+        <Icon name={icons.wrench}/>
+      </span>
+    }
     if scene.step is none and scene.down.has(site) {
       <span class="load out down">"down"</span>
     } else if scene.left.is_silent(site) {

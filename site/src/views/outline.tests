@@ -1,5 +1,6 @@
-import test_tabs { css }
+import test_tabs { BrowserTab, css }
 import ./helpers { first_outline, open_page, outline, row, says }
+import ./log_helpers { log_other, open_with, press_done }
 
 with test_tabs
 
@@ -118,4 +119,20 @@ test "a drop among a branch's own instruments is refused in words that make sens
   expect says(tab, "North Horn can't go inside its own branch. That would make a loop.")
   tab.drag(row(:observatory), row(:mill))
   expect says(tab, "The observatory can't send to Mill Hill.")
+}
+
+fn unturned(tab: BrowserTab) -> Text { tab.texts(css("[data-row]:has(.unturned) .tag")).join(" ") }
+
+test "the outline marks each site whose parent in the field isn't the plan's" {
+  set_time_limit(120s)
+  tab = open_with([(:raven, :cinder), (:horn, :raven)])
+  expect unturned(tab) == "R4 R3"
+  press_done(tab, 1)
+  expect unturned(tab) == "R3"
+  expect tab.attribute(css(".unturned"), "aria-label")
+    == "Still to be turned. In the field it points at Rime Ridge."
+  press_done(tab, 2)
+  expect unturned(tab) == ""
+  log_other(tab, :s8, :beacon)
+  expect unturned(tab) == "S8"
 }

@@ -39,3 +39,7 @@ b { color: var(--ink); }
 small { display: block; color: var(--clear); }
 .refused { color: var(--alarm); }
 .current { color: var(--radio); font-weight: 700; }
+small.unturned { color: var(--caution); font-weight: 700; }
+
+.pointing { margin: 0; color: var(--ink); }
+.pointing.unturned { padding-inline-start: 0.5rem; border-inline-start: 3px solid var(--caution); }

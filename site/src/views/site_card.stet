@@ -5,6 +5,7 @@ import ../rules/sites { Site }
 import ../rules/terrain
 import ../rules/wording
 import ../state/desk
+import ../state/field
 import ../state/selection
 import ./knock_out { KnockOut }
 import ./tag { Tag }
@@ -34,6 +35,7 @@ pub view SiteCard(site: Site) {
   if site == :observatory {
     <p class="hint">"Every route ends here. Select another site to repoint its antenna."</p>
   } else {
+    <Pointing site={site}/>
     <h3>"Where its antenna could point"</h3>
     <ul class="choices" tabindex="-1">
       for parent in sites.hubs {
@@ -52,12 +54,30 @@ pub view SiteCard(site: Site) {
   }
 }
 
+view Pointing(site: Site) {
+  (actual, planned) = (field.tree.parent(site), desk.tree.parent(site))
+
+  <p class="pointing" class.unturned={actual != planned}>
+    "In the field, its antenna points at " <b>{actual.title()}</b>
+    if actual == planned {
+      ", as planned."
+    } else {
+      ". The plan has it point at {planned.title()}."
+    }
+  </p>
+}
+
 view Choice(move: Move) {
   live obstacle = moves.obstacle(desk.tree, move)
   live is_current = desk.tree.parent(move.site) == move.parent
+  live is_in_field = field.tree.parent(move.site) == move.parent
   live verdict = match @obstacle {
     some(found) => wording.obstacle_label(found)
-    none if @is_current => "Points here now"
+    none if @is_current => if @is_in_field {
+      "Points here now"
+    } else {
+      "Planned, but not yet turned"
+    }
     none => {
       worst = coverage.worst_loss(desk.tree.moved(move.site, move.parent))
       "Clear. The worst loss would be {worst.left.lost()}%"
@@ -69,7 +89,14 @@ view Choice(move: Move) {
       <Tag site={move.parent}/>
       <span>
         <b>{move.parent.label}</b> " {wording.distance(move.site, move.parent)}"
-        <small class.refused={@obstacle is not none} class.current={@is_current}>{@verdict}</small>
+        if @is_in_field and not @is_current { <small class="current">"Points here now"</small> }
+        <small
+          class.refused={@obstacle is not none}
+          class.current={@is_current and @is_in_field}
+          class.unturned={@is_current and not @is_in_field}
+        >
+          {@verdict}
+        </small>
       </span>
     </button>
     if @obstacle is none and not @is_current {

@@ -1,5 +1,6 @@
-import test_tabs { css }
+import test_tabs { BrowserTab, css }
 import ./helpers { first_outline, open_page, outline, row }
+import ./log_helpers { log_other, open_with, press_done }
 
 with test_tabs
 
@@ -52,4 +53,38 @@ test "looking along a path, or being refused it, shows its profile and changes n
   expect tab.has_text(caption, "S7 Quarry to Old Beacon") and outline(tab) == first_outline
   tab.click(row(:observatory))
   expect tab.count(caption) == 0 and tab.count(css("[data-choice]")) == 0
+}
+
+fn verdicts(tab: BrowserTab, parent: Site) -> List<Text> {
+  tab.texts(css("[data-choice={parent.name}] small"))
+}
+
+test "the card says where an antenna really points, until the crew has turned it" {
+  set_time_limit(120s)
+  tab = open_with([(:raven, :cinder), (:horn, :raven)])
+  press_done(tab, 1)
+  tab.click("Site")
+  expect tab.texts(css(".pointing"))
+    == ["In the field, its antenna points at Rime Ridge. The plan has it point at Raven Crag."]
+  expect verdicts(tab, :rime) == ["Points here now", "Clear. The worst loss would be 52%"]
+  expect verdicts(tab, :raven) == ["Planned, but not yet turned"]
+  expect tab.is_visible("Repoint to Rime Ridge")
+
+  tab.click("Procedure")
+  press_done(tab, 2)
+  tab.click("Site")
+  expect tab.texts(css(".pointing"))
+    == ["In the field, its antenna points at Raven Crag, as planned."]
+  expect verdicts(tab, :rime) == ["Clear. The worst loss would be 52%"]
+  expect verdicts(tab, :raven) == ["Points here now"]
+}
+
+test "an antenna may really point where the plan wouldn't allow" {
+  set_time_limit(120s)
+  tab = open_with([(:horn, :tor)])
+  log_other(tab, :tor, :horn)
+  tab.click("Site")
+  tab.click(row(:tor))
+  expect verdicts(tab, :horn) == ["Points here now", "Would make a loop"]
+  expect verdicts(tab, :rime) == ["Planned, but not yet turned"]
 }
