@@ -5,6 +5,7 @@ import ./plan { Plan, Recipe }
 
 pub const working_name = "Working plan"
 pub const as_built_name = "As built"
+pub const field_name = "In the field"
 
 pub data Entry { name: Text, recipe: Recipe }
 pub Entry is Json
@@ -72,7 +73,8 @@ fn sort_out(pieces: [RawJson]) -> Shelf {
 }
 
 // Damage can turn one name into another. The later one then gets a number, as in "Route A (2)", so
-// that each can still be chosen, replaced or deleted by itself.
+// that each can still be chosen, replaced or deleted by itself. So does one that was saved as "In
+// the field" before there was a log.
 fn named_apart(entries: [Entry]) -> List<Entry> {
   claim result.size == entries.size
   claim every i in 0..entries.size { result[i].recipe == entries[i].recipe }
@@ -85,6 +87,7 @@ fn named_apart(entries: [Entry]) -> List<Entry> {
     var name = copy entry.name, number = 1
     while name == working_name
         or name == as_built_name
+        or name.equals_no_case_ascii(field_name)
         or named.any(other => other.name == name)
         or (number > 1 and entries.any(other => other.name == name)) {
       number += 1
@@ -105,7 +108,9 @@ pub fn name_in(piece: RawJson) -> Text? {
     piece.json()
   }
 
-  json.try_decode<Label>(text)?.name
+  // It can only be replaced under a name that can be saved.
+  name = try json.try_decode<Label>(text)?.name
+  if name.equals_no_case_ascii(field_name) { "{name} (2)" } else { name }
 }
 
 // Whether saving under this name would replace anything, even a damaged arrangement.

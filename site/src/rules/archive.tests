@@ -96,3 +96,15 @@ test "a stray quote in an arrangement that's already damaged costs no sound one"
   shelf = read(text) else panic("the list can be read")
   expect shelf.entries == [east] and shelf.damaged.map(it => name_in(it)) == [some("West route")]
 }
+
+test "an arrangement that was saved under the field's name gets a number, even if it's damaged" {
+  names = ["In the field", "in the field", "In the fields"]
+  text = list_of(names.map(name => json.encode(Entry { ..east, name })))
+  listed: List<Text> = ["In the field (2)", "in the field (2)", "In the fields"]
+  expect read(text) == Shelf { entries: listed.map(name => Entry { ..east, name }) }
+
+  var shelf = read(text.replace("cinder\"}", "mill\"}")) else panic("the list can be read")
+  expect shelf.damaged.filter_map(piece => name_in(piece)) == listed
+  shelf.put(Entry { ..west, name: "In the field (2)" })
+  expect shelf.damaged.size == 2
+}

@@ -1,9 +1,9 @@
 // The work that the crew has done, and the network that it has left in the field.
 import json { Json }
 import time { Date }
-import ./as_built { as_built }
+import ./as_built { as_built, first_order }
 import ./moves { Move, Obstacle }
-import ./plan { Plan }
+import ./plan { Plan, Recipe }
 import ./procedure { Step }
 import ./tree { Tree }
 
@@ -85,6 +85,16 @@ fn Log.work_after(self, count: Size, goal: Plan) -> List<Move> {
   // An antenna can always be turned back, and there was a way from there.
   back = Move { site: last.move.site, parent: @networks[count - 1].parent(last.move.site) }
   procedure.pruned(field, [back] + @work_after(count - 1, goal), goal.tree)
+}
+
+// The field network as an arrangement, with each logged site last among its new siblings.
+pub fn Log.arrangement(self) -> Plan {
+  claim result.tree == @network()
+
+  var order = first_order
+  for entry in @entries { order = plan.relisted(order, entry.move.site, none) }
+  work = procedure.tidy(as_built, @entries.map(entry => entry.move), @network())
+  Recipe { work, order }.plan() else panic("the log's moves are allowed")
 }
 
 // A log as it's saved. Its entries are made again when it's read, so no saved text can break a

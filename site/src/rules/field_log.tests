@@ -163,3 +163,14 @@ test "a sheet that's stored with an entry is only used if it leads to the plan" 
   log.add(Entry { ..entry("raven>cinder"), rest: read_moves(each("horn>cinder", "s8>beacon")) })
   expect log.work_to(plan_after("raven>cinder horn>raven")) == read_moves("horn>raven")
 }
+
+test "the field's arrangement is the plan that the logged moves would make" (
+  start: Start,
+  tries: List<(Site, u8)>,
+) {
+  set_time_limit(120s)
+  (log, _) = wander(start, tries.map(((site, choice)) => (true, site, choice)))
+  var planned = Plan()
+  for logged in log.entries { planned.move(logged.move) }
+  expect log.arrangement() == planned and log.work_to(planned) == []
+}

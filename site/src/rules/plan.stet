@@ -82,7 +82,7 @@ fn lists_each_once(order: [Site]) -> Bool {
   Site.all.all(site => order.count(other => other == site) == 1)
 }
 
-fn relisted(order: [Site], moved: Site, before: Site?) -> List<Site> {
+pub fn relisted(order: [Site], moved: Site, before: Site?) -> List<Site> {
   claim if lists_each_once(order) { lists_each_once(result) }
   claim result.filter(site => site != moved) == order.filter(site => site != moved)
   claim result == placed(without(order, moved), moved, before)

@@ -5,6 +5,7 @@ import storage
 import widgets/toasts
 import ../rules/field_log { Log, Record }
 import ../rules/moves { Move }
+import ../rules/plan { Plan }
 import ../rules/wording
 import ./desk
 import ./job
@@ -19,6 +20,11 @@ live damage_watch = notices.watch(:log, storage_key)
 pub live log = @stored.value.log() else panic("only a sound record is read or saved")
 pub live tree = @log.network()
 pub live steps = @log.steps_to(desk.working)
+
+// The field network of the log that's really stored, which may not be the one that this tab has.
+pub fn in_storage() -> Plan? {
+  field_log.read_record(try Storage.get(:local, storage_key))?.log()?.arrangement()
+}
 
 // Whether the log is still the one that was `seen`. If it isn't, this says so.
 pub fn is_still(seen: Log) -> Bool {

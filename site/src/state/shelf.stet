@@ -1,8 +1,9 @@
 // The saved arrangements, and the one that the working plan is being compared with.
 import storage
-import ../rules/archive { Entry, Shelf, as_built_name, working_name }
+import ../rules/archive { Entry, Shelf, as_built_name, field_name, working_name }
 import ../rules/plan { Plan }
 import ./desk
+import ./field
 import ./notices
 
 const storage_key = "kaldra.shelf"
@@ -22,8 +23,14 @@ live saved = @entries.map(entry => Arrangement {
   plan: entry.recipe.plan() else panic("only a sound recipe is read or saved"),
 })
 
+live in_field: List<Arrangement> = if field.log.entries.is_empty() {
+  []
+} else {
+  [Arrangement { name: field_name, plan: field.log.arrangement() }]
+}
+
 pub live arrangements: List<Arrangement> =
-  [Arrangement { name: as_built_name, plan: Plan() }] + @saved
+  [Arrangement { name: as_built_name, plan: Plan() }] + @in_field + @saved
 
 pub live rival = @arrangements.first_where(it => it.name == @rival_name) else @arrangements[0]
 
@@ -35,11 +42,12 @@ pub fn is_taken(name: Str) -> Bool { @stored.value.has_name(name) }
 // arrangement is listed even if saving it failed.
 pub fn keeps(plans: [Plan]) -> Bool {
   in_storage = archive.read(Storage.get(:local, storage_key) else "") else Shelf {}
-  plans.all(it => in_storage.keeps(it))
+  logged = field.in_storage()
+  plans.all(it => in_storage.keeps(it) or (logged is some(arranged) and it.is_same_as(arranged)))
 }
 
 pub fn is_reserved(name: Str) -> Bool {
-  name.equals_no_case_ascii(working_name) or name.equals_no_case_ascii(as_built_name)
+  [working_name, as_built_name, field_name].any(reserved => name.equals_no_case_ascii(reserved))
 }
 
 pub fn compare_with(name: Str) { @rival_name = name }

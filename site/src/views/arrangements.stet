@@ -8,6 +8,7 @@ import ../rules/coverage { Coverage }
 import ../rules/moves
 import ../rules/plan { Plan }
 import ../state/desk
+import ../state/field
 import ../state/shelf
 import ../state/trial
 import ./loss_bar { LossBar }
@@ -15,12 +16,12 @@ import ./loss_bar { LossBar }
 data Line { name: Text, worst: Int, fullest: Int, steps: Int, in_trial: Int }
 Line is fields.Fields
 
-fn line_for(name: Str, arranged: Plan) -> Line {
+fn line_for(name: Str, arranged: Plan, steps: Int) -> Line {
   Line {
     name,
     worst: coverage.worst_loss(arranged.tree).left.lost(),
     fullest: moves.fullest_percent(arranged.tree),
-    steps: arranged.work.size,
+    steps,
     in_trial: Coverage(arranged.tree, trial.down).lost(),
   }
 }
@@ -36,8 +37,11 @@ pub view Arrangements() {
     },
     column("steps", "Steps", numeric: true),
   ]
-  live lines: List<Line> = [line_for(working_name, desk.working)]
-    + shelf.arrangements.map(it => line_for(it.name, it.plan))
+
+  // Each of these takes a search, which a move or a trial shouldn't repeat.
+  live step_counts = Map.of(shelf.arrangements, it => (it.name, field.log.work_to(it.plan).size))
+  live lines: List<Line> = [line_for(working_name, desk.working, field.steps.size)]
+    + shelf.arrangements.map(it => line_for(it.name, it.plan, @step_counts[it.name]))
   live table = data_table.table(@lines, line => line.name, @columns)
 
   <h2>"Arrangements"</h2>

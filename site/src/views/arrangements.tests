@@ -1,5 +1,6 @@
 import test_tabs { css }
 import ./helpers { first_outline, knock_out, open_page, outline, row, sleep_through }
+import ./log_helpers { log_other, press_done, stored_log }
 import ./shelf_helpers {
   lines, name_field, open_with_both_routes, open_with_east_route, save_as, spoil_west_route,
   stored_shelf,
@@ -65,7 +66,7 @@ test "nothing is replaced or deleted without a yes" {
 test "a blank or reserved name saves nothing" {
   tab = open_page()
   tab.click("Compare")
-  for name in ["  ", "as built", "Working plan"] { save_as(tab, name) }
+  for name in ["  ", "as built", "Working plan", "In the field"] { save_as(tab, name) }
   expect lines(tab).size == 2 and tab.is_visible("That name is taken. Choose another.")
 }
 
@@ -124,4 +125,51 @@ test "one damaged arrangement doesn't hide the rest, even after another is saved
   tab.click("Compare")
   expect lines(tab)[2..] == ["East route 52% 68% 1", "Third 52% 68% 2"]
   expect stored_shelf(tab).contains(`{"site":"tor","parent":"` + parent)
+}
+
+test "the field network is listed while there's a log, and every Steps figure counts from it" {
+  set_time_limit(120s)
+  tab = open_with_both_routes()
+  shelved = stored_shelf(tab)
+  tab.click("Procedure")
+  expect tab.texts(css(".steps li p"))[0].starts_with("At Far Tor")
+  press_done(tab, 1)
+  tab.click("Compare")
+  expect lines(tab) == [
+    "Working plan 52% 68% 1",
+    "As built 62% 94% 1",
+    "In the field 56% 85% 0",
+    "East route 52% 68% 2",
+    "West route 52% 68% 1",
+  ]
+
+  tab.click("East route")
+  expect tab.is_visible("Delete")
+  tab.click("In the field")
+  expect tab.texts(css(".changes li"))
+    == ["Raven Crag sends to Cinder Knob, and not to North Horn."]
+  save_as(tab, "in the  FIELD")
+  expect not tab.is_visible("Delete") and tab.is_visible("That name is taken. Choose another.")
+
+  tab.click("Procedure")
+  tab.click("Take back")
+  tab.click("Take it back")
+  tab.click("Compare")
+  expect lines(tab)[1..] == ["As built 62% 94% 0", "East route 52% 68% 1", "West route 52% 68% 2"]
+  expect tab.is_checked("As built") and stored_shelf(tab) == shelved
+}
+
+test "an arrangement that was already named for the field is listed, and deleted, under a number" {
+  set_time_limit(120s)
+  tab = open_with_east_route()
+  tab.store(:local, "kaldra.shelf", stored_shelf(tab).replace("East route", "In the field"))
+  tab.click("Procedure")
+  log_other(tab, :tor, :beacon)
+  logged = stored_log(tab)
+  tab.click("Compare")
+  expect lines(tab)[2..] == ["In the field 56% 85% 0", "In the field (2) 52% 68% 2"]
+  tab.click("In the field (2)")
+  tab.click("Delete")
+  tab.click("Delete it")
+  expect lines(tab)[2..] == ["In the field 56% 85% 0"] and stored_log(tab) == logged
 }

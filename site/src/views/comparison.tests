@@ -1,6 +1,7 @@
 import test_tabs { BrowserTab }
 import ../rules/sites { Site }
 import ./helpers { banner, first_outline, knock_out, open_page, outline, row, says }
+import ./log_helpers { press_done, steps, stored_log }
 import ./shelf_helpers {
   lines, open_with_both_routes, open_with_east_route, save_as, spoil_west_route,
 }
@@ -129,4 +130,32 @@ test "Undo's key does nothing while the question is up" {
   tab.press("ctrl+z")
   tab.click("Cancel")
   expect outline(tab) == planned
+}
+
+// Far Tor's move is logged, and the field network is the working plan.
+fn open_in_the_field() -> BrowserTab {
+  tab = open_with_both_routes()
+  tab.click("Procedure")
+  press_done(tab, 1)
+  tab.click("Compare")
+  expect not asks_to_open(tab, "In the field")
+  tab
+}
+
+test "the field network can be opened, and counts as listed" {
+  set_time_limit(120s)
+  tab = open_in_the_field()
+  logged = stored_log(tab)
+  expect outline(tab) == first_outline.replace(" ..R2 ...T6 ...G1", "") + " ..R2 ...T6 ...G1"
+  expect not asks_to_open(tab, "As built") and outline(tab) == first_outline
+  tab.click("Procedure")
+  expect steps(tab) == ["2. At Far Tor, turn the antenna from Old Beacon to Rime Ridge."]
+  expect stored_log(tab) == logged
+}
+
+test "Open asks about the field's plan if the stored log no longer has it" {
+  set_time_limit(120s)
+  tab = open_in_the_field()
+  tab.store(:local, "kaldra.log", each("not a log", `{"entries":[]}`), is_heard: false)
+  expect asks_to_open(tab, "As built")
 }
