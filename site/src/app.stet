@@ -3,6 +3,7 @@ import widgets/dialog
 import widgets/shortcuts
 import widgets/toasts
 import widgets/tooltips
+import ./rules/field_log { Log }
 import ./rules/session { Session }
 import ./state/desk
 import ./state/field
@@ -40,6 +41,14 @@ claim before shelf.keeps(plans) { desk.at_stake() returned plans }
 
 claim before desk.is_still_at_stake(plans) {
   shelf.keeps(plans) returned false and dialog.confirm returned true
+}
+
+// The log is only saved with a move that it has accepted, or after a yes to taking back an entry of
+// a log that was then found unchanged.
+claim never uses field.save except [field.add, field.take_back]
+
+claim before field.save(_) {
+  Log.add returned _ or (dialog.confirm returned true and field.is_still returned true)
 }
 
 type Command = undo | redo | let_go | help

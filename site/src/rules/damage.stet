@@ -44,7 +44,9 @@ pub fn notice(work: Work, is_loading: Bool) -> Text {
       "The whole list of saved arrangements couldn't be read, so none of them is listed."
     :arrangement(some(name)) => "The arrangement “{name}” couldn't be read, so it's left out."
     :arrangement(none) => "An arrangement couldn't be read, and nor could its name. It's left out."
-    :field_log if is_loading => "The field log couldn't be read, so procedures start from the network as built."
-    :field_log => "The saved field log couldn't be read, so this tab keeps the log that it already had."
+    :field_log if is_loading =>
+      "The field log couldn't be read, so procedures start from the network as built."
+    :field_log =>
+      "The saved field log couldn't be read, so this tab keeps the log that it already had."
   }
 }

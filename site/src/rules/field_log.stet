@@ -5,7 +5,10 @@ import ./as_built { as_built, first_order }
 import ./moves { Move, Obstacle }
 import ./plan { Plan, Recipe }
 import ./procedure { Step }
+import ./sites { Site }
 import ./tree { Tree }
+
+part proofs/field_log
 
 // If the move was a procedure's first step, `rest` has the others. The crew already holds that
 // sheet, and a new search might put it in another order.
@@ -63,9 +66,27 @@ pub fn Log.entry_for(self, move: Move, date: Date, goal: Plan) -> Entry {
 }
 
 // What's left for the crew to do.
-pub fn Log.work_to(self, goal: Plan) -> List<Move> { @work_after(@entries.size, goal) }
+pub fn Log.work_to(self, goal: Plan) -> List<Move> {
+  // From the field network each move is allowed, and the last leaves exactly the plan's routes.
+  claim procedure.leads_to(@network(), result, goal.tree)
+  claim result.is_empty()
+    == (every site: Site { @network().parent(site) == goal.tree.parent(site) })
+  claim if @entries.is_empty() and goal.tree != as_built { result == goal.work }
+  claim if @entries.last() is some(last) and @network() != goal.tree {
+    if procedure.leads_to(@network(), last.rest, goal.tree) { result == last.rest }
+  }
+
+  proof tree.is_set_by_parents(@network(), goal.tree)
+  @work_after(@entries.size, goal)
+}
 
 pub fn Log.steps_to(self, goal: Plan) -> List<Step> {
+  claim result.map(step => step.move) == @work_to(goal)
+  claim every i, step in result {
+    step.number == @entries.size + i + 1
+      and procedure.leads_to(@network(), @work_to(goal)[..i], step.before)
+  }
+
   procedure.steps(@network(), @work_to(goal), done: @entries.size)
 }
 
@@ -73,7 +94,14 @@ pub fn Log.steps_to(self, goal: Plan) -> List<Step> {
 fn Log.work_after(self, count: Size, goal: Plan) -> List<Move> {
   require count <= @entries.size
   decreases count
-  claim procedure.leads_to(@networks[count], result, goal.tree)
+  spec start = @networks[count]
+  claim procedure.leads_to(start, result, goal.tree)
+  claim if start == goal.tree { result.is_empty() }
+  claim if start != goal.tree and count == 0 { result == goal.work }
+  claim if start != goal.tree and count > 0 {
+    rest = @entries[count - 1].rest
+    if procedure.leads_to(start, rest, goal.tree) { result == rest }
+  }
 
   field = @networks[count]
   if field == goal.tree { return [] }
@@ -84,7 +112,10 @@ fn Log.work_after(self, count: Size, goal: Plan) -> List<Move> {
 
   // An antenna can always be turned back, and there was a way from there.
   back = Move { site: last.move.site, parent: @networks[count - 1].parent(last.move.site) }
-  procedure.pruned(field, [back] + @work_after(count - 1, goal), goal.tree)
+  way = [back] + @work_after(count - 1, goal)
+  proof moves.can_turn_back(@networks[count - 1], field, last.move, back)
+  proof procedure.goes_on(field, way)
+  procedure.pruned(field, way, goal.tree)
 }
 
 // The field network as an arrangement, with each logged site last among its new siblings.
@@ -93,6 +124,7 @@ pub fn Log.arrangement(self) -> Plan {
 
   var order = first_order
   for entry in @entries { order = plan.relisted(order, entry.move.site, none) }
+  proof replays(self, @entries.size)
   work = procedure.tidy(as_built, @entries.map(entry => entry.move), @network())
   Recipe { work, order }.plan() else panic("the log's moves are allowed")
 }
@@ -119,4 +151,17 @@ pub fn Record.log(self) -> Log? {
 pub fn read_record(text: Str) -> Record? {
   record = try json.try_decode<Record>(text)
   if record.log() is none { none } else { record }
+}
+
+// Doing the first step leaves the others as they were, unless the plan has then been reached.
+pub proof fn keeps_the_sheet(before: Log, after: Log, goal: Plan, date: Date) {
+  require not before.work_to(goal).is_empty()
+  require after.entries == before.entries + [before.entry_for(before.work_to(goal)[0], date, goal)]
+  claim if after.work_to(goal) returns left {
+    after.network() == goal.tree or left == before.work_to(goal)[1..]
+  }
+
+  work = before.work_to(goal)
+  agree(before, after, before.entries.size)
+  procedure.goes_on(before.network(), work)
 }

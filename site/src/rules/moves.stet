@@ -2,7 +2,7 @@
 import json { Json }
 import ./radio { capacity, has_sight }
 import ./sites { Hub, Site }
-import ./tree { Tree, reroutes }
+import ./tree { Tree, is_set_by_parents, reroutes }
 
 // Pointing one site's antenna at a new parent.
 pub data Move { site: Site, parent: Hub }
@@ -112,4 +112,15 @@ proof fn adds_no_load(tree: Tree, after: Tree, top: Site, via: Site) {
   } by {
     reroutes(tree, after, top, site, via)
   }
+}
+
+// In a sound network, any move that's been made can be undone.
+pub proof fn can_turn_back(tree: Tree, after: Tree, move: Move, back: Move) {
+  require is_sound(tree) and not tree.relies_on(move.parent, move.site)
+  require after == tree.moved(move.site, move.parent)
+  require back == Move { site: move.site, parent: tree.parent(move.site) }
+  claim obstacle(after, back) is none and after.moved(back.site, back.parent) == tree
+
+  reroutes(tree, after, move.site, back.parent, move.site)
+  is_set_by_parents(after.moved(back.site, back.parent), tree)
 }

@@ -18,6 +18,15 @@ pub fn replay(start: Tree, work: [Move]) -> Tree? {
 
 pub spec fn leads_to(start: Tree, work: [Move], goal: Tree) -> Bool { replay(start, work) == goal }
 
+// Replaying goes on from wherever the first move leaves off.
+pub proof fn goes_on(start: Tree, work: [Move]) {
+  require work.size > 0 and moves.obstacle(start, work[0]) is none
+  decreases work.size
+  claim replay(start, work) == replay(start.moved(work[0].site, work[0].parent), work[1..])
+
+  if work.size > 1 { goes_on(start, work[..work.size - 1]) }
+}
+
 // The moves that made a plan always lead to it, but they include the engineer's second thoughts.
 // This looks for a better way there, and only accepts one that replays.
 pub fn tidy(start: Tree, work: [Move], goal: Tree, attempts: Size = usual_attempts) -> List<Move> {

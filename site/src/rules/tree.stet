@@ -88,3 +88,27 @@ pub proof fn reroutes(tree: Tree, after: Tree, top: Site, site: Site, via: Site)
 
   if site != :observatory { reroutes(tree, after, top, after.parent(site), via) }
 }
+
+// Two trees with the same parents are the same tree.
+pub proof fn is_set_by_parents(a: Tree, b: Tree) {
+  claim (a == b) == (every site: Site { a.parent(site) == b.parent(site) })
+
+  if every site: Site { a.parent(site) == b.parent(site) } {
+    prove every site: Site { a.hops(site) == b.hops(site) } by { is_as_deep(a, b, site) }
+    prove every i in 0..Site.all.size {
+      a.parents[i] == b.parents[i] and a.depths[i] == b.depths[i]
+    } by {
+      prove Int(Site.all[i]) == i
+      prove a.parent(Site.all[i]) == b.parent(Site.all[i])
+        and a.hops(Site.all[i]) == b.hops(Site.all[i])
+    }
+  }
+}
+
+proof fn is_as_deep(a: Tree, b: Tree, site: Site) {
+  require every other: Site { a.parent(other) == b.parent(other) }
+  decreases a.hops(site)
+  claim a.hops(site) == b.hops(site)
+
+  if site != :observatory { is_as_deep(a, b, a.parent(site)) }
+}

@@ -3,6 +3,7 @@ import storage
 import ../rules/moves { Obstacle }
 import ../rules/plan { Plan }
 import ../rules/session { Event, Session }
+import ./field
 import ./notices
 
 const storage_key = "kaldra.plan"
@@ -30,6 +31,7 @@ pub live can_redo = @current.can_redo()
 
 // Returns the obstacle, if the event is a move that's refused.
 pub fn apply(event: Event) -> ignorable Obstacle? {
+  claim never uses field.save
   claim apply_and_save.calls.size == 1
   claim before apply_and_save(_, passed) { passed == event }
 

@@ -3,6 +3,7 @@ import json
 import locale
 import storage
 import widgets/toasts
+import ../rules/archive { Shelf }
 import ../rules/field_log { Log, Record }
 import ../rules/moves { Move }
 import ../rules/plan { Plan }
@@ -36,6 +37,10 @@ pub fn is_still(seen: Log) -> Bool {
 
 // Logs a move if it's allowed in the field, as the newest log has it. Returns whether it did.
 pub fn add(move: Move) -> ignorable Bool {
+  claim never uses desk.apply
+  claim never uses Shelf.put
+  claim never uses Shelf.remove
+
   catch_up()
   today = locale.local_date(Clock.now()) else panic("the device has a time zone")
   var next = copy @log
@@ -48,6 +53,10 @@ pub fn add(move: Move) -> ignorable Bool {
 }
 
 pub fn take_back(seen: Log) {
+  claim never uses desk.apply
+  claim never uses Shelf.put
+  claim never uses Shelf.remove
+
   var next = copy seen
   next.take_back()
   if is_still(seen) { save(next) }
