@@ -97,10 +97,6 @@ pub proof fn is_set_by_parents(a: Tree, b: Tree) {
     prove every site: Site { a.hops(site) == b.hops(site) } by { is_as_deep(a, b, site) }
     prove every i in 0..Site.all.size {
       a.parents[i] == b.parents[i] and a.depths[i] == b.depths[i]
-    } by {
-      prove Int(Site.all[i]) == i
-      prove a.parent(Site.all[i]) == b.parent(Site.all[i])
-        and a.hops(Site.all[i]) == b.hops(Site.all[i])
     }
   }
 }
