@@ -77,7 +77,7 @@ pub fn Log.work_to(self, goal: Plan) -> List<Move> {
   }
 
   proof tree.is_set_by_parents(@network(), goal.tree)
-  @work_after(@entries.size, goal)
+  @way_from(@entries.size, goal) else @retraced(goal)
 }
 
 pub fn Log.steps_to(self, goal: Plan) -> List<Step> {
@@ -90,32 +90,55 @@ pub fn Log.steps_to(self, goal: Plan) -> List<Step> {
   procedure.steps(@network(), @work_to(goal), done: @entries.size)
 }
 
-// The way to a plan from the network that the first `count` entries left.
-fn Log.work_after(self, count: Size, goal: Plan) -> List<Move> {
+// A way to a plan from the network that the first `count` entries left, if one is known or can be
+// found.
+fn Log.way_from(self, count: Size, goal: Plan) -> List<Move>? {
   require count <= @entries.size
-  decreases count
-  spec start = @networks[count]
-  claim procedure.leads_to(start, result, goal.tree)
-  claim if start == goal.tree { result.is_empty() }
-  claim if start != goal.tree and count == 0 { result == goal.work }
-  claim if start != goal.tree and count > 0 {
-    rest = @entries[count - 1].rest
-    if procedure.leads_to(start, rest, goal.tree) { result == rest }
-  }
+  claim if result is some(work) { procedure.leads_to(@networks[count], work, goal.tree) }
 
   field = @networks[count]
   if field == goal.tree { return [] }
-  if count == 0 { return copy goal.work }
-  last = @entries[count - 1]
-  if procedure.replay(field, last.rest) == goal.tree { return last.rest }
-  if procedure.direct(field, goal.tree) is some(work) { return work }
+  if count == 0 { return goal.work }
+  rest = @entries[count - 1].rest
+  if procedure.replay(field, rest) == goal.tree { rest } else { procedure.direct(field, goal.tree) }
+}
 
-  // An antenna can always be turned back, and there was a way from there.
-  back = Move { site: last.move.site, parent: @networks[count - 1].parent(last.move.site) }
-  way = [back] + @work_after(count - 1, goal)
-  proof moves.can_turn_back(@networks[count - 1], field, last.move, back)
-  proof procedure.goes_on(field, way)
-  procedure.pruned(field, way, goal.tree)
+// Goes back through the log to the latest network that has a way to the plan. At worst, that's the
+// one as built.
+fn Log.retraced(self, goal: Plan) -> List<Move> {
+  claim procedure.leads_to(@network(), result, goal.tree)
+
+  var count: Size = 0, work = copy goal.work
+  for earlier in reverse 0..@entries.size {
+    invariant count == 0 and work == goal.work
+
+    work = @way_from(earlier, goal) else continue
+    count = earlier
+    break
+  }
+
+  for i in count..@entries.size {
+    invariant procedure.leads_to(@networks[i], work, goal.tree)
+
+    work = @turned_back(i, work, goal.tree)
+  }
+
+  work
+}
+
+// Given a way from just before entry `i`, this gives one from just after it, since an antenna can
+// always be turned back.
+fn Log.turned_back(self, i: Size, work: [Move], goal: Tree) -> List<Move> {
+  require i < @entries.size
+  proved require procedure.leads_to(@networks[i], work, goal)
+  claim procedure.leads_to(@networks[i + 1], result, goal)
+
+  (before, move, after) = (@networks[i], @entries[i].move, @networks[i + 1])
+  back = Move { site: move.site, parent: before.parent(move.site) }
+  way = [back] + work
+  proof moves.can_turn_back(before, after, move, back)
+  proof procedure.goes_on(after, way)
+  procedure.pruned(after, way, goal)
 }
 
 // The field network as an arrangement, with each logged site last among its new siblings.

@@ -76,6 +76,12 @@ test "there's a procedure even if it needs a temporary step, and it spares finis
   expect log.work_to(goal) == read_moves("mill>observatory tor>beacon horn>tor mill>rime")
 }
 
+test "a long log that's all in a tangle still leaves a short procedure" {
+  set_time_limit(120s)
+  log = log_after("{astray} {"t1>raven t1>horn ".repeat(200)}")
+  expect log.work_to(plan_after(tangled)) == read_moves("mill>observatory {tangled}")
+}
+
 // Each step's number and all its words.
 fn sheet(log: Log, goal: Plan) -> List<(Int, Text, List<(Text, Text)>)> {
   steps = log.steps_to(goal)
