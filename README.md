@@ -46,14 +46,14 @@ The brief left the rest to be invented.
 - The procedure usually turns each antenna once. If eight attempts find no such order, it keeps some of your detours or undoes some of the crew's work, and marks those steps as temporary. It doesn't look for the order with the least time offline.
 - Logging the first step's move as other work counts as Done. Any other entry has the procedure worked out afresh, and taking it back restores the steps.
 - "Log other work" goes by the newest log, even if another tab has just changed it.
-- An entry has the date on the device when it was logged, written as in 2027-03-01.
+- An entry has the date on the device when it was logged, written as in 2027-03-01. The newest is listed first.
 - "In the field" is listed while the log has entries, and can't be replaced or deleted. It has the order of "As built", with each logged site going last among its new siblings. An arrangement that was saved under that name, in capitals or not, gets a number, as in "In the field (2)".
 - In an arrangement's name, any run of white space counts as one space.
 - The working plan, the saved arrangements and the log are kept in the browser, and shared by its tabs. Undo's history ends at a reload, or when another tab changes the plan.
 - If the stored working plan can't be read or breaks a rule, an open page keeps the plan that it has, and a new one starts from the network as built. The next save sets that text aside, under a key such as `kaldra.plan.unread`. An unreadable list is set aside in the same way, and a page that had read it before the damage then stores its arrangements again.
 - A stored log that can't be read or breaks a rule is treated like such a plan: an open page keeps the log that it has, a new one starts with none, and the next save sets the text aside. It costs no plan or arrangement.
 - Arrangements can't be told apart if the list is cut short, or if the punctuation at the very edge of one is broken.
-- A damaged arrangement stays in the stored list, and is reported at each load until you replace it by saving under its name. One whose name can't be read goes on being reported. If damage gives two the same name, the later is listed with a number, as in "Route A (2)".
+- A damaged arrangement stays in the stored list, and is reported at each load until you replace it by saving under its name. One named "In the field" is replaced as "In the field (2)". One whose name can't be read goes on being reported. If damage gives two the same name, the later is listed with a number, as in "Route A (2)".
 - When storage is full, Open goes by what was really stored. So it asks even if the plan is listed, when saving that arrangement failed. Likewise "In the field" doesn't count while the stored log is damaged.
 
 ## Limits
@@ -63,7 +63,7 @@ Plans and the log live in this browser's ordinary storage alone, and there's no 
 - Clearing the site's data erases them, and resets even an open page.
 - A browser that's killed can lose a minute of saves.
 - Two tabs that save within milliseconds of each other can lose one of those saves.
-- Damage that leaves another sound plan or name can't be noticed.
+- Damage that leaves another sound plan, log or name can't be noticed. Nor can another tab's changes to the log, if they leave it exactly as it was.
 
 The banner, both figures and the flanks need a window of about 1260 by 660 to be seen without scrolling.
 
@@ -83,16 +83,26 @@ These are about calls that return. The claims are in site/src/rules, apart from 
 - Undo brings back the whole plan from before the latest change that's still in effect, with every site's parent and order. Redo brings back the plan that was last undone, until there's a new change. Each is offered exactly when it has a plan to bring back, and another tab's change leaves neither with any.
 - Leaving the trials out of the run gives the same plan and the same history. Nothing but a trial changes which sites are knocked out. Knocking a site out or bringing it back changes that for no other, and ending a trial brings them all back.
 
+**The field log**
+
+- The field network is the network as built, after the entries in order. Whatever is logged, taken back or read from storage, it has no loop, blocked link or overloaded link.
+- The log takes an entry exactly when the move is allowed on the field network and names a new parent. A refusal changes nothing, and its reason and figures are true of the field network. Taking back removes the last entry and no other.
+- "In the field" has the field network's parents. Its order is only tested.
+
 **The procedure and coverage**
 
-- Each step of a plan's procedure is an allowed move, and the last one leaves exactly the plan's routes. Reordering siblings leaves the steps as they were.
+- For any log and any plan, each step is an allowed move from the field network, and the last one leaves exactly the plan's routes. There are no steps exactly when all the parents match, and the numbers go on from the log's.
+- While the log is empty, the steps are the ones saved with the plan, and reordering siblings leaves them as they were.
+- Logging the first step leaves the other steps' moves as they were, unless the plan has then been reached. Their words, and that they outlast a reload, are only tested.
 - A step's Offline line has the codes of exactly the site whose antenna is turned and those that send through it, once the earlier steps are done. No two sites share a code, and the step reroutes no site that it doesn't list.
 - A site is silent exactly when it, or a site on its way home, is down. A flank is unwatched exactly when all its instruments are silent, and watched exactly when a seismometer and another kind report.
 - The ranking has every repeater once, with the costliest first. A suggested move is allowed.
 
-**What's stored.** The first four are in state/ and app.stet, and assume that a page runs as Stet's experimental model says.
+**What's stored.** The first six are in state/ and app.stet, and assume that a page runs as Stet's experimental model says.
 
-- The working plan is saved exactly when this tab changes it, so never by a refused move or a trial. What's saved is the new plan. Nothing else saves, apart from saving or deleting an arrangement.
+- The working plan is saved exactly when this tab changes it, so never by a refused move or a trial. What's saved is the new plan. Nothing else saves, apart from saving or deleting an arrangement, logging and taking back.
+- The log is saved only after a log has accepted a move, or after a yes and a check that found it unchanged. What's then written, and noticing another tab's change, are only tested.
+- The code that changes the plan, its history or the trial never saves the log. The code that logs or takes back never asks for such a change, or adds or removes an arrangement. That no button does both is only tested.
 - Trying a move asks for that move and nothing more. Knocking a site out, bringing it back and ending a trial ask only for a change to the trial.
 - An arrangement is deleted only after a yes, and saved only after a yes or under a name that was found to be free. Looking the name up, and what the question says, are only tested.
 - An arrangement is opened only if the plan that it replaces was found to be kept, or there was a yes and that plan was then found unchanged. Two plans count as the same exactly when every site has the same parent and the same children in the same order. Finding the plan among the stored arrangements, and noticing a change, are only tested.
@@ -108,7 +118,8 @@ These are about calls that return. The claims are in site/src/rules, apart from 
 - The browser's storage: writing a plan's record there, reading it back, and hearing of another tab's change, at once or on waking. After every event in a page test, the record that was last read or saved is compared with the plan that's shown. A released page doesn't check that.
 - That damaged work gets a notice, and what that says. One test drops or changes every character of three stored arrangements in turn, and expects the other two to be read unless it broke an edge.
 - That Open asks no more often than it should, and that Cancel, Dismiss and showing a step change nothing.
-- That a move is suggested at all, and that a procedure has no needless steps. Procedures are compared with a search of every order.
+- That a move is suggested at all, and that a procedure usually has no needless steps. Those from the network as built are compared with a search of every order. From a tangled field network, the search sometimes misses an order that needs no temporary step.
+- That Done on the first step is never refused, that Done checks for another tab's change, and what happens to the log when storage is full or damaged. Generated logs and plans are followed to the end, and stored and read back at each step.
 - All that the page draws and says, including the outline's order and marks, the refusals' words, the antennas' aims and what fits on a screen. The tests read these back in Chromium.
 - That the crew's sheet shows the plan alone. test/print.py also prints it to PDF with and without a trial, a zoom, a notice or a shown step, and expects the same pages.
 
@@ -116,11 +127,11 @@ Two rules are checked on every call. A procedure that's been shortened, or read 
 
 ## The code
 
-In site/src, rules/ has the rules, with no vars or views. Its session.stet holds the plan, its history and the trial, its archive.stet reads the saved arrangements, and its proofs/ has the longer lemmas. art/ lays the terrain out as pen strokes, state/ has the page's vars, and views/ draws them.
+In site/src, rules/ has the rules, with no vars or views. Its session.stet holds the plan, its history and the trial, its field_log.stet holds the log and finds the steps that are left, its archive.stet reads the saved arrangements, and its proofs/ has the longer lemmas. art/ lays the terrain out as pen strokes, state/ has the page's vars, and views/ draws them.
 
 Of Stet's parts it uses the look, tree_view, data_table, zoomable, undo, icons, tabs, dialog, toasts, tooltips and shortcuts. It leaves out these:
 
 - panes, since the three columns have to restack on a phone and on paper.
-- menus and combobox, since a site has at most nine possible parents, and each one's verdict should stay in view.
+- menus and combobox, since a site has at most nine possible parents, and each one's verdict should stay in view. "Log other work" picks from two short lists, for which the browser's own selects do.
 
 Dragging on the drawing is written by hand, since it picks a point on a map and not a place in a list.
