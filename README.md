@@ -16,7 +16,7 @@ It has no server. It's written in Stet, whose pages are experimental, and it has
 - **Weak points** ranks the repeaters by the coverage that their loss would cost, and suggests a move.
 - **Compare** saves the working plan under a name, and sets it beside the others. Open "As built" there to start over, or "In the field" to start from the work that's been logged.
 - **Procedure** has the numbered steps that are left to do in the field, each with its aim and who is offline. You can print or download them all, or see one on the drawing. The outline then marks that step's offline sites in place of the trial's, and keeps the plan's rows and loads.
-- **The field log,** below the steps, records what the crew has done. Press Done on a step, or use "Log other work" for anything unplanned. "Take back" removes the last entry. The outline marks each antenna that doesn't yet point as planned, and the Site tab says where it really points.
+- **The field log,** below the steps, records what the crew has done. Press Done on a step, or use "Log other work" for anything unplanned. "Take back" removes the last entry, and an entry's Remove button removes that one, wherever it is. The outline marks each antenna that doesn't yet point as planned, and the Site tab says where it really points.
 
 ## Its rules
 
@@ -25,10 +25,11 @@ It has no server. It's written in Stet, whose pages are experimental, and it has
 - Undo restores a whole branch in its former order, however many changes ago it moved.
 - The *field network* is the network as built, after the log's entries in order. It never has a loop, a blocked link or an overloaded link.
 - A move is logged exactly when it's allowed on the field network and really turns an antenna, whatever the plan or a trial says. A refusal names the obstacle, with the field network's figures, and changes nothing. An entry is taken back only after a yes.
-- Planning never changes the log. Logging and taking back never change the plan, its history, the trial or a saved arrangement.
+- An entry is removed only after a yes, and a yes removes only the entry that was asked about. The later ones move up a number, and keep their order, their new parents and their dates. Each entry's From is where its site pointed just before it.
+- Planning never changes the log. Logging, taking back and removing never change the plan, its history, the trial or a saved arrangement.
 - There's always a procedure from the field network to the plan. Each step is allowed and lists exactly who's offline, and the last leaves exactly the plan's routes. It's empty when all the parents match, and its numbers go on from the log's.
 - Done on the first step leaves all the others exactly as they were, even after a reload.
-- Done or Take back does nothing, and says so, if another tab has since changed the log. If storage is full, the log stays as it was, and the page says so.
+- Done, Take back or Remove does nothing, and says so, if another tab has since changed the log. If storage is full, the log stays as it was, and the page says so.
 - The crew's sheet shows the whole plan, the remaining steps and what they start from, and nothing else, however the drawing is zoomed, and whether it's printed by the Procedure tab's button or by the browser. A trial goes on afterward. Any other tab prints the drawing as it is on the screen.
 - Open never replaces a plan that's kept nowhere else, unless you said yes to losing that plan. It asks when the working plan is the same as no listed arrangement, counting "As built" and "In the field". The same means the same parents and the same order of siblings. If the plan changes while it asks, a yes opens nothing.
 - Damage inside one arrangement never costs another. One that can't be read, or that breaks a rule, is left out. If the text is too broken to tell them apart, none is listed.
@@ -45,9 +46,12 @@ The brief left the rest to be invented.
 - A flank is *watched* while a seismometer and an instrument of another kind report from it, *thin* with less, and *unwatched* with nothing.
 - The procedure usually turns each antenna once. If eight attempts find no such order, it keeps some of your detours or undoes some of the crew's work, and marks those steps as temporary. It doesn't look for the order with the least time offline.
 - Logging the first step's move as other work counts as Done. Any other entry has the procedure worked out afresh, and taking it back restores the steps.
+- An entry can't be removed if, without it, a later one would make a loop, overload a link or turn nothing. The page then names the first such entry and its obstacle, and asks no question.
+- Removing the last entry is the same as taking it back. Removing an earlier one has the procedure worked out afresh, unless that leaves the field network as it was.
 - "Log other work" goes by the newest log, even if another tab has just changed it.
 - An entry has the date on the device when it was logged, written as in 2027-03-01. The newest is listed first.
 - "In the field" is listed while the log has entries, and can't be replaced or deleted. It has the order of "As built", with each logged site going last among its new siblings. An arrangement that was saved under that name, in capitals or not, gets a number, as in "In the field (2)".
+- The Site tab's verdicts are about the plan. One that's under "Points here now" says so.
 - In an arrangement's name, any run of white space counts as one space.
 - The working plan, the saved arrangements and the log are kept in the browser, and shared by its tabs. Undo's history ends at a reload, or when another tab changes the plan.
 - If the stored working plan can't be read or breaks a rule, an open page keeps the plan that it has, and a new one starts from the network as built. The next save sets that text aside, under a key such as `kaldra.plan.unread`. An unreadable list is set aside in the same way, and a page that had read it before the damage then stores its arrangements again.
