@@ -17,12 +17,16 @@ pub Entry is Json
 
 pub type Refusal = blocked(Obstacle) | already_there
 
+// An entry that would be refused if an earlier one were removed. `field` is the network that it
+// would then start from.
+pub data Conflict { index: Size, field: Tree, refusal: Refusal }
+
 // `networks[n]` is the network in the field after n entries.
 pub type Log { pub readonly entries: List<Entry>, pub readonly networks: List<Tree> }
   claim @networks.size == @entries.size + 1 and @networks[0] == as_built
   // Each entry is an allowed move that really turns an antenna, and nothing else changes the field.
   claim every i in 0..@entries.size { is_turned(@networks[i], @entries[i].move, @networks[i + 1]) }
-  // Whatever is logged or taken back, no link in the field is blocked or overloaded.
+  // Whatever is logged, taken back or removed, no link in the field is blocked or overloaded.
   claim every network in @networks { moves.is_sound(network) }
 
 spec fn is_turned(before: Tree, move: Move, after: Tree) -> Bool {
@@ -57,6 +61,25 @@ pub fn Log.take_back(edit self) {
 
   @entries.truncate(@entries.size - 1)
   @networks.truncate(@entries.size + 1)
+}
+
+// The log as if one entry had never been made. It fails with the first Conflict, since it may
+// neither drop a later entry nor keep one that breaks a rule.
+pub fn Log.without(self, index: Size) -> Log {
+  require index < @entries.size
+
+  var kept = Log { entries: @entries[..index], networks: @networks[..index + 1] }
+  for later in index + 1..@entries.size {
+    kept.add(@entries[later]) catch refusal {
+      fail Conflict { index: later, field: kept.network(), refusal }
+    }
+
+    // A sheet that was made for another network might still lead to the plan, but with a step that
+    // only undid the removed entry, and now turns nothing.
+    if kept.network() != @networks[later + 1] { kept.entries[later - 1].rest = [] }
+  }
+
+  kept
 }
 
 // The entry for a move that's made while the crew is working toward `goal`.

@@ -2,6 +2,7 @@ import random
 import ./helpers { can_go_straight, plan_after, read_moves, roundabout, there_and_back }
 import ./instructions
 import ./sites { Site }
+import ./wording
 
 const today = Date { year: 2027, month: 3, day: 1 }
 
@@ -179,4 +180,88 @@ test "the field's arrangement is the plan that the logged moves would make" (
   var planned = Plan()
   for logged in log.entries { planned.move(logged.move) }
   expect log.arrangement() == planned and log.work_to(planned) == []
+}
+
+test "removing an entry leaves the log that the others would have made" {
+  expect log_after("raven>cinder").without(0) == Log()
+  expect log_after("raven>goat raven>cinder").without(0) == log_after("raven>cinder")
+
+  // Of two entries that are alike, only the one that's named goes.
+  expect log_after("s8>beacon s8>rime t5>mill s8>beacon").without(3)
+    == log_after("s8>beacon s8>rime t5>mill")
+}
+
+fn why_it_stays(logged: Str, index: Size) -> Text {
+  log = log_after(logged)
+  _ = log.without(index) catch conflict { return wording.removal_refusal(log, index, conflict) }
+  "removed"
+}
+
+test "an entry stays if a later one needs it, and the refusal names the first of those" {
+  opening = "Entry 1 can't be removed, so the field log stays as it was. Without it,"
+  expect why_it_stays("raven>cinder s8>beacon horn>raven s8>rime", 0)
+    == "{opening} entry 3 couldn't have been done. North Horn can't send to Raven Crag. "
+      + "That would make a loop, since Raven Crag already sends through North Horn."
+  expect why_it_stays("s8>beacon s8>rime s8>beacon", 0)
+    == "{opening} entry 2 would turn nothing. S8 Moraine would already point at Rime Ridge."
+
+  // The figures are those of that day, and it's no help that a later entry ends the overload.
+  expect why_it_stays("tor>beacon t3>cinder s5>raven s5>cinder", 0).ends_with(
+    "from Rime Ridge to the observatory would be overloaded, with 132 kbit/s where 128 fit."
+  )
+}
+
+test "no step is left over to undo an entry that's been removed" {
+  var log = log_after("s8>beacon")
+  goal = plan_after("t5>mill raven>cinder")
+  log.add(Entry { ..entry("t5>mill"), rest: read_moves("s8>rime raven>cinder") })
+  expect log.work_to(goal) == read_moves("s8>rime raven>cinder")
+  expect log.without(0).work_to(goal) == read_moves("raven>cinder")
+}
+
+test "a crew keeps its sheet if the removed entry made no difference to the field" {
+  var log = log_after("raven>goat raven>cinder")
+  goal = plan_after("raven>cinder t5>mill s8>beacon tor>beacon")
+  held = read_moves(each("s8>beacon tor>beacon", "tor>beacon s8>beacon"))
+  log.add(Entry { ..entry("t5>mill"), rest: held })
+  expect log.without(0).work_to(goal) == held
+}
+
+// A slow model, which makes the other moves from the start. It gives the first that can't be made.
+fn first_to_fail(log: Log, removed: Size) -> Int? {
+  var field = copy as_built
+  for index, logged in log.entries {
+    if index == removed { continue }
+    (site, parent) = (logged.move.site, logged.move.parent)
+    if field.parent(site) == parent or field.relies_on(parent, site) { return index }
+    field = field.moved(site, parent)
+    if not moves.is_sound(field) { return index }
+  }
+
+  none
+}
+
+test "an entry can be removed exactly when the others can stand, and every step turns an antenna" (
+  start: Start,
+  tries: List<(Bool, Site, u8)>,
+  choice: u8,
+) {
+  set_time_limit(180s)
+  (wandered, goal) = wander(start, tries)
+  var log = copy wandered
+  if log.work_to(goal).first() is some(move) { log.add(log.entry_for(move, today, goal)) }
+  if log.entries.is_empty() { return }
+  index = Size(Int(choice) % log.entries.size)
+  left = log.without(index) catch conflict {
+    expect first_to_fail(log, index) == conflict.index
+    return
+  }
+
+  expect first_to_fail(log, index) is none
+  others = log.entries[..index] + log.entries[index + 1..]
+  expect left.entries.map(it => it.move) == others.map(it => it.move)
+  expect read_record(json.encode(left.record()))?.log() == left
+  for step in left.steps_to(goal) {
+    expect step.before.parent(step.move.site) != step.move.parent
+  }
 }

@@ -1,6 +1,6 @@
 // The sentences in which the page explains its rules.
 import ./coverage { Coverage }
-import ./field_log { Refusal }
+import ./field_log { Conflict, Log, Refusal }
 import ./sites { Site }
 import ./moves { Move, Obstacle }
 import ./radio
@@ -35,6 +35,19 @@ pub fn log_refusal(field: Tree, move: Move, refused: Refusal) -> Text {
   }
 
   "That can't be done in the field, so it wasn't logged. {reason}"
+}
+
+// Says why the entry at `index` can't be removed.
+pub fn removal_refusal(log: Log, index: Size, conflict: Conflict) -> Text {
+  (number, move) = (conflict.index + 1, log.entries[conflict.index].move)
+  reason = match conflict.refusal {
+    :blocked(obstacle) =>
+      "entry {number} couldn't have been done. {refusal(conflict.field, move, obstacle)}"
+    :already_there =>
+      "entry {number} would turn nothing. {subject(move.site)} would already point at {move.parent.title()}."
+  }
+
+  "Entry {index + 1} can't be removed, so the field log stays as it was. Without it, {reason}"
 }
 
 // The site's title, at the start of a sentence.
