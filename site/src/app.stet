@@ -43,9 +43,9 @@ claim before desk.is_still_at_stake(plans) {
   shelf.keeps(plans) returned false and dialog.confirm returned true
 }
 
-// The log is only saved with a move that it has accepted, or after a yes to taking back an entry of
-// a log that was then found unchanged.
-claim never uses field.save except [field.add, field.take_back]
+// The log is only saved with a move that it has accepted, or after a yes to taking back or removing
+// an entry of a log that was then found unchanged.
+claim never uses field.save except [field.add, field.take_back, field.remove]
 
 claim before field.save(_) {
   Log.add returned _ or (dialog.confirm returned true and field.is_still returned true)

@@ -112,6 +112,7 @@ test "the first screen's advice can be followed, and the help gives the rules" {
   expect tab.is_visible("8% of the coverage, for 16 kbit/s")
   expect tab.has_text(css("dialog"), "live in this browser alone, and go when its data is cleared.")
   expect tab.has_text(css("dialog"), "Planning never changes the log")
+  expect tab.has_text(css("dialog"), "To drop a wrong entry, however old, press Remove on it.")
   tab.click("Close")
   expect tab.count(css("dialog")) == 0
 }

@@ -43,8 +43,7 @@ pub fn removal_refusal(log: Log, index: Size, conflict: Conflict) -> Text {
   reason = match conflict.refusal {
     :blocked(obstacle) =>
       "entry {number} couldn't have been done. {refusal(conflict.field, move, obstacle)}"
-    :already_there =>
-      "entry {number} would turn nothing. {subject(move.site)} would already point at {move.parent.title()}."
+    :already_there => "entry {number} would turn nothing. {subject(move.site)} would already point at {move.parent.title()}."
   }
 
   "Entry {index + 1} can't be removed, so the field log stays as it was. Without it, {reason}"

@@ -62,6 +62,25 @@ pub fn take_back(seen: Log) {
   if is_still(seen) { save(next) }
 }
 
+// Whether an entry of the log that was `seen` could be removed now. If not, this says why.
+pub fn can_remove(seen: Log, index: Size) -> Bool { without(seen, index) is not none }
+
+pub fn remove(seen: Log, index: Size) {
+  claim never uses desk.apply
+  claim never uses Shelf.put
+  claim never uses Shelf.remove
+
+  if without(seen, index) is some(next) { save(next) }
+}
+
+fn without(seen: Log, index: Size) -> Log? {
+  if not is_still(seen) { return none }
+  seen.without(index) catch conflict {
+    refuse(wording.removal_refusal(seen, index, conflict))
+    return none
+  }
+}
+
 fn save(changed: Log) -> ignorable Bool {
   if not (set_damage_aside() and Storage.set(:local, storage_key, json.encode(changed.record()))) {
     refuse("The browser's storage is full or turned off, so the field log stays as it was.")

@@ -35,6 +35,9 @@ pub view Help(on.close, children: view()) {
       "When the crew has turned an antenna, press Done on its step in the Procedure tab, or use “Log other work” if it wasn't planned. Either is taken only if the move is allowed on the network as it stands in the field. “Take back” removes the last entry."
     </p>
     <p>
+      "To drop a wrong entry, however old, press Remove on it. The later entries move up a number and keep their dates. It has to stay if one of them would then be impossible, or would turn nothing."
+    </p>
+    <p>
       "The procedure leads from the logged work to the plan, and a wrench in the outline marks each antenna that's still to be turned. Planning never changes the log, and logging never changes a plan."
     </p>
     <h3>"Where plans are kept"</h3>

@@ -23,13 +23,24 @@ pub fn log_other(tab: BrowserTab, site: Site, parent: Site) {
   tab.click("Log other work")
 }
 
-// The newest comes first.
-pub fn entries(tab: BrowserTab) -> List<Text> { tab.texts(css(".entries tbody tr")) }
+pub fn remove_entry(tab: BrowserTab, number: Int) {
+  tab.click("Remove entry {number}")
+  tab.click("Remove it")
+}
+
+// Each row's words, up to its button. The newest comes first.
+pub fn entries(tab: BrowserTab) -> List<Text> {
+  rows = tab.texts(css(".entries tbody tr"))
+  rows.map(words => Text(words.strip_suffix(" Remove") else panic("each entry has a button")))
+}
 
 // Each step's number and heading.
 pub fn steps(tab: BrowserTab) -> List<Text> {
   (numbers, headings) = (tab.texts(css(".steps .numeral")), tab.texts(css(".steps li p")))
   List.filled_by(numbers.size, i => "{numbers[i]}. {headings[i]}")
 }
+
+// The codes of the sites that the outline marks as still to be turned.
+pub fn unturned(tab: BrowserTab) -> Text { tab.texts(css("[data-row]:has(.unturned) .tag")).join(" ") }
 
 pub fn stored_log(tab: BrowserTab) -> Text? { tab.stored(:local, "kaldra.log") }

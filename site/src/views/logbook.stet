@@ -28,6 +28,23 @@ action ask_to_take_back(seen: Log) {
   if is_willing { field.take_back(seen) }
 }
 
+action ask_to_remove(seen: Log, index: Size) {
+  skip if running
+
+  if not field.can_remove(seen, index) { return }
+  if await is_willing_to_remove(seen, index) { field.remove(seen, index) }
+}
+
+fn is_willing_to_remove(log: Log, index: Size) -> Bool {
+  move = log.entries[index].move
+  await dialog.confirm(
+    "Remove entry {index + 1}?",
+    detail: "The log will no longer say that {move.site.title()} was turned to {move.parent.title()} on {log.entries[index].date}. This can't be undone.",
+    accept: "Remove it",
+    is_destructive: true,
+  )
+}
+
 pub view Logbook(log: Log) {
   <section class="logbook on-screen" aria-label="Field log" tabindex="-1">
     <header>
@@ -67,7 +84,21 @@ view Entries(log: Log) {
 
   live table = data_table.table(@lines, line => "{line.number}", @columns, default_sort: "-number")
 
-  <data_table.Table table={@table} label="Entries" class="ledger entries" cards={false}/>
+  <data_table.Table table={@table} label="Entries" class="ledger entries" cards={false}>
+    view cell(line, name) {
+      {@table.cell_text(line, name)}
+      // A phone has no room for a sixth column.
+      if name == "date" {
+        <button
+          class="small remove"
+          aria-label="Remove entry {line.number}"
+          on.click={ask_to_remove(log, line.number - 1)}
+        >
+          "Remove"
+        </button>
+      }
+    }
+  </data_table.Table>
   if @table.page_count > 1 { <data_table.Footer table={@table}/> }
 }
 

@@ -1,6 +1,6 @@
 import test_tabs { BrowserTab, css }
 import ./helpers { first_outline, open_page, outline, row, says }
-import ./log_helpers { log_other, open_with, press_done }
+import ./log_helpers { log_other, open_with, press_done, unturned }
 
 with test_tabs
 
@@ -120,8 +120,6 @@ test "a drop among a branch's own instruments is refused in words that make sens
   tab.drag(row(:observatory), row(:mill))
   expect says(tab, "The observatory can't send to Mill Hill.")
 }
-
-fn unturned(tab: BrowserTab) -> Text { tab.texts(css("[data-row]:has(.unturned) .tag")).join(" ") }
 
 test "the outline marks each site whose parent in the field isn't the plan's" {
   set_time_limit(120s)
