@@ -1,6 +1,9 @@
 import test_tabs { BrowserTab }
+import ../rules/sites { Site }
 import ../views/helpers { notices, outline, says, sleep_through }
-import ../views/log_helpers { entries, log_other, open_with, press_done, reload, steps, stored_log }
+import ../views/log_helpers {
+  entries, log_other, open_with, press_done, reload, remove_entry, steps, stored_log,
+}
 import ../views/shelf_helpers { lines, open_with_east_route }
 
 with test_tabs
@@ -35,12 +38,12 @@ test "Done in a tab that hasn't heard of another's Done does nothing, and says s
   expect entries(second).size == 1 and entries(first) == entries(second)
 }
 
-test "Done and Take back do nothing to a log that has changed, even if they'd be allowed" {
+test "Done, Take back and Remove do nothing to a log that has changed, even if they'd be allowed" {
   set_time_limit(120s)
   tab = open_behind()
   theirs = stored_log(tab)
   expect steps(tab)[0].starts_with("2. At S8 Moraine")
-  tab.click(each("Done with step 2", "Take back"))
+  tab.click(each("Done with step 2", "Take back", "Remove entry 1"))
   expect says(tab, has_changed) and stored_log(tab) == theirs and entries(tab).size == 2
 }
 
@@ -63,6 +66,36 @@ test "no answer takes back an entry if another tab has logged one while the ques
   expect says(first, has_changed) == (answer == "Take it back")
 }
 
+test "no answer removes an entry if another tab has removed one while the question was up" {
+  set_time_limit(180s)
+  (first, second) = (open_with([]), open_with([]))
+  for (site, parent) in [(Site.s8, Site.beacon), (Site.t5, Site.mill), (Site.tor, Site.beacon)] {
+    log_other(first, site, parent)
+  }
+
+  first.click("Remove entry 2")
+  remove_entry(second, 1)
+  answer = each("Remove it", "Cancel")
+  first.click(answer)
+  expect entries(first) == [
+    "2 Far Tor Rime Ridge Old Beacon 2027-03-01",
+    "1 T5 Pumice Bench Old Beacon Mill Hill 2027-03-01",
+  ]
+  expect entries(second) == entries(first) and steps(second) == steps(first)
+  expect says(first, has_changed) == (answer == "Remove it")
+}
+
+test "a yes removes nothing from a log whose change this tab hasn't heard of" {
+  set_time_limit(120s)
+  tab = open_with([])
+  log_other(tab, :s8, :beacon)
+  theirs = (stored_log(tab) else "").replace("s8", "tor")
+  tab.click("Remove entry 1")
+  tab.store(:local, "kaldra.log", theirs, is_heard: false)
+  tab.click("Remove it")
+  expect says(tab, has_changed) and stored_log(tab) == theirs
+}
+
 test "a tab that wakes takes in the entries that it missed" {
   set_time_limit(120s)
   tab = open_behind()
@@ -83,6 +116,20 @@ test "when storage is full the log stays as it was, and the page says so" {
   press_done(tab, 2)
   reload(tab)
   expect entries(tab).size == 2 and steps(tab) == []
+}
+
+test "an entry isn't removed if the log can't be saved, and the page says so" {
+  set_time_limit(120s)
+  tab = open_with([])
+  log_other(tab, :s8, :beacon)
+  log_other(tab, :tor, :beacon)
+  before = (entries(tab), steps(tab), stored_log(tab))
+  tab.set_storage_full(true)
+  remove_entry(tab, 1)
+  expect says(tab, "the field log stays as it was")
+  expect (entries(tab), steps(tab), stored_log(tab)) == before
+  reload(tab)
+  expect (entries(tab), steps(tab), stored_log(tab)) == before
 }
 
 test "a damaged log gets a notice and is set aside, and costs no plan or arrangement" {

@@ -1,5 +1,10 @@
 // Removing any one entry from the field log.
+import json
 import test_tabs { BrowserTab, css }
+import time { Date }
+import ../rules/field_log { Log }
+import ../rules/helpers as rule_helpers
+import ../rules/plan { Plan }
 import ./helpers { banner, first_outline, knock_out, outline, row, says }
 import ./log_helpers {
   entries, log_other, open_with, press_done, reload, remove_entry, steps, stored_log, unturned,
@@ -118,4 +123,72 @@ test "an entry that a later one needs isn't removed, and the page says why" {
   remove_entry(tab, 2)
   remove_entry(tab, 1)
   expect entries(tab) == []
+}
+
+// Opens the Procedure tab, with the log that "Log other work" would store for moves such as
+// "raven>goat s8>beacon".
+fn open_with_log(logged: Str) -> BrowserTab {
+  tab = open_with([])
+  date = Date { year: 2027, month: 2, day: 1 }
+  var log = Log()
+  for move in rule_helpers.read_moves(logged) { log.add(log.entry_for(move, date, Plan())) }
+  tab.store(:local, "kaldra.log", json.encode(log.record()))
+  tab
+}
+
+test "an entry can be removed from any page of the log" {
+  set_time_limit(120s)
+  to_and_fro = "s8>beacon s8>rime ".repeat(15)
+  tab = open_with_log("{to_and_fro} t5>mill {to_and_fro}")
+  expect not tab.is_visible("Remove entry 31") and steps(tab).size == 1
+  tab.click("Next page")
+  remove_entry(tab, 31)
+  expect entries(tab)[0].starts_with("35 ") and steps(tab) == []
+  left = field_log.read_record(stored_log(tab) else "") else panic("the log is sound")
+  expect left.entries.map(entry => entry.move) == rule_helpers.read_moves(to_and_fro.repeat(2))
+}
+
+test "the log shows the rest when its last page goes, and sorting it changes no button's entry" {
+  set_time_limit(120s)
+  tab = open_with_log("t5>mill {"s8>beacon s8>rime ".repeat(12)} tor>beacon")
+  tab.click("Next page")
+  remove_entry(tab, 1)
+  expect entries(tab).size == 25 and unturned(tab) == "R2"
+  tab.click("No.")
+  expect entries(tab)[0].starts_with("1 S8 Moraine")
+  tab.click(css(".entries tbody tr:last-child button"))
+  tab.click("Remove it")
+  expect entries(tab).size == 24 and steps(tab) == []
+}
+
+test "Remove works from the keyboard, and the focus stays in the log" {
+  set_time_limit(120s)
+  tab = open_with_log("s8>beacon t5>mill")
+  tab.focus("No.")
+  tab.press("tab")
+  expect tab.is_focused("Remove entry 2")
+
+  // A second Enter lands on Cancel.
+  tab.press("enter")
+  tab.press("enter")
+  expect entries(tab).size == 2 and tab.is_focused("Remove entry 2")
+  for left in [1, 0] {
+    tab.focus("Remove entry {left + 1}")
+    for key in ["enter", "tab", "enter"] { tab.press(key) }
+    expect entries(tab).size == left and tab.count(css(".logbook:focus-within")) == 1
+  }
+}
+
+test "the buttons and the question fit a phone, beside the longest names" {
+  set_time_limit(120s)
+  tab = open_with_log("mill>beacon mill>observatory s6>goat {"s8>beacon s8>rime ".repeat(12)}")
+  tab.click("No.")
+  for width in [320, 360, 390, 760, 1120] {
+    tab.resize(width, 800)
+    for part in ["html", ".job", ".entries"] { expect not tab.overflows_horizontally(css(part)) }
+    tab.click("Remove entry 3")
+    box = tab.bounding_box(css("dialog"))
+    expect box.x >= 0.0 and box.x + box.width <= F64(width)
+    tab.click("Cancel")
+  }
 }
