@@ -72,6 +72,18 @@ pub fn obstacle_label(obstacle: Obstacle) -> Text {
   }
 }
 
+// The same, for the parent that an antenna has in the field. The obstacle is only in the plan.
+pub fn going_back_label(obstacle: Obstacle) -> Text {
+  outcome = match obstacle {
+    :makes_loop => "make a loop"
+    :no_sight => "have no line of sight"
+    :overload(sender, needed, limit) =>
+      "need {needed} of {limit} kbit/s, and overload {sender.label}'s link"
+  }
+
+  "In the plan, going back here would {outcome}"
+}
+
 pub fn meters(height: F64) -> Text { "{height.round().to_int_clamped().with_commas()} m" }
 
 pub fn distance(from: Site, to: Site) -> Text { "{radio.length(from, to).to_fixed(1)} km" }

@@ -72,6 +72,7 @@ view Choice(move: Move) {
   live is_current = desk.tree.parent(move.site) == move.parent
   live is_in_field = field.tree.parent(move.site) == move.parent
   live verdict = match @obstacle {
+    some(found) if @is_in_field => wording.going_back_label(found)
     some(found) => wording.obstacle_label(found)
     none if @is_current => if @is_in_field {
       "Points here now"
@@ -80,7 +81,8 @@ view Choice(move: Move) {
     }
     none => {
       worst = coverage.worst_loss(desk.tree.moved(move.site, move.parent))
-      "Clear. The worst loss would be {worst.left.lost()}%"
+      clear = if @is_in_field { "In the plan, going back here is clear" } else { "Clear" }
+      "{clear}. The worst loss would be {worst.left.lost()}%"
     }
   }
 

@@ -66,7 +66,8 @@ test "the card says where an antenna really points, until the crew has turned it
   tab.click("Site")
   expect tab.texts(css(".pointing"))
     == ["In the field, its antenna points at Rime Ridge. The plan has it point at Raven Crag."]
-  expect verdicts(tab, :rime) == ["Points here now", "Clear. The worst loss would be 52%"]
+  expect verdicts(tab, :rime)
+    == ["Points here now", "In the plan, going back here is clear. The worst loss would be 52%"]
   expect verdicts(tab, :raven) == ["Planned, but not yet turned"]
   expect tab.is_visible("Repoint to Rime Ridge")
 
@@ -85,6 +86,18 @@ test "an antenna may really point where the plan wouldn't allow" {
   log_other(tab, :tor, :horn)
   tab.click("Site")
   tab.click(row(:tor))
-  expect verdicts(tab, :horn) == ["Points here now", "Would make a loop"]
+  expect verdicts(tab, :horn)
+    == ["Points here now", "In the plan, going back here would make a loop"]
   expect verdicts(tab, :rime) == ["Planned, but not yet turned"]
+}
+
+test "an overload under where an antenna really points is said to be the plan's" {
+  set_time_limit(120s)
+  tab = open_with([(:tor, :beacon), (:horn, :tor), (:mill, :rime)])
+  tab.click("Site")
+  tab.click(row(:horn))
+  expect verdicts(tab, :rime) == [
+    "Points here now",
+    "In the plan, going back here would need 168 of 128 kbit/s, and overload Rime Ridge's link",
+  ]
 }
