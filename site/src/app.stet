@@ -17,6 +17,7 @@ import ./views/bench { Bench }
 import ./views/profile { Profile }
 import ./views/drawing { Drawing }
 import ./views/help { Help }
+import ./views/logbook
 import ./views/outline { Outline }
 
 // No handler can go around the claims about what's saved, which are in state/desk.stet.
@@ -49,6 +50,19 @@ claim never uses field.save except [field.add, field.take_back, field.remove]
 
 claim before field.save(_) {
   Log.add returned _ or (dialog.confirm returned true and field.is_still returned true)
+}
+
+// An entry is only removed after a yes to the question about that very entry of that very log.
+claim before field.remove(seen, index) { logbook.is_willing_to_remove(seen, index) returned true }
+
+// Apart from logging and taking back, what's saved is the log that was asked about, less that
+// entry, and only if the log was found unchanged.
+claim before field.save(changed) {
+  Log.entry_for called
+    or Log.take_back called
+    or any logbook.is_willing_to_remove(seen, index) returned true {
+      field.is_still(seen) returned true and Log.without(seen, index) returned changed
+    }
 }
 
 type Command = undo | redo | let_go | help

@@ -68,8 +68,38 @@ pub fn Log.take_back(edit self) {
 pub fn Log.without(self, index: Size) -> Log {
   require index < @entries.size
 
+  // Just that entry goes. The earlier ones are untouched, and the later keep their moves and dates.
+  claim if succeeds {
+    result.entries.size == @entries.size - 1
+      and (every i in 0..index { result.entries[i] == @entries[i] })
+      and (every i in index..result.entries.size {
+        result.entries[i].move == @entries[i + 1].move
+          and result.entries[i].date == @entries[i + 1].date
+      })
+  }
+
+  // A later entry keeps its sheet just where it leaves the same network as it did.
+  claim if succeeds {
+    every i in index..result.entries.size {
+      if result.networks[i + 1] == @networks[i + 2] {
+        result.entries[i].rest == @entries[i + 1].rest
+      } else {
+        result.entries[i].rest.is_empty()
+      }
+    }
+  }
+
+  // It's only refused for a later entry that really can't follow the others.
+  claim if fails Conflict(found) {
+    index < found.index < @entries.size
+      and procedure.leads_to(@networks[index], @moves_in(index + 1, found.index), found.field)
+      and is_refused(found.field, @entries[found.index].move, found.refusal)
+  }
+
   var kept = Log { entries: @entries[..index], networks: @networks[..index + 1] }
   for later in index + 1..@entries.size {
+    invariant procedure.leads_to(@networks[index], @moves_in(index + 1, later), kept.network())
+
     kept.add(@entries[later]) catch refusal {
       fail Conflict { index: later, field: kept.network(), refusal }
     }
@@ -80,6 +110,17 @@ pub fn Log.without(self, index: Size) -> Log {
   }
 
   kept
+}
+
+spec fn Log.moves_in(self, from: Int, to: Int) -> [Move] {
+  @entries.map(entry => entry.move)[from..to]
+}
+
+spec fn is_refused(field: Tree, move: Move, refusal: Refusal) -> Bool {
+  match refusal {
+    :blocked(obstacle) => moves.obstacle(field, move) == obstacle
+    :already_there => field.parent(move.site) == move.parent
+  }
 }
 
 // The entry for a move that's made while the crew is working toward `goal`.

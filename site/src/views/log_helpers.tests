@@ -41,6 +41,8 @@ pub fn steps(tab: BrowserTab) -> List<Text> {
 }
 
 // The codes of the sites that the outline marks as still to be turned.
-pub fn unturned(tab: BrowserTab) -> Text { tab.texts(css("[data-row]:has(.unturned) .tag")).join(" ") }
+pub fn unturned(tab: BrowserTab) -> Text {
+  tab.texts(css("[data-row]:has(.unturned) .tag")).join(" ")
+}
 
 pub fn stored_log(tab: BrowserTab) -> Text? { tab.stored(:local, "kaldra.log") }

@@ -36,6 +36,8 @@ action ask_to_remove(seen: Log, index: Size) {
 }
 
 fn is_willing_to_remove(log: Log, index: Size) -> Bool {
+  claim if result { dialog.confirm returned true }
+
   move = log.entries[index].move
   await dialog.confirm(
     "Remove entry {index + 1}?",
