@@ -89,8 +89,10 @@ These are about calls that return. The claims are in site/src/rules, apart from 
 
 **The field log**
 
-- The field network is the network as built, after the entries in order. Whatever is logged, taken back or read from storage, it has no loop, blocked link or overloaded link.
+- The field network is the network as built, after the entries in order. Whatever is logged, taken back, removed or read from storage, it has no loop, blocked link or overloaded link.
 - The log takes an entry exactly when the move is allowed on the field network and names a new parent. A refusal changes nothing, and its reason and figures are true of the field network. Taking back removes the last entry and no other.
+- Removing an entry drops that one alone. The earlier ones are untouched, and the later ones keep their order, their moves and their dates. It's refused only if a later entry would then be impossible or turn nothing, and the obstacle that's given is really there. That it names the first such entry is only tested.
+- After a removal, a later entry keeps the rest of its sheet only if it leaves the same field network as before. That no step then turns nothing is only tested.
 - "In the field" has the field network's parents. Its order is only tested.
 
 **The procedure and coverage**
@@ -102,11 +104,12 @@ These are about calls that return. The claims are in site/src/rules, apart from 
 - A site is silent exactly when it, or a site on its way home, is down. A flank is unwatched exactly when all its instruments are silent, and watched exactly when a seismometer and another kind report.
 - The ranking has every repeater once, with the costliest first. A suggested move is allowed.
 
-**What's stored.** The first six are in state/ and app.stet, and assume that a page runs as Stet's experimental model says.
+**What's stored.** The first seven are in state/, app.stet and views/logbook.stet, and assume that a page runs as Stet's experimental model says.
 
-- The working plan is saved exactly when this tab changes it, so never by a refused move or a trial. What's saved is the new plan. Nothing else saves, apart from saving or deleting an arrangement, logging and taking back.
+- The working plan is saved exactly when this tab changes it, so never by a refused move or a trial. What's saved is the new plan. Nothing else saves, apart from saving or deleting an arrangement, logging, taking back and removing an entry.
 - The log is saved only after a log has accepted a move, or after a yes and a check that found it unchanged. What's then written, and noticing another tab's change, are only tested.
-- The code that changes the plan, its history or the trial never saves the log. The code that logs or takes back never asks for such a change, or adds or removes an arrangement. That no button does both is only tested.
+- An entry is removed only after a yes to the question about that entry of that log, and a check that found the log unchanged. What's passed on to be saved is that log, less that entry. What the question says, and that each row's button asks about its own entry, are only tested.
+- The code that changes the plan, its history or the trial never saves the log. The code that logs, takes back or removes an entry never asks for such a change, or adds or removes an arrangement. That no button does both is only tested.
 - Trying a move asks for that move and nothing more. Knocking a site out, bringing it back and ending a trial ask only for a change to the trial.
 - An arrangement is deleted only after a yes, and saved only after a yes or under a name that was found to be free. Looking the name up, and what the question says, are only tested.
 - An arrangement is opened only if the plan that it replaces was found to be kept, or there was a yes and that plan was then found unchanged. Two plans count as the same exactly when every site has the same parent and the same children in the same order. Finding the plan among the stored arrangements, and noticing a change, are only tested.
