@@ -73,7 +73,7 @@ The banner, both figures and the flanks need a window of about 1260 by 660 to be
 
 ## What's proved
 
-These are about calls that return. The claims are in site/src/rules, apart from the last group.
+Each rule holds whenever its code finishes. That it never hangs or crashes is only tested. The claims are in site/src/rules, unless a group says otherwise.
 
 **Moves**
 
@@ -92,30 +92,36 @@ These are about calls that return. The claims are in site/src/rules, apart from 
 - The field network is the network as built, after the entries in order. Whatever is logged, taken back, removed or read from storage, it has no loop, blocked link or overloaded link.
 - The log takes an entry exactly when the move is allowed on the field network and names a new parent. A refusal changes nothing, and its reason and figures are true of the field network. Taking back removes the last entry and no other.
 - Removing an entry drops that one alone. The earlier ones are untouched, and the later ones keep their order, their moves and their dates. It's refused only if a later entry would then be impossible or turn nothing, and the obstacle that's given is really there. That it names the first such entry is only tested.
-- After a removal, a later entry keeps the rest of its sheet only if it leaves the same field network as before. That no step then turns nothing is only tested.
+- Logging the first step records the other steps with its entry. Removing an earlier entry forgets them exactly when that changes the network that they start from.
 - "In the field" has the field network's parents. Its order is only tested.
 
 **The procedure and coverage**
 
-- For any log and any plan, each step is an allowed move from the field network, and the last one leaves exactly the plan's routes. There are no steps exactly when all the parents match, and the numbers go on from the log's.
+- For any log and any plan, each step is an allowed move from the field network, and the last one leaves exactly the plan's routes. There are no steps exactly when all the parents match, and the numbers go on from the log's. That every step really turns an antenna is only tested.
 - While the log is empty, the steps are the ones saved with the plan, and reordering siblings leaves them as they were.
 - Logging the first step leaves the other steps' moves as they were, unless the plan has then been reached. Their words, and that they outlast a reload, are only tested.
 - A step's Offline line has the codes of exactly the site whose antenna is turned and those that send through it, once the earlier steps are done. No two sites share a code, and the step reroutes no site that it doesn't list.
 - A site is silent exactly when it, or a site on its way home, is down. A flank is unwatched exactly when all its instruments are silent, and watched exactly when a seismometer and another kind report.
 - The ranking has every repeater once, with the costliest first. A suggested move is allowed.
 
-**What's stored.** The first seven are in state/, app.stet and views/logbook.stet, and assume that a page runs as Stet's experimental model says.
+**When the page saves, and when it asks first**
 
-- The working plan is saved exactly when this tab changes it, so never by a refused move or a trial. What's saved is the new plan. Nothing else saves, apart from saving or deleting an arrangement, logging, taking back and removing an entry.
-- The log is saved only after a log has accepted a move, or after a yes and a check that found it unchanged. What's then written, and noticing another tab's change, are only tested.
-- An entry is removed only after a yes to the question about that entry of that log, and a check that found the log unchanged. What's passed on to be saved is that log, less that entry. What the question says, and that each row's button asks about its own entry, are only tested.
+These are in state/, app.stet and views/logbook.stet, and assume that a page runs as Stet's experimental model says. They say when the page asks for a save, which can still fail. Four things are only tested for all of them: what's really written to the browser, that a check notices another tab's change, what a question says, and that a yes is then acted on.
+
+- The page asks to save the working plan exactly when this tab changes it, so never for a refused move or a trial. Nothing else saves, apart from saving or deleting an arrangement, logging, taking back and removing an entry.
+- The log is saved only after a move has been accepted, or after a yes and a check that found the log unchanged. That logging and Take back then save the right log, with no other entry missing, is only tested.
+- Remove saves only after a yes about that very entry, and a check that found the log unchanged. It asks to save that log, less that entry. That each row's button asks about its own entry is only tested.
 - The code that changes the plan, its history or the trial never saves the log. The code that logs, takes back or removes an entry never asks for such a change, or adds or removes an arrangement. That no button does both is only tested.
 - Trying a move asks for that move and nothing more. Knocking a site out, bringing it back and ending a trial ask only for a change to the trial.
-- An arrangement is deleted only after a yes, and saved only after a yes or under a name that was found to be free. Looking the name up, and what the question says, are only tested.
-- An arrangement is opened only if the plan that it replaces was found to be kept, or there was a yes and that plan was then found unchanged. Two plans count as the same exactly when every site has the same parent and the same children in the same order. Finding the plan among the stored arrangements, and noticing a change, are only tested.
+- Delete needs a yes, and Save needs a yes or a name that was found to be free. Looking the name up, and that only the arrangement that was asked about is deleted or replaced, are only tested.
+- Open replaces a plan only if that was found to be kept, or after a yes and a check that found it unchanged. Finding it among the stored arrangements is only tested.
+
+**Saved plans**
+
 - The record that's made of a plan rebuilds that same plan.
-- Once the stored list has been cut into arrangements, each one that reads as a sound plan is taken in and each other one is kept as damaged, whatever state the rest are in. Cutting the list and decoding each piece are only tested.
-- Saving or deleting an arrangement removes none with another name from the list, and deleting removes no damaged text.
+- Two plans count as the same exactly when every site has the same parent and the same children in the same order.
+- Each stored arrangement that reads as a sound plan is listed, and each other one is kept as damaged, whatever state the rest are in. Cutting the stored list into arrangements, decoding each and keeping its name are only tested.
+- Adding an arrangement to the list, or deleting one, removes none with another name, and deleting removes no damaged text. That the page stores the resulting list is only tested.
 
 ## What's only tested
 
