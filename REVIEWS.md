@@ -55,3 +55,39 @@ To fill storage, run this in the console. `delete localStorage.fill` makes room 
 ### What's called proved
 
 I made six slips at once in a scratch copy, and all 137 claims were still proved. Logging dropped an entry with no yes, a yes to Delete deleted another name, Save emptied the list, a yes to Remove did nothing, and the saves of the plan and of the log each wrote an empty one. None of these is in the program. README.md now says that those parts are only tested.
+
+## 2027-01-08, second review, at 17d7afe
+
+The code is the same as above, so those four bugs stand. I looked where that review didn't: at the drawing, narrow windows and the page's figures, again in headless Chromium alone. Touch was emulated. I found one bug that spoils the drawing on phones, tablets and narrow windows, and a small one.
+
+### What I tried
+
+- 250 random drags on the drawing in a wide window, with random trials. The coverage, flanks, ranking, tip, Site tab's verdicts and Compare's losses and loads all matched a separate model. So did the aims and unwatched flanks of the 3,520 steps that were shown.
+- Line of sight on all 244 paths, sampled 100 times more finely than the page does. No verdict changed.
+- Clicks, taps and drags on the drawing, in windows from 390 to 1440 wide. Escape, Undo, Help and a second finger during a drag, and letting go outside the window.
+- Undo's keys with the focus in various places, sorting Compare as a trial starts and ends, and an outline eight levels deep.
+- Blocked storage, coming back by the browser's Back after another tab's changes, far time zones, locales with other calendars, and the print styles in dark mode.
+
+### Bugs, worst first
+
+**1. In a window under 1100 pixels wide, pressing a marker scrolls the page. Drags miss, and a plain click can move a branch.**
+
+Each input starts from a first visit. The sizes are the viewport's.
+
+- Input: at 390 by 800, scroll to the top, and drag R4 onto R5 on the drawing, as "Start here" says to.
+- Right: Raven Crag moves to Cinder Knob, as it does at 1100 wide.
+- Seen: as the finger lands, the page jumps 1,583 pixels down, to Raven Crag's row in the outline. The drawing is gone, nothing moves and nothing is said. The drag also failed at 844 by 390, 820 by 1100 and 1024 by 700, and with a mouse at 960 by 900 and 1099 by 800. It works on a second try, after scrolling back, while R4 is still selected.
+- Input: at 960 by 1280, click the left half of R4's marker, 10 pixels from its middle. Hold the button for a tenth of a second, and don't move the mouse.
+- Right: Raven Crag is selected, and the plan stays as it was.
+- Seen: the drawing slides under the pointer, and Raven Crag is moved to Cinder Knob. That's stored, with no message, though Undo is offered. At 960 by 900, such a click on the middle of R3 gives "North Horn can't send to Goat Bluff", which she never asked for.
+- The page also opens scrolled down to Rime Ridge's row. At 390 by 800 that's 1,107 pixels, so the first screen has no banner, drawing or flanks. There, Repoint, "Make this move", Open and Undo also jumped to the outline, by 500 to 1,600 pixels.
+
+**2. A double click on "Make this move" makes a second move that she hasn't read.**
+
+- Input: on a first visit, open Weak points. The tip is "Point Raven Crag at Goat Bluff". Double-click its button.
+- Right: that one move, just as a double click on Done logs one step.
+- Seen: Goat Bluff is also pointed at the observatory, which was the next tip. It happened with 60, 150 and 300 ms between the clicks. One Undo takes back only the second move.
+
+### For the owner to decide
+
+- **The Site tab's "Without it" ignores a trial, and doesn't say so.** Knock out Rime Ridge, which leaves 38%, and select Mill Hill. It says "Coverage falls to 74%". Press the Knock out button just above that, and the banner says 12%, while the tab still says 74%. The figure is right for the plan alone, but it reads as what that button will do.
