@@ -1,7 +1,8 @@
 // The page and the drawing stay where they are, in windows of every shape.
 import test_tabs { BrowserTab, css, open_blank_tab, wait }
+import ../art/markers
 import ../rules/sites { Site }
-import ./helpers { first_outline, marker, outline, row }
+import ./helpers { first_outline, marker, open_page, outline, row }
 
 with test_tabs
 
@@ -17,6 +18,12 @@ fn scrolled(tab: BrowserTab) -> F64 { 0.0 - tab.bounding_box(css("html")).y }
 
 // A place in the window, which stays put even if the page moves under it.
 data Spot { x: F64, y: F64 }
+
+fn Spot.toward(self, other: Spot, pixels: F64) -> Spot {
+  (across, down) = (other.x - @x, other.y - @y)
+  share = pixels / (across * across + down * down).sqrt()
+  Spot { x: @x + across * share, y: @y + down * share }
+}
 
 fn middle(tab: BrowserTab, target: Str) -> Spot {
   box = tab.bounding_box(target)
@@ -120,4 +127,97 @@ test "in a narrow window, the page still follows the keys through the outline" {
   expect is_in_view(tab, :t5, 500) and not is_in_view(tab, :rime, 500)
   tab.press("home")
   expect is_in_view(tab, :rime, 500) and not is_in_view(tab, :t5, 500)
+}
+
+// A first visit's banner, flanks and Fig. 2 all differ from those of a step that silences Rime
+// Ridge.
+fn show_a_long_step(tab: BrowserTab) {
+  tab.click("Repoint to Old Beacon")
+  tab.click("Procedure")
+  tab.click("Show step 1")
+}
+
+test "the drawing holds still while a marker is pressed, whatever that changes around it" {
+  set_time_limit(300s)
+  (width, height) = each((390, 800), (960, 1280), (1100, 800), (1100, 640), (1280, 720))
+  tab = open_window(width, height)
+  shows_step = each(false, true)
+  if shows_step { show_a_long_step(tab) }
+
+  // At the end of its scrolling, a box moves if anything in it gets shorter.
+  tab.scroll_by(
+    css(".drawing figcaption"),
+    0.0,
+    if width < 720 or shows_step { -5000.0 } else { 5000.0 },
+  )
+  pointer = Pointer { tab }
+  for site in [Site.observatory, :t4] {
+    before = tab.bounding_box(css("#drawing"))
+    pointer.press(spot_of(tab, site))
+    expect selected(tab) == [site.label] and tab.bounding_box(css("#drawing")) == before
+    for hub in [Site.mill, :cinder] {
+      pointer.slide(spot_of(tab, hub))
+      expect tab.bounding_box(css("#drawing")) == before
+    }
+
+    tab.press("escape")
+    pointer.lift()
+  }
+}
+
+test "a click that slips a few pixels toward a neighbor is never a drop" {
+  set_time_limit(300s)
+  tab = open_window(360, 800)
+  pointer = Pointer { tab, is_finger: each(false, true) }
+  for site in Site.all {
+    from = spot_of(tab, site)
+    for hub in sites.hubs {
+      (head, toward) = (markers.head(site), markers.head(hub))
+      if hub == site or head.distance_to(toward) > 90.0 { continue }
+      to = spot_of(tab, hub)
+      pointer.press(from.toward(to, 4.0))
+      pointer.slide(from.toward(to, 12.0))
+      pointer.lift()
+      expect selected(tab) == [site.label] and tab.is_disabled("Undo")
+      expect tab.count(css(".toast")) == 0
+    }
+  }
+}
+
+test "a click is never a drop, even if the drawing is zoomed under the pointer" {
+  set_time_limit(180s)
+  tab = open_page()
+  pointer = Pointer { tab }
+  for site in [Site.tor, :raven, :s3, :t4, :s8, :s7] {
+    pointer.press(spot_of(tab, site))
+    tab.press_in("Drawing of the volcano", "+")
+    wait(1s)
+    pointer.lift()
+    expect selected(tab) == [site.label] and tab.is_disabled("Undo")
+    expect tab.count(css(".toast")) == 0
+    tab.press("0")
+    wait(1s)
+  }
+}
+
+test "however the selected row changes from outside the outline, the page doesn't go to it" {
+  set_time_limit(300s)
+  tab = open_window(each(390, 1099), 700)
+  other = open_page()
+
+  // This leaves the focus in the outline.
+  tab.click(row(:t5))
+  tab.press("alt+shift+up")
+  tab.scroll_by(css(".masthead"), 0.0, -5000.0)
+  for way in ["undo", "redo", "another tab", "a marker"] {
+    before = (outline(tab), selected(tab))
+    match way {
+      "undo" => tab.press("ctrl+z")
+      "redo" => tab.press("ctrl+shift+z")
+      "another tab" => other.drag(row(:t5), row(:mill))
+      else => tab.tap(marker(:g3))
+    }
+
+    expect (outline(tab), selected(tab)) != before and scrolled(tab) == 0.0
+  }
 }
