@@ -44,8 +44,20 @@ pub view Outline() {
     @items,
     selected: selection.site.name,
     selects_branches: true,
-    on.select: selection.select(Site.from_name(value) else return),
+    on.select: {
+      follow_row()
+      selection.select(Site.from_name(value) else return)
+    },
   )
+
+  // The tree scrolls to its current row whenever that changes or moves. Only while this runs can
+  // that scroll the page (outline.css).
+  action follow_row() {
+    restart if running
+
+    await next_draw()
+    _ = await Window.next_frame()
+  }
 
   // Movable lets a row be dragged by any part but its button, and doesn't let the press bubble.
   fn hear_presses(section: HTMLElement) {
@@ -53,6 +65,9 @@ pub view Outline() {
       pressed = document.element_from_point(press.client_x, press.client_y) else return
       if press.button == 0 and pressed.closest("button") is none { @lifted = row_of(pressed) }
     }, capture: true)
+
+    // With Ctrl or Command, a key is the page's and not the tree's.
+    section.on_keydown(key => if not (key.ctrl_key or key.meta_key) { follow_row() }, capture: true)
   }
 
   // Movable offers no place inside the branch that's lifted, and is silent about a drop there. Such
@@ -68,6 +83,7 @@ pub view Outline() {
 
   <section
     class="outline"
+    class.following={follow_row.running}
     aria-label="Outline"
     on.mount={hear_presses(element)}
     on.pointerup={let_go(event)}
@@ -81,6 +97,7 @@ pub view Outline() {
       class="rows"
       on.move={
         @lifted = none
+        follow_row()
         drop_row(value)
       }
     >

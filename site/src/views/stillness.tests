@@ -1,6 +1,7 @@
 // The page and the drawing stay where they are, in windows of every shape.
 import test_tabs { BrowserTab, css, open_blank_tab, wait }
 import ../art/markers
+import ../art/projection { sheet_width }
 import ../rules/sites { Site }
 import ./helpers { first_outline, marker, open_page, outline, row }
 
@@ -37,21 +38,26 @@ fn spot_of(tab: BrowserTab, site: Site) -> Spot {
 // A finger or a mouse.
 data Pointer { tab: BrowserTab, is_finger: Bool = false }
 
-fn Pointer.press(self, spot: Spot) {
-  if @is_finger {
-    return @tab.finger_down(css("html"), spot.x, spot.y + scrolled(@tab))
-  }
+// The point of the drawing that's at this spot just now.
+fn Pointer.point(self, spot: Spot) -> (F64, F64) {
+  sheet = @tab.bounding_box(css("#drawing"))
+  scale = sheet_width / sheet.width
+  ((spot.x - sheet.x) * scale, (spot.y - sheet.y) * scale)
+}
 
-  @slide(spot)
+fn Pointer.press(self, spot: Spot) {
+  (x, y) = @point(spot)
+  if @is_finger { return @tab.finger_down(css("#drawing"), x, y) }
+  @tab.point_at(css("#drawing"), x, y)
   @tab.pointer_down()
 }
 
 fn Pointer.slide(self, spot: Spot) {
-  y = spot.y + scrolled(@tab)
+  (x, y) = @point(spot)
   if @is_finger {
-    @tab.finger_move(css("html"), spot.x, y)
+    @tab.finger_move(css("#drawing"), x, y)
   } else {
-    @tab.point_at(css("html"), spot.x, y)
+    @tab.point_at(css("#drawing"), x, y)
   }
 }
 
@@ -118,6 +124,16 @@ test "on a phone, Repoint, Undo, Redo and the tip don't scroll the page" {
   }
 
   expect tab.count(css("[data-row] .unturned")) == 2
+}
+
+test "a tab of the workbench stays in place when it makes the outline start lower" {
+  tab = open_window(390, 800, has_touch: true)
+  tab.tap("Procedure")
+  tab.scroll_by(css(".masthead"), 0.0, tab.bounding_box(css(".bench")).y - 100.0)
+  before = scrolled(tab)
+  expect is_in_view(tab, :rime, 800)
+  tab.tap("Site")
+  expect scrolled(tab) == before and not is_in_view(tab, :rime, 800)
 }
 
 test "in a narrow window, the page still follows the keys through the outline" {
