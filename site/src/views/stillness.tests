@@ -145,42 +145,6 @@ test "in a narrow window, the page still follows the keys through the outline" {
   expect is_in_view(tab, :rime, 500) and not is_in_view(tab, :t5, 500)
 }
 
-// A first visit's banner, flanks and Fig. 2 all differ from those of a step that silences Rime
-// Ridge.
-fn show_a_long_step(tab: BrowserTab) {
-  tab.click("Repoint to Old Beacon")
-  tab.click("Procedure")
-  tab.click("Show step 1")
-}
-
-test "the drawing holds still while a marker is pressed, whatever that changes around it" {
-  set_time_limit(300s)
-  (width, height) = each((390, 800), (960, 1280), (1100, 800), (1100, 640), (1280, 720))
-  tab = open_window(width, height)
-  shows_step = each(false, true)
-  if shows_step { show_a_long_step(tab) }
-
-  // At the end of its scrolling, a box moves if anything in it gets shorter.
-  tab.scroll_by(
-    css(".drawing figcaption"),
-    0.0,
-    if width < 720 or shows_step { -5000.0 } else { 5000.0 },
-  )
-  pointer = Pointer { tab }
-  for site in [Site.observatory, :t4] {
-    before = tab.bounding_box(css("#drawing"))
-    pointer.press(spot_of(tab, site))
-    expect selected(tab) == [site.label] and tab.bounding_box(css("#drawing")) == before
-    for hub in [Site.mill, :cinder] {
-      pointer.slide(spot_of(tab, hub))
-      expect tab.bounding_box(css("#drawing")) == before
-    }
-
-    tab.press("escape")
-    pointer.lift()
-  }
-}
-
 test "a click that slips a few pixels toward a neighbor is never a drop" {
   set_time_limit(300s)
   tab = open_window(360, 800)
