@@ -89,5 +89,5 @@ button:where(:not(.plain, .ghost, .primary, .danger, .link, [role="tab"], th *, 
 /* On paper there's the drawing, and then the open tab, which is usually the procedure. */
 @media print {
   :root { --paper: white; --sheet: white; color-scheme: light; }
-  .manual :is(.on-screen, .outline, .jobs, .flanks, .profile, .drawing button) { display: none !important; }
+  .manual :is(.on-screen, .outline, .jobs, .flanks, .drawing button) { display: none !important; }
 }

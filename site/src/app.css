@@ -26,6 +26,12 @@ hgroup p { margin: 0; color: inherit; font: italic 0.95rem var(--font-serif); }
   background: var(--sheet);
 }
 
+/* While a marker is pressed, nothing may push the drawing, change how far it can be scrolled, or
+   make a scroll bar come or go. */
+.held, .held .plates { overflow-anchor: none; }
+.held { height: var(--main-height); grid-auto-rows: max-content; overflow-y: clip; }
+.held :global(.banner) { height: var(--banner-height); overflow: clip; }
+
 /* On a small screen the drawing comes first, and Undo stays within reach. */
 @media screen and (width < 1100px) {
   .masthead { position: sticky; top: 0; z-index: 5; column-gap: 0.5rem; }
@@ -53,11 +59,14 @@ hgroup p { margin: 0; color: inherit; font: italic 0.95rem var(--font-serif); }
   }
 
   .plates { overflow-y: auto; border-inline: 1px solid var(--ink); }
+  .held .plates { overflow-y: hidden; }
+  .held .plates.barred { overflow-y: scroll; }
+  .held .profile-place { flex: none; min-height: var(--profile-height); }
 }
 
 /* A laptop is too short to stack both figures and the flanks, so those go beside Fig. 1. */
 @media screen and (width >= 1260px) and (height < 860px) {
   .plates { display: grid; grid-template-columns: minmax(0, 1fr) auto; align-content: start; }
-  .plates > :global(:is(.banner, .profile)) { grid-column: 1 / -1; }
+  .plates > :global(:is(.banner, .profile-place)) { grid-column: 1 / -1; }
   .plates > :global(.flanks) { grid-template-columns: auto; gap: 0; align-content: space-between; }
 }

@@ -11,6 +11,7 @@ import ./views/banner { Banner }
 import ./views/flanks { Flanks }
 import ./state/hand
 import ./state/job
+import ./state/layout
 import ./state/scene
 import ./state/shelf
 import ./views/bench { Bench }
@@ -95,15 +96,22 @@ view Page() {
     on.keydown={if @listener.press(event, @commands) is some(command) { run(command) }}
   >
     <Masthead/>
-    <main>
+    <main
+      class.held={hand.grip is not none}
+      style.--banner-height="{layout.banner_height}px"
+      style.--profile-height="{layout.profile_height}px"
+      style.--main-height="{layout.main_height}px"
+    >
       <Outline/>
-      <div class="plates">
+      <div class="plates" class.barred={layout.has_scroll_bar}>
         <Banner/>
         <Drawing/>
         <Flanks/>
-        if scene.path is some(path) and path.site != :observatory {
-          <Profile from={path.site} to={path.parent}/>
-        }
+        <div class="profile-place on-screen">
+          if scene.path is some(path) and path.site != :observatory {
+            <Profile from={path.site} to={path.parent}/>
+          }
+        </div>
       </div>
       <Bench/>
     </main>

@@ -5,6 +5,7 @@ import ../rules/moves { Move }
 import ../rules/sites { Hub, Site }
 import ../rules/wording
 import ./desk
+import ./layout
 import ./selection
 
 // `pointer` tells the finger that holds the site from any other.
@@ -20,6 +21,7 @@ pub live pulled = if @grip is some(grip) and markers.site_at(grip.at) != grip.si
 }
 
 pub fn grab(site: Site, pointer: Int) {
+  layout.measure()
   @grip = Grip { site, pointer, at: markers.head(site) }
   selection.select(site)
 }
