@@ -8,27 +8,33 @@ import ./desk
 import ./layout
 import ./selection
 
-// `pointer` tells the finger that holds the site from any other.
-pub data Grip { site: Site, pointer: Int, at: Point }
+// A click or a tap may slip by this many pixels. On a phone, a hub can be 18 from its neighbor.
+const slip = 10.0
+
+// `pointer` tells the finger that holds the site from any other. `at` is on the sheet, but `start`
+// is in the window, so that only the hand's own movement can make a press into a drag.
+pub data Grip { site: Site, pointer: Int, start: Point, at: Point, is_drag: Bool = false }
 
 pub var grip: Grip? = none
 
-// A press only becomes a drag once it has left its own marker.
+// A drag only shows once it has left its own marker.
 pub live pulled = if @grip is some(grip) and markers.site_at(grip.at) != grip.site {
   some(grip)
 } else {
   none
 }
 
-pub fn grab(site: Site, pointer: Int) {
+pub fn grab(site: Site, pointer: Int, start: Point) {
   layout.measure()
-  @grip = Grip { site, pointer, at: markers.head(site) }
+  @grip = Grip { site, pointer, start, at: markers.head(site) }
   selection.select(site)
 }
 
-pub fn pull(pointer: Int, to: Point, over: Site?) {
-  site = held_by(pointer) else return
-  @grip = Grip { site, pointer, at: to }
+pub fn pull(pointer: Int, in_window: Point, to: Point, over: Site?) {
+  held = held_by(pointer) else return
+  if not held.is_drag and held.start.distance_to(in_window) <= slip { return }
+  @grip = Grip { ..held, at: to, is_drag: true }
+  site = held.site
   if over is some(target) and target != site and Hub.of(target) is some(parent) {
     selection.sight(Move { site, parent })
   } else {
@@ -37,9 +43,13 @@ pub fn pull(pointer: Int, to: Point, over: Site?) {
 }
 
 pub fn release(pointer: Int, over: Site?) {
-  site = held_by(pointer) else return
+  // A click or a tap never changes the plan, whatever is under it when it ends.
+  claim before desk.apply(_) { any held_by(_) returned some(held) { held.is_drag } }
+
+  held = held_by(pointer) else return
   cancel()
-  target = over else return
+  if not held.is_drag { return }
+  (site, target) = (held.site, over else return)
   if target == site or target == desk.tree.parent(site) { return }
   parent = Hub.of(target) else return selection.refuse(
     "{wording.subject(site)} can't send to {target.title()}. An instrument has no receiver."
@@ -52,6 +62,6 @@ pub fn cancel() {
   if @grip.take() is some(dropped) { selection.select(dropped.site) }
 }
 
-fn held_by(pointer: Int) -> Site? {
-  if @grip is some(grip) and grip.pointer == pointer { grip.site } else { none }
+fn held_by(pointer: Int) -> Grip? {
+  if @grip is some(grip) and grip.pointer == pointer { grip } else { none }
 }

@@ -17,6 +17,8 @@ fn sheet_point(event: PointerEvent) -> Point {
   Point { x: event.x * sheet_width / event.width, y: event.y * sheet_height / event.height }
 }
 
+fn window_point(event: PointerEvent) -> Point { Point { x: event.client_x, y: event.client_y } }
+
 // A drag goes on outside the frame, where a zoomed drawing has sites that can't be seen.
 fn site_under(event: PointerEvent) -> Site? {
   if document.element_from_point(event.client_x, event.client_y)?.closest("#drawing") is none {
@@ -39,7 +41,12 @@ pub view Drawing() {
         viewBox="0 0 {sheet_width} {sheet_height}"
         role="group"
         aria-label="Sites"
-        on.pointermove={hand.pull(event.id, sheet_point(event), site_under(event))}
+        on.pointermove={hand.pull(
+          event.id,
+          window_point(event),
+          sheet_point(event),
+          site_under(event),
+        )}
         on.pointerup={hand.release(event.id, site_under(event))}
         on.pointercancel={hand.cancel()}
       >
@@ -121,7 +128,7 @@ view Marker(site: Site) {
     on.pointerdown={
       // Otherwise the frame would take the drag, and pan the drawing.
       event.stop_propagation()
-      if event.button == 0 { hand.grab(site, event.id) }
+      if event.button == 0 { hand.grab(site, event.id, window_point(event)) }
     }
     on.pointermove={}
     on.touchstart={
