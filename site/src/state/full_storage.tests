@@ -1,8 +1,10 @@
 // What happens to each tab's work when a save fails.
+import random
 import test_tabs { BrowserTab, css }
-import ../views/helpers { knock_out, notices, open_page, outline, row }
+import ../rules/sites { Site }
+import ../views/helpers { knock_out, notices, open_page, outline, row, sleep_through }
 import ../views/log_helpers { reload, steps, unturned }
-import ../views/shelf_helpers { save_as }
+import ../views/shelf_helpers { save_as, stored_shelf }
 
 with test_tabs
 
@@ -62,4 +64,93 @@ test "after a failed Save, a tab lists another's arrangements and can store its 
     tab.click("Compare")
     expect saved_names(tab) == ["B", "C"]
   }
+}
+
+// Each of these is allowed, whichever of the others have been made.
+const free_moves: List<(Site, Site)> = [
+  (:raven, :cinder), (:tor, :beacon), (:s8, :beacon), (:t5, :mill), (:g5, :beacon), (:g6, :beacon),
+  (:g4, :mill), (:t6, :rime), (:g1, :rime), (:s7, :mill),
+]
+
+fn dismiss_all(tab: BrowserTab) {
+  while tab.count(css("#notices p, .toast")) > 0 {
+    tab.click(css(":is(#notices p, .toast):first-of-type > button:last-of-type"))
+  }
+}
+
+// What a tab has done that couldn't be stored.
+data Unsaved { codes: List<Text> = [], names: List<Text> = [] }
+
+test "whichever saves fail, two tabs keep all that's stored, and lose nothing else unannounced" {
+  set_time_limit(300s)
+  var dice = random.new(each(1, 2, 3))
+  tabs = [open_on_compare(), open_on_compare()]
+  var stored = Unsaved {}, unsaved = [Unsaved {}, Unsaved {}]
+  for turn, (site, parent) in free_moves {
+    (mine, is_full, is_move) = (dice.below(2), dice.below(2) == 0, dice.below(2) == 0)
+    (tab, other) = (tabs[mine], tabs[1 - mine])
+    tab.set_storage_full(is_full)
+    if is_move {
+      tab.drag(row(site), row(parent))
+      unsaved[mine].codes.push(site.code)
+    } else {
+      save_as(tab, "Plan {turn}")
+      unsaved[mine].names.push("Plan {turn}")
+    }
+
+    if is_full {
+      expect warnings(tab) == 1 and notices(other) == []
+    } else if is_move {
+      stored.codes += replace(edit unsaved[mine].codes, [])
+      expect notices(other).has(plan_is_lost)
+        != replace(edit unsaved[1 - mine].codes, []).is_empty()
+    } else {
+      stored.names += replace(edit unsaved[mine].names, [])
+      lost = replace(edit unsaved[1 - mine].names, [])
+      expect notices(other).is_empty() == lost.is_empty()
+      for name in lost { expect says_is_lost(other, name) }
+    }
+
+    for i, it in tabs {
+      moved = it.texts(css("[data-row]:has(.unturned) .tag"))
+      expect moved.sorted() == (stored.codes + unsaved[i].codes).sorted()
+      expect saved_names(it) == stored.names + unsaved[i].names
+      dismiss_all(it)
+    }
+  }
+
+  fresh = open_on_compare()
+  expect fresh.count(css("[data-row] .unturned")) == stored.codes.size
+  expect saved_names(fresh) == stored.names
+}
+
+test "after a failed save, a tab spares work that it slept through or never heard of" {
+  set_time_limit(300s)
+  tab = open_on_compare()
+  tab.drag(row(:s8), row(:beacon))
+  save_as(tab, "Theirs")
+  theirs = tab.stored_keys(:local).map(key => (key, tab.stored(:local, key)))
+  for (key, _) in theirs { tab.store(:local, key, none) }
+
+  tab.set_storage_full(true)
+  tab.drag(row(:tor), row(:beacon))
+  save_as(tab, "A")
+  tab.set_storage_full(false)
+  was_asleep = each(true, false)
+  for (key, text) in theirs {
+    if was_asleep {
+      sleep_through(tab, key, text)
+    } else {
+      tab.store(:local, key, text, is_heard: false)
+    }
+  }
+
+  is_move = each(true, false)
+  if is_move { tab.drag(row(:t5), row(:mill)) } else { tab.press_in("Help", "ctrl+z") }
+  save_as(tab, "C")
+  expect notices(tab).has(plan_is_lost) and says_is_lost(tab, "A")
+  tab.reload()
+  tab.click("Compare")
+  expect unturned(tab) == (if is_move { "T5 S8" } else { "S8" })
+    and saved_names(tab) == ["Theirs", "C"]
 }
