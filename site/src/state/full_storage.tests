@@ -154,3 +154,23 @@ test "after a failed save, a tab spares work that it slept through or never hear
   expect unturned(tab) == (if is_move { "T5 S8" } else { "S8" })
     and saved_names(tab) == ["Theirs", "C"]
 }
+
+test "the warning comes back after it's dismissed, and never piles up" {
+  set_time_limit(180s)
+  tab = open_on_compare()
+  tab.set_storage_full(true)
+  save_as(tab, "A")
+  tab.click("Dismiss")
+  expect warnings(tab) == 0
+  save_as(tab, "B")
+  expect warnings(tab) == 1
+  tab.click("Dismiss")
+  tab.drag(row(:raven), row(:cinder))
+  expect warnings(tab) == 1
+  tab.drag(row(:tor), row(:beacon))
+  tab.click("Procedure")
+  expect warnings(tab) == 1 and steps(tab).size == 2
+  dismiss_all(tab)
+  knock_out(tab, :mill)
+  expect warnings(tab) == 0
+}
