@@ -1,5 +1,6 @@
 // The session, whose plan is kept in the browser. Only this file can change either.
 import storage
+import widgets/toasts
 import ../rules/moves { Obstacle }
 import ../rules/plan { Plan }
 import ../rules/session { Event, Session }
@@ -71,6 +72,8 @@ fn apply_and_save(edit kept: Session, event: Event) -> Obstacle? {
 
 // A save sets damaged text aside, so that's reported first, and then forgotten.
 fn save(changed: Plan) {
+  claim after Storage.set(_, _, _) returned false { toasts.show called }
+
   @damage_watch.check()
   @stored.set(changed.recipe())
   @damage_watch.check()

@@ -82,6 +82,8 @@ fn without(seen: Log, index: Size) -> Log? {
 }
 
 fn save(changed: Log) -> ignorable Bool {
+  claim after Storage.set(_, _, _) returned false { toasts.show called }
+
   if not (set_damage_aside() and Storage.set(:local, storage_key, json.encode(changed.record()))) {
     refuse("The browser's storage is full or turned off, so the field log stays as it was.")
     return false

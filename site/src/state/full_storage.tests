@@ -174,3 +174,47 @@ test "the warning comes back after it's dismissed, and never piles up" {
   knock_out(tab, :mill)
   expect warnings(tab) == 0
 }
+
+test "every kind of change that can't be stored brings the warning back" {
+  set_time_limit(300s)
+  tab = open_on_compare()
+  save_as(tab, "Stored")
+  tab.set_storage_full(true)
+  for change in ["move", "reorder", "undo", "redo", "save", "replace", "open", "delete"] {
+    match change {
+      "move" => tab.drag(row(:tor), row(:beacon))
+      "reorder" => tab.press("alt+shift+up")
+      "undo" => tab.click("Undo")
+      "redo" => tab.click("Redo")
+      "save" => save_as(tab, "New")
+      "replace" => {
+        save_as(tab, "New")
+        tab.click("Replace")
+      }
+      "open" => for name in ["Stored", "Open", "Open anyway"] { tab.click(name) }
+      else => for name in ["Delete", "Delete it"] { tab.click(name) }
+    }
+
+    expect (change, warnings(tab)) == (change, 1)
+    dismiss_all(tab)
+  }
+}
+
+test "the warning stays until both the plan and the arrangements are stored" {
+  set_time_limit(180s)
+  tab = open_on_compare()
+  tab.set_storage_full(true)
+  tab.drag(row(:tor), row(:beacon))
+  save_as(tab, "A")
+  tab.set_storage_full(false)
+  is_plan_first = each(true, false)
+  for is_plan in [is_plan_first, not is_plan_first] {
+    expect warnings(tab) == 1
+    if is_plan { tab.drag(row(:s8), row(:beacon)) } else { save_as(tab, "B") }
+  }
+
+  expect warnings(tab) == 0 and notices(tab) == []
+  tab.reload()
+  tab.click("Compare")
+  expect unturned(tab) == "R2 S8" and saved_names(tab) == ["A", "B"]
+}

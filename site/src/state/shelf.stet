@@ -1,5 +1,6 @@
 // The saved arrangements, and the one that the working plan is being compared with.
 import storage
+import widgets/toasts
 import ../rules/archive { Entry, Shelf, as_built_name, field_name, working_name }
 import ../rules/plan { Plan }
 import ./desk
@@ -54,6 +55,8 @@ pub fn compare_with(name: Str) { @rival_name = name }
 
 // Saves the working plan, in place of any arrangement with the same name.
 pub fn save(name: Str) {
+  claim after Storage.set(_, _, _) returned false { toasts.show called }
+
   entry = Entry { name, recipe: desk.working.recipe() }
   @damage_watch.check()
   @stored.change(it => it.put(entry))
@@ -61,6 +64,8 @@ pub fn save(name: Str) {
 }
 
 pub fn discard(name: Str) {
+  claim after Storage.set(_, _, _) returned false { toasts.show called }
+
   @damage_watch.check()
   @stored.change(it => it.remove(name))
   @damage_watch.check()
