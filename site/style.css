@@ -60,6 +60,9 @@ button:where(:not(.plain, .ghost, .primary, .danger, .link, [role="tab"], th *, 
   &:hover:enabled { background: var(--highlight); }
 }
 
+/* The toasts stack above the storage warning, and don't cover it. */
+.storage-warning ~ * .toasts { --toasts-inset: auto 1rem 5.5rem auto; }
+
 .note {
   display: grid;
   gap: 0.4rem;

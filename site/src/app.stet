@@ -20,6 +20,7 @@ import ./views/drawing { Drawing }
 import ./views/help { Help }
 import ./views/logbook
 import ./views/outline { Outline }
+import ./views/storage_warning { StorageWarning }
 
 // No handler can go around the claims about what's saved, which are in state/desk.stet.
 claim never uses Storage.set except [desk.save, shelf.save, shelf.discard, field.save]
@@ -119,6 +120,7 @@ view Page() {
       <Help on.close={@shows_help = false}><shortcuts.Sheet commands={@commands}/></Help>
     }
     <dialog.ConfirmDialog/>
+    <StorageWarning/>
     <toasts.ToastList/>
     <tooltips.Tooltips/>
   </div>

@@ -1,4 +1,4 @@
-// The saved work that the page has to leave out, and what its notice says.
+// The work that the page has to leave out or give up, and what its notice says.
 import ./archive
 import ./field_log
 import ./plan
@@ -50,3 +50,6 @@ pub fn notice(work: Work, is_loading: Bool) -> Text {
       "The saved field log couldn't be read, so this tab keeps the log that it already had."
   }
 }
+
+pub const lost_plan =
+  "The working plan was changed in another tab, so this tab's unsaved changes to it are gone."

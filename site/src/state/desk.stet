@@ -1,11 +1,13 @@
 // The session, whose plan is kept in the browser. Only this file can change either.
+import json
 import storage
-import widgets/toasts
+import ../rules/damage
 import ../rules/moves { Obstacle }
 import ../rules/plan { Plan }
 import ../rules/session { Event, Session }
 import ./field
 import ./notices
+import ./store
 
 const storage_key = "kaldra.plan"
 
@@ -21,8 +23,13 @@ live stored_plan = @stored.value.plan() else panic("only a sound recipe is read 
 
 var current = Session(@stored_plan)
 
-// What's stored is always the plan that's shown.
-tested claim @stored.value == @current.plan.recipe()
+// The stored plan, as this tab last read or wrote it, and the one that it has since failed to
+// store.
+var seen = @stored_plan
+var unsaved: Plan? = none
+
+// What's stored is always the plan that's shown, unless saving that has failed.
+tested claim @stored_plan == @seen and (@unsaved else @seen) == @current.plan
 
 pub live working = @current.plan
 pub live tree = @working.tree
@@ -36,6 +43,8 @@ pub fn apply(event: Event) -> ignorable Obstacle? {
   claim apply_and_save.calls.size == 1
   claim before apply_and_save(_, passed) { passed == event }
 
+  // A change is made to the newest plan, even if this tab hasn't heard of that.
+  if not event.is_trial() { @stored.read_again() }
   var next = copy @current
   obstacle = apply_and_save(edit next, event)
   @current = next
@@ -72,14 +81,31 @@ fn apply_and_save(edit kept: Session, event: Event) -> Obstacle? {
 
 // A save sets damaged text aside, so that's reported first, and then forgotten.
 fn save(changed: Plan) {
-  claim after Storage.set(_, _, _) returned false { toasts.show called }
-
   @damage_watch.check()
-  @stored.set(changed.recipe())
+  if store.write(:plan, storage_key, json.encode(changed.recipe()), @stored.is_unreadable) {
+    (@seen, @unsaved) = (changed, none)
+    @stored.read_again()
+  } else {
+    @unsaved = changed
+  }
+
   @damage_watch.check()
 }
 
-fn catch_up() { @current.apply(:outside_change(@stored_plan)) }
+// Takes up a plan that another tab has stored, even at the cost of changes that weren't.
+fn catch_up() {
+  if @stored_plan == @seen { return }
+  former = replace(edit @seen, @stored_plan)
+  if @unsaved is some(ours) {
+    // Storage that's been cleared has no work to make way for.
+    if @stored.found is none { return }
+    if not ours.is_same_as(former) and not ours.is_same_as(@seen) { notices.tell(damage.lost_plan) }
+  }
+
+  @unsaved = none
+  store.withdraw_warning(:plan)
+  @current.apply(:outside_change(@seen))
+}
 
 // A tab that was frozen may not have heard of another's save.
 task read_on_waking {

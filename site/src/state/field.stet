@@ -11,10 +11,10 @@ import ../rules/wording
 import ./desk
 import ./job
 import ./notices
+import ./store
 
 const storage_key = "kaldra.log"
 
-// The slot only reads. If it saved too, it would go on showing an entry that couldn't be stored.
 live stored = storage.slot(storage_key, Log().record(), from_text: field_log.read_record)
 live damage_watch = notices.watch(:log, storage_key)
 
@@ -82,29 +82,11 @@ fn without(seen: Log, index: Size) -> Log? {
 }
 
 fn save(changed: Log) -> ignorable Bool {
-  claim after Storage.set(_, _, _) returned false { toasts.show called }
-
-  if not (set_damage_aside() and Storage.set(:local, storage_key, json.encode(changed.record()))) {
-    refuse("The browser's storage is full or turned off, so the field log stays as it was.")
-    return false
-  }
-
+  text = json.encode(changed.record())
+  if not store.write(:log, storage_key, text, @stored.is_unreadable) { return false }
   catch_up()
   job.leave_step()
   true
-}
-
-// Copies a stored log that can't be read to a key of its own. Returns false if there's no room.
-fn set_damage_aside() -> Bool {
-  if not @stored.is_unreadable { return true }
-  damaged = Storage.get(:local, storage_key) else return true
-  var key = "{storage_key}.unread", number = 1
-  while Storage.get(:local, key) is some(earlier) and earlier != damaged {
-    number += 1
-    key = "{storage_key}.unread.{number}"
-  }
-
-  Storage.set(:local, key, damaged)
 }
 
 fn refuse(reason: Str) { toasts.show(reason, kind: :error, duration: 10s) }

@@ -17,7 +17,7 @@ fn open_on_compare() -> BrowserTab {
 fn saved_names(tab: BrowserTab) -> List<Text> { tab.texts(css(".arrangements .rival"))[1..] }
 
 fn warnings(tab: BrowserTab) -> Int {
-  tab.count(css("#notices p, .toast"), showing: "Your changes couldn't be saved on this device.")
+  tab.count(css("[role=alert]"), showing: "Your changes couldn't be saved on this device.")
 }
 
 const plan_is_lost =
@@ -73,9 +73,8 @@ const free_moves: List<(Site, Site)> = [
 ]
 
 fn dismiss_all(tab: BrowserTab) {
-  while tab.count(css("#notices p, .toast")) > 0 {
-    tab.click(css(":is(#notices p, .toast):first-of-type > button:last-of-type"))
-  }
+  while tab.count(css(".toast")) > 0 { tab.click(css(".toast:first-of-type button")) }
+  if warnings(tab) > 0 { tab.click("Dismiss") }
 }
 
 // What a tab has done that couldn't be stored.

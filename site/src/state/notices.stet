@@ -1,7 +1,9 @@
-// Telling the engineer whenever saved work is left out.
+// Telling the engineer whenever work is left out or lost.
 import storage
 import widgets/toasts
 import ../rules/damage { Damage, Stored }
+
+pub fn tell(words: Str) { toasts.show(words, kind: :warning, duration: 0s) }
 
 // Watches one stored text. Damage gets one notice, however often it's looked at.
 pub helper watch(stored: Stored, key: Str) {
@@ -18,8 +20,7 @@ pub helper watch(stored: Stored, key: Str) {
     fresh = found.filter(it => not @reported.has(it))
     @reported = found
     if fresh.is_empty() { return }
-    words = fresh.map(it => damage.notice(it.work, is_loading)).join(" ")
-    toasts.show(words, kind: :warning, duration: 0s)
+    tell(fresh.map(it => damage.notice(it.work, is_loading)).join(" "))
   }
 
   task check_on_loading_and_waking {

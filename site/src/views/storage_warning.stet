@@ -1,0 +1,11 @@
+import ../state/store
+
+// This isn't a toast, since it has to stay single, and to go once the changes have been stored.
+pub view StorageWarning() {
+  if store.is_warning {
+    <p class="storage-warning on-screen" role="alert">
+      <span>"Your changes couldn't be saved on this device."</span>
+      <button class="small" on.click={store.dismiss_warning()}>"Dismiss"</button>
+    </p>
+  }
+}
