@@ -14,6 +14,7 @@ import ./state/job
 import ./state/layout
 import ./state/scene
 import ./state/shelf
+import ./state/store
 import ./views/bench { Bench }
 import ./views/profile { Profile }
 import ./views/drawing { Drawing }
@@ -24,6 +25,7 @@ import ./views/storage_warning { StorageWarning }
 
 // No handler can go around the claims about what's saved, which are in state/desk.stet.
 claim never uses Storage.set except [desk.save, shelf.save, shelf.discard, field.save]
+claim never uses Storage.set except [store.write]
 claim never uses desk.save except [desk.apply_and_save]
 claim never uses Session.apply except [desk.apply_and_save, desk.catch_up]
 

@@ -1,5 +1,5 @@
 // The work that the page has to leave out or give up, and what its notice says.
-import ./archive
+import ./archive { Shelf }
 import ./field_log
 import ./plan
 
@@ -53,3 +53,14 @@ pub fn notice(work: Work, is_loading: Bool) -> Text {
 
 pub const lost_plan =
   "The working plan was changed in another tab, so this tab's unsaved changes to it are gone."
+
+// Says what a tab's unsaved list had, now that another tab has stored its own. `former` is the
+// stored list that they both came after.
+pub fn lost_arrangements(former: Shelf, ours: Shelf, theirs: Shelf) -> Text? {
+  lost = ours.entries.filter(it => not former.entries.has(it) and not theirs.entries.has(it))
+  back = former.entries.filter(it => not ours.has_name(it.name) and theirs.has_name(it.name))
+  losses = lost.map(it => "This tab's “{it.name}” was never stored, and is lost.")
+    + back.map(it => "“{it.name}” wasn't deleted.")
+  if losses.is_empty() { return none }
+  "The arrangements were changed in another tab. {losses.join(" ")}"
+}

@@ -4,7 +4,7 @@ import test_tabs { BrowserTab, css }
 import ../rules/sites { Site }
 import ../views/helpers { knock_out, notices, open_page, outline, row, sleep_through }
 import ../views/log_helpers { reload, steps, unturned }
-import ../views/shelf_helpers { save_as, stored_shelf }
+import ../views/shelf_helpers { save_as }
 
 with test_tabs
 
@@ -182,7 +182,10 @@ test "every kind of change that can't be stored brings the warning back" {
   for change in ["move", "reorder", "undo", "redo", "save", "replace", "open", "delete"] {
     match change {
       "move" => tab.drag(row(:tor), row(:beacon))
-      "reorder" => tab.press("alt+shift+up")
+      "reorder" => {
+        tab.click(row(:mill))
+        tab.press("alt+shift+up")
+      }
       "undo" => tab.click("Undo")
       "redo" => tab.click("Redo")
       "save" => save_as(tab, "New")
@@ -215,5 +218,37 @@ test "the warning stays until both the plan and the arrangements are stored" {
   expect warnings(tab) == 0 and notices(tab) == []
   tab.reload()
   tab.click("Compare")
+  expect unturned(tab) == "R2 S8" and saved_names(tab) == ["A", "B"]
+}
+
+test "making room by clearing storage costs no unsaved work" {
+  set_time_limit(120s)
+  tab = open_on_compare()
+  tab.drag(row(:s8), row(:beacon))
+  save_as(tab, "A")
+  tab.set_storage_full(true)
+  tab.drag(row(:tor), row(:beacon))
+  save_as(tab, "B")
+  tab.set_storage_full(false)
+  for key in tab.stored_keys(:local) { tab.store(:local, key, none) }
+  expect unturned(tab) == "S8 R2" and saved_names(tab) == ["A", "B"] and warnings(tab) == 1
+}
+
+test "a damaged plan or list isn't replaced while there's no room to set it aside" {
+  set_time_limit(120s)
+  tab = open_on_compare()
+  (keys, damaged) = (["kaldra.plan", "kaldra.shelf"], "not a plan ".repeat(200))
+  for key in keys { tab.store(:local, key, damaged) }
+  for is_full in [true, false] {
+    dismiss_all(tab)
+    tab.set_storage_full(is_full)
+    tab.drag(row(if is_full { Site.tor } else { Site.s8 }), row(:beacon))
+    save_as(tab, if is_full { "A" } else { "B" })
+    expect (warnings(tab) == 1) == is_full
+    for key in keys {
+      expect tab.stored(:local, if is_full { Text(key) } else { "{key}.unread" }) == damaged
+    }
+  }
+
   expect unturned(tab) == "R2 S8" and saved_names(tab) == ["A", "B"]
 }
