@@ -11,25 +11,19 @@ import ./store
 
 const storage_key = "kaldra.plan"
 
-live stored = storage.slot(
-  storage_key,
-  Plan().recipe(),
-  from_text: plan.read_recipe,
-  on.outside_change: catch_up(),
-)
-
+// The slot gives the first plan. It doesn't hear this tab's writes, so later ones are read afresh.
+live stored = storage.slot(storage_key, Plan().recipe(), from_text: plan.read_recipe)
+live other_tabs = storage.watch(storage_key, on.outside_change: catch_up())
 live damage_watch = notices.watch(:plan, storage_key)
-live stored_plan = @stored.value.plan() else panic("only a sound recipe is read or saved")
 
-var current = Session(@stored_plan)
-
-// The stored plan, as this tab last read or wrote it, and the one that it has since failed to
-// store.
-var seen = @stored_plan
+// The stored plan as this tab last read or wrote it, and any that it has since failed to store.
+var seen = @stored.value.plan() else panic("only a sound recipe is read")
 var unsaved: Plan? = none
 
+var current = Session(@seen)
+
 // What's stored is always the plan that's shown, unless saving that has failed.
-tested claim @stored_plan == @seen and (@unsaved else @seen) == @current.plan
+tested claim (@unsaved else @seen) == @current.plan
 
 pub live working = @current.plan
 pub live tree = @working.tree
@@ -44,7 +38,7 @@ pub fn apply(event: Event) -> ignorable Obstacle? {
   claim before apply_and_save(_, passed) { passed == event }
 
   // A change is made to the newest plan, even if this tab hasn't heard of that.
-  if not event.is_trial() { @stored.read_again() }
+  if not event.is_trial() { catch_up() }
   var next = copy @current
   obstacle = apply_and_save(edit next, event)
   @current = next
@@ -54,12 +48,15 @@ pub fn apply(event: Event) -> ignorable Obstacle? {
 // The plans that opening another would replace. There's a second only if this tab's saves are
 // failing, when the stored plan isn't the one that's shown.
 pub fn at_stake() -> List<Plan> {
-  @stored.read_again()
-  in_storage = plan.read_recipe(Storage.get(:local, storage_key) else "")?.plan()
-  if in_storage is some(other) and other != @working { [@working, other] } else { [@working] }
+  catch_up()
+  if in_storage() is some(other) and other != @working { [@working, other] } else { [@working] }
 }
 
 pub fn is_still_at_stake(plans: [Plan]) -> Bool { at_stake() == plans }
+
+fn in_storage() -> Plan? {
+  plan.read_recipe(try Storage.get(:local, storage_key))?.plan()
+}
 
 fn apply_and_save(edit kept: Session, event: Event) -> Obstacle? {
   claim result
@@ -82,9 +79,9 @@ fn apply_and_save(edit kept: Session, event: Event) -> Obstacle? {
 // A save sets damaged text aside, so that's reported first, and then forgotten.
 fn save(changed: Plan) {
   @damage_watch.check()
-  if store.write(:plan, storage_key, json.encode(changed.recipe()), @stored.is_unreadable) {
+  is_damaged = in_storage() is none
+  if store.write(:plan, storage_key, json.encode(changed.recipe()), is_damaged) {
     (@seen, @unsaved) = (changed, none)
-    @stored.read_again()
   } else {
     @unsaved = changed
   }
@@ -94,11 +91,13 @@ fn save(changed: Plan) {
 
 // Takes up a plan that another tab has stored, even at the cost of changes that weren't.
 fn catch_up() {
-  if @stored_plan == @seen { return }
-  former = replace(edit @seen, @stored_plan)
+  is_cleared = Storage.get(:local, storage_key) is none
+  newest = if is_cleared { Plan() } else { in_storage() else return }
+  if newest == @seen { return }
+  former = replace(edit @seen, newest)
   if @unsaved is some(ours) {
     // Storage that's been cleared has no work to make way for.
-    if @stored.found is none { return }
+    if is_cleared { return }
     if not ours.is_same_as(former) and not ours.is_same_as(@seen) { notices.tell(damage.lost_plan) }
   }
 
@@ -111,6 +110,6 @@ fn catch_up() {
 task read_on_waking {
   loop {
     await Window.wait_for(["visibilitychange"])
-    @stored.read_again()
+    catch_up()
   }
 }

@@ -44,7 +44,9 @@ pub fn pull(pointer: Int, in_window: Point, to: Point, over: Site?) {
 
 pub fn release(pointer: Int, over: Site?) {
   // A click or a tap never changes the plan, whatever is under it when it ends.
-  claim before desk.apply(_) { any held_by(_) returned some(held) { held.is_drag } }
+  claim before desk.apply(_) {
+    any held_by(_) returned some(held) { held.is_drag }
+  }
 
   held = held_by(pointer) else return
   cancel()

@@ -13,7 +13,9 @@ const storage_key = "kaldra.shelf"
 
 pub data Arrangement { name: Text, plan: Plan }
 
-live stored = storage.slot(storage_key, Shelf {}, from_text: archive.read, on.outside_change: catch_up())
+live stored =
+  storage.slot(storage_key, Shelf {}, from_text: archive.read, on.outside_change: catch_up())
+
 live damage_watch = notices.watch(:shelf, storage_key)
 
 var rival_name = Text(as_built_name)

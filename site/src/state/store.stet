@@ -1,5 +1,5 @@
-// Writing to the browser's storage, and saying so when that fails. The page's slots only read, since
-// one whose save has failed goes on showing that value, and no longer hears other tabs.
+// Writing to the browser's storage, and saying so when that fails. The page's slots only read,
+// since one whose save has failed goes on showing that value, and no longer hears other tabs.
 import widgets/toasts
 import ../rules/damage { Stored }
 
