@@ -1,5 +1,6 @@
 // A double click or tap does what one press would, and nothing that she hasn't read.
 import test_tabs { BrowserTab, css, wait }
+import ../rules/sites { Site }
 import ./helpers { first_outline, open_page, outline, row }
 import ./log_helpers { steps }
 
@@ -31,4 +32,48 @@ test "a double click on the tip makes one move, and a later click makes the next
     and steps(tab).any(step => step.ends_with("from Mill Hill to the observatory."))
   for _ in 0..2 { tab.click("Undo") }
   expect outline(tab) == first_outline and tab.is_disabled("Undo")
+}
+
+fn stored_work(tab: BrowserTab) -> (Text?, Text?) {
+  (tab.stored(:local, "kaldra.plan"), tab.stored(:local, "kaldra.log"))
+}
+
+// These are all the buttons that change the plan or the log without asking, but Undo and Redo.
+test "two quick presses store what one would, each time that a button offers something new" {
+  set_time_limit(300s)
+  (job, button) = each(
+    ("Weak points", ".advice button"),
+    ("Site", ".choices li:nth-child(1 of :has(.small)) .small"),
+    ("Procedure", ".steps li:first-child .done"),
+  )
+
+  (once, twice) = (open_page(browser: "first"), open_page(browser: "second"))
+  for tab in [once, twice] {
+    for site in [Site.s8, :g5, :tor] { tab.drag(row(site), row(:beacon)) }
+    tab.click(job)
+  }
+
+  for press in ["click", "double click", "tap"] {
+    before = stored_work(once)
+    once.click(css(button))
+    match press {
+      "click" => click_twice(twice, css(button), 150ms)
+      "double click" => twice.double_click(css(button))
+      else => {
+        box = twice.bounding_box(css(button))
+        bench = twice.bounding_box(css(".bench"))
+        for _ in 0..2 {
+          twice.finger_down(
+            css(".bench"),
+            box.x - bench.x + 20.0,
+            box.y - bench.y + box.height / 2.0,
+          )
+          twice.finger_up()
+        }
+      }
+    }
+
+    expect stored_work(twice) == stored_work(once) and stored_work(once) != before
+    wait(1s)
+  }
 }

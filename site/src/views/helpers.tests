@@ -2,8 +2,8 @@ import test_tabs { BrowserTab, css, open_blank_tab }
 import ../rules/sites { Site }
 
 // The window is tall enough for every row of the outline.
-pub fn open_page() -> BrowserTab {
-  tab = open_blank_tab()
+pub fn open_page(browser: Str = "tab") -> BrowserTab {
+  tab = open_blank_tab(browser: browser)
   tab.resize(1440, 1000)
   tab.visit("/")
   tab
