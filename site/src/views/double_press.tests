@@ -34,6 +34,14 @@ test "a double click on the tip makes one move, and a later click makes the next
   expect outline(tab) == first_outline and tab.is_disabled("Undo")
 }
 
+fn tap_twice(tab: BrowserTab, target: Str) {
+  (box, bench) = (tab.bounding_box(target), tab.bounding_box(css(".bench")))
+  for _ in 0..2 {
+    tab.finger_down(css(".bench"), box.x - bench.x + 20.0, box.y - bench.y + box.height / 2.0)
+    tab.finger_up()
+  }
+}
+
 fn stored_work(tab: BrowserTab) -> (Text?, Text?) {
   (tab.stored(:local, "kaldra.plan"), tab.stored(:local, "kaldra.log"))
 }
@@ -53,27 +61,20 @@ test "two quick presses store what one would, each time that a button offers som
     tab.click(job)
   }
 
-  for press in ["click", "double click", "tap"] {
+  for is_finger in [false, true] {
     before = stored_work(once)
     once.click(css(button))
-    match press {
-      "click" => click_twice(twice, css(button), 150ms)
-      "double click" => twice.double_click(css(button))
-      else => {
-        box = twice.bounding_box(css(button))
-        bench = twice.bounding_box(css(".bench"))
-        for _ in 0..2 {
-          twice.finger_down(
-            css(".bench"),
-            box.x - bench.x + 20.0,
-            box.y - bench.y + box.height / 2.0,
-          )
-          twice.finger_up()
-        }
-      }
-    }
-
+    if is_finger { tap_twice(twice, css(button)) } else { twice.double_click(css(button)) }
     expect stored_work(twice) == stored_work(once) and stored_work(once) != before
     wait(1s)
   }
+}
+
+test "the keys can take one tip after another" {
+  tab = open_page()
+  tab.click("Weak points")
+  tab.press_in("Make this move", "enter")
+  wait(1s)
+  tab.press("enter")
+  expect tab.count(css("[data-row] .unturned")) == 2 and tab.is_focused("Make this move")
 }

@@ -3,6 +3,7 @@ import fields
 import extra/data_table { column }
 import ../rules/advice
 import ../rules/coverage { Loss }
+import ../rules/moves { Move }
 import ../rules/sites { Site }
 import ../rules/wording
 import ../state/desk
@@ -55,8 +56,19 @@ pub view Ranking() {
   <Advice/>
 }
 
+// The longest pause between the halves of a double click or tap.
+const double_press_ms = 500.0
+
 view Advice() {
+  var last_press_ms: F64? = none
   live best = advice.best_move(desk.tree)
+
+  // The button stays in place for the next tip, which the rest of a double press mustn't take.
+  fn take_tip(move: Move, press_ms: F64) {
+    is_repeat = @last_press_ms is some(last) and press_ms - last < double_press_ms
+    @last_press_ms = press_ms
+    if not is_repeat { selection.try_move(move) }
+  }
 
   <aside class="note advice" tabindex="-1">
     <h3>"Workshop tip"</h3>
@@ -71,7 +83,7 @@ view Advice() {
           "The worst loss would stay at {now}%, but less would hang on another repeater."
         }
       </p>
-      <button on.click={selection.try_move(move)}>"Make this move"</button>
+      <button on.click={take_tip(move, event.time_stamp)}>"Make this move"</button>
     } else {
       <p>"No single move would make this plan safer. Several together still might."</p>
     }
