@@ -1,5 +1,5 @@
 import test_tabs { BrowserTab, css }
-import ./helpers { first_outline, open_page, outline, row }
+import ./helpers { first_outline, knock_out, open_page, outline, row }
 import ./log_helpers { log_other, open_with, press_done }
 
 with test_tabs
@@ -100,4 +100,23 @@ test "an overload under where an antenna really points is said to be the plan's"
     "Points here now",
     "In the plan, going back here would need 168 of 128 kbit/s, and overload Rime Ridge's link",
   ]
+}
+
+fn without_it(tab: BrowserTab, site: Site) -> Text {
+  tab.click(row(site))
+  tab.texts(css(".facts dd"))[2]
+}
+
+test "during a trial, what's left without a site counts the trial, and says so" {
+  tab = open_page()
+  knock_out(tab, :rime)
+  expect without_it(tab, :mill)
+    == "Counting the trial, coverage falls to 12%. 18 instruments are silent, and the north, "
+      + "northeast, southeast, south and northwest flanks are unwatched."
+  expect without_it(tab, :horn)
+    == "Counting the trial, coverage stays at 38%. 12 instruments are silent, and the north, "
+      + "northeast and northwest flanks are unwatched."
+  tab.click("End the trial")
+  expect without_it(tab, :mill)
+    == "Coverage falls to 74%. 6 instruments are silent, and the south flank is unwatched."
 }
