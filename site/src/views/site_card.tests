@@ -120,3 +120,22 @@ test "during a trial, what's left without a site counts the trial, and says so" 
   expect without_it(tab, :mill)
     == "Coverage falls to 74%. 6 instruments are silent, and the south flank is unwatched."
 }
+
+test "what a card says is left without its site is what the banner says once that's down" {
+  set_time_limit(300s)
+  tab = open_page()
+
+  // This leaves Far Tor with nothing to relay.
+  for site in [Site.t6, :g1] { tab.drag(row(site), row(:rime)) }
+  on_trial: List<Site> = each([], [:horn], [:mill, :s1])
+  for site in on_trial { knock_out(tab, site) }
+  for site in [Site.observatory, :rime, :tor, :horn, :raven, :goat, :s1, :s7] {
+    (said, now) = (without_it(tab, site), tab.texts(css(".banner .figure b"))[0])
+    if not on_trial.has(site) { knock_out(tab, site) }
+    then = tab.texts(css(".banner .figure b"))[0]
+    outage = tab.texts(css(".banner .summary"))[0].cut_text(". ").1 else ""
+    expect said.ends_with(" {then}. {outage}") and said.contains("falls") == (then != now)
+    expect said.contains("trial") != on_trial.is_empty()
+    if not on_trial.has(site) { tab.click(css(".site-header button")) }
+  }
+}
