@@ -113,6 +113,14 @@ pub fn outage(left: Coverage) -> Text {
   "{silent} silent, and {flanks} unwatched."
 }
 
+// Says what would be left if a site went down, as well as those that are `on_trial`.
+pub fn without_site(tree: Tree, site: Site, on_trial: [Site]) -> Text {
+  (now, left) = (Coverage(tree, on_trial), Coverage(tree, on_trial + [site]))
+  opening = if on_trial.is_empty() { "Coverage" } else { "Counting the trial, coverage" }
+  change = if left.percent() < now.percent() { "falls to" } else { "stays at" }
+  "{opening} {change} {left.percent()}%. {outage(left)}"
+}
+
 // As in "N NE".
 pub fn unwatched_letters(left: Coverage) -> Text {
   flanks = left.flanks(:unwatched)

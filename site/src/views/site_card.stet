@@ -1,5 +1,5 @@
 // The selected site: what depends on it, and where else its antenna could point.
-import ../rules/coverage { Coverage }
+import ../rules/coverage
 import ../rules/moves { Move }
 import ../rules/sites { Site }
 import ../rules/terrain
@@ -7,11 +7,11 @@ import ../rules/wording
 import ../state/desk
 import ../state/field
 import ../state/selection
+import ../state/trial
 import ./knock_out { KnockOut }
 import ./tag { Tag }
 
 pub view SiteCard(site: Site) {
-  live left = Coverage(desk.tree, [site])
   live altitude = wording.meters(terrain.height(site.place))
 
   <header class="site-header">
@@ -30,7 +30,7 @@ pub view SiteCard(site: Site) {
     <dt>"Data"</dt>
     <dd>"{moves.load(desk.tree, site)} kbit/s"</dd>
     <dt>"Without it"</dt>
-    <dd>"Coverage falls to {@left.percent()}%. {wording.outage(@left)}"</dd>
+    <dd>{wording.without_site(desk.tree, site, trial.down)}</dd>
   </dl>
   if site == :observatory {
     <p class="hint">"Every route ends here. Select another site to repoint its antenna."</p>
