@@ -63,6 +63,6 @@ small { color: var(--faint); }
   /* A row whose margins reach past both ends of the page is always in view, so it scrolls nothing. */
   .outline:not(.following) :global(.tree-row) { scroll-margin-block: 100000px; }
 
-  /* Nor may the browser scroll to keep the rows in place, while she's working above them. */
-  .outline:has(~ :global(:is(:hover, :focus-within))) { overflow-anchor: none; }
+  /* Nor may the browser scroll to keep the rows in place, unless she's working in them. */
+  .outline:not(.in-use) { overflow-anchor: none; }
 }

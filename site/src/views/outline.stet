@@ -35,6 +35,7 @@ fn row_of(element: Element) -> Site? {
 
 pub view Outline() {
   var lifted: Site? = none
+  var is_in_use = false
 
   live items = trees.from_records(desk.working.order, item_for, site => {
     if site == :observatory { none } else { some(Text(desk.tree.parent(site).name)) }
@@ -59,15 +60,28 @@ pub view Outline() {
     _ = await Window.next_frame()
   }
 
+  // Undo and Redo are for whichever part she was working in.
+  task hear_leaving {
+    run while @is_in_use
+
+    await Window.wait_for_press_outside(".outline, .masthead")
+    @is_in_use = false
+  }
+
   // Movable lets a row be dragged by any part but its button, and doesn't let the press bubble.
   fn hear_presses(section: HTMLElement) {
     section.on_pointerdown(press => {
+      @is_in_use = true
       pressed = document.element_from_point(press.client_x, press.client_y) else return
       if press.button == 0 and pressed.closest("button") is none { @lifted = row_of(pressed) }
     }, capture: true)
 
-    // With Ctrl or Command, a key is the page's and not the tree's.
-    section.on_keydown(key => if not (key.ctrl_key or key.meta_key) { follow_row() }, capture: true)
+    section.on_keydown(key => {
+      @is_in_use = key.key != "Tab"
+
+      // With Ctrl or Command, a key is the page's and not the tree's.
+      if not (key.ctrl_key or key.meta_key) { follow_row() }
+    }, capture: true)
   }
 
   // Movable offers no place inside the branch that's lifted, and is silent about a drop there. Such
@@ -83,6 +97,7 @@ pub view Outline() {
 
   <section
     class="outline"
+    class.in-use={@is_in_use}
     class.following={follow_row.running}
     aria-label="Outline"
     on.mount={hear_presses(element)}

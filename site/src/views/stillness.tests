@@ -136,6 +136,33 @@ test "a tab of the workbench stays in place when it makes the outline start lowe
   expect scrolled(tab) == before and not is_in_view(tab, :rime, 800)
 }
 
+test "on a phone, Undo leaves in place the part of the page that she was working in" {
+  tab = open_window(390, 800, has_touch: true)
+  tab.tap(marker(:raven))
+  tab.tap("Repoint to Cinder Knob")
+  tab.scroll_by(css(".masthead"), 0.0, tab.bounding_box(css(".outline")).y - 400.0)
+  is_in_outline = each(false, true)
+  if is_in_outline { tab.tap(row(:rime)) }
+  part = css(if is_in_outline { ".outline" } else { ".bench" })
+  (top, height) = (tab.bounding_box(part).y, tab.bounding_box(css(".bench")).height)
+  tab.tap("Undo")
+
+  // The page scrolls by whole pixels.
+  expect (tab.bounding_box(part).y - top).abs() < 1.0
+  expect tab.bounding_box(css(".bench")).height > height + 50.0
+}
+
+test "on a phone, the page doesn't follow a row of the ranking as that's sorted again" {
+  tab = open_window(390, 800, has_touch: true)
+  tab.tap("Weak points")
+  tab.scroll_by(css(".masthead"), 0.0, middle(tab, "Make this move").y - 400.0)
+  before = scrolled(tab)
+  for name in ["Make this move", "Undo"] {
+    tab.tap(name)
+    expect scrolled(tab) == before
+  }
+}
+
 test "in a narrow window, the page still follows the keys through the outline" {
   tab = open_window(390, 500)
   tab.click(row(:rime))
