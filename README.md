@@ -3,7 +3,7 @@
 A page for planning the radio network on Mount Kaldra, an invented volcano. Twenty instruments reach the observatory through eight repeaters, and as it's built, a dozen of them hang on one icy ridge. Rearrange the tree, and see which flanks go unwatched when a site fails.
 
     stet run --watch       # serves the page, and prints its address
-    stet test --scripts    # needs Chromium, and Python for test/print.py
+    stet test --scripts    # needs Chromium, and Python for the scripts in test/
     stet prove
     stet release           # writes the site to site/dist
 
@@ -21,7 +21,11 @@ It has no server. It's written in Stet, whose pages are experimental, and it has
 ## Its rules
 
 - A move is allowed exactly when it makes no loop, has line of sight and overloads no link on the way home. A refusal names the obstacle and changes nothing.
-- Trial failures never alter the plan. They aren't saved or undone, and they make no difference to which moves are allowed, to the ranking or to the procedure.
+- Trial failures never alter the plan. They aren't saved or undone, and they make no difference to which moves are allowed, to the ranking, to the Site tab's verdicts or to the procedure.
+- During a trial, the Site tab's "Without it" gives what's left with that site and the trial's all down, and says that it counts the trial. It only ever says "falls" if the coverage would.
+- A click or tap on a marker never changes the plan, in any size of window. The drawing holds still while a marker is pressed.
+- The page opens at its top, and nothing done outside the outline scrolls the page to it. From 1100 pixels wide the outline has its own column, which scrolls to the selected row.
+- A double click or tap on "Make this move" makes one move.
 - Undo restores a whole branch in its former order, however many changes ago it moved.
 - The *field network* is the network as built, after the log's entries in order. It never has a loop, a blocked link or an overloaded link.
 - A move is logged exactly when it's allowed on the field network and really turns an antenna, whatever the plan or a trial says. A refusal names the obstacle, with the field network's figures, and changes nothing. An entry is taken back only after a yes.
@@ -30,16 +34,19 @@ It has no server. It's written in Stet, whose pages are experimental, and it has
 - There's always a procedure from the field network to the plan. Each step is allowed and lists exactly who's offline, and the last leaves exactly the plan's routes. It's empty when all the parents match, and its numbers go on from the log's.
 - Done on the first step leaves all the others exactly as they were, even after a reload.
 - Done, Take back or Remove does nothing, and says so, if another tab has since changed the log. If storage is full, the log stays as it was, and the page says so.
-- The crew's sheet shows the whole plan, the remaining steps and what they start from, and nothing else, however the drawing is zoomed, and whether it's printed by the Procedure tab's button or by the browser. A trial goes on afterward. Any other tab prints the drawing as it is on the screen.
+- The crew's sheet shows the whole plan, the remaining steps and what they start from, and nothing else, however the drawing is zoomed, and whether it's printed by the Procedure tab's button or by the browser, so long as no question or Help is open. A trial goes on afterward. Any other tab prints the drawing as it is on the screen.
 - Open never replaces a plan that's kept nowhere else, unless you said yes to losing that plan. It asks when the working plan is the same as no listed arrangement, counting "As built" and "In the field". The same means the same parents and the same order of siblings. If the plan changes while it asks, a yes opens nothing.
 - Damage inside one arrangement never costs another. One that can't be read, or that breaks a rule, is left out. If the text is too broken to tell them apart, none is listed.
-- Saved work is never left out without a notice, which says what couldn't be read, stays until it's dismissed and is never printed. The damaged text stays in the browser.
+- No save fails without a word. Each change to the plan or the arrangements that can't be stored brings the warning back, and there's only ever one. Planning goes on meanwhile.
+- A failed save never leads a tab to erase another tab's stored work. The tab takes up whatever plan or arrangements another stores, with a notice if that costs unsaved changes.
+- Saved work that can't be read is never left out without a notice, which says what couldn't be read, stays until it's dismissed and is never printed. The damaged text stays in the browser.
 - Cancelling, dismissing a notice or showing a step never alters the plan or its history.
 
 The brief left the rest to be invented.
 
 - Instruments are leaves, so only a repeater or the observatory can be a parent.
 - A branch that's dropped between two rows lands there, and one that's dropped on an instrument's row lands beside it. Otherwise it goes last among its new siblings. On the drawing, only a site that's in view takes a drop.
+- A press on a marker becomes a drag once the pointer has moved more than 10 pixels. A press of "Make this move" within half a second of the last is ignored.
 - A path has line of sight if no ground rises above the straight beam between its masts. The earth's curve and the Fresnel zone are left out, so don't plan a real network with this.
 - A link of up to 8.0 km carries 160 kbit/s, one of up to 12.0 km carries 128, and a longer one 64. It may be filled exactly.
 - A seismometer sends 16 kbit/s and gives 8% of the coverage, a tiltmeter 4 kbit/s and 4%, and a gas sensor 8 kbit/s and 2%.
@@ -52,10 +59,12 @@ The brief left the rest to be invented.
 - An entry has the date on the device when it was logged, written as in 2027-03-01. The newest is listed first.
 - "In the field" is listed while the log has entries, and can't be replaced or deleted. It has the order of "As built", with each logged site going last among its new siblings. An arrangement that was saved under that name, in capitals or not, gets a number, as in "In the field (2)".
 - The Site tab's verdicts are about the plan. One that's under "Points here now" says so.
-- In an arrangement's name, any run of white space counts as one space.
+- In an arrangement's name, any run of ordinary white space counts as one space.
 - The working plan, the saved arrangements and the log are kept in the browser, and shared by its tabs. Undo's history ends at a reload, or when another tab changes the plan.
+- Unsaved changes to the plan are stored with its next change that has room, and unsaved arrangements with the next Save or Delete. The warning goes once both are stored.
+- If another tab stores its arrangements first, this tab's unsaved ones are given up. The notice names each as lost, and names any whose deletion wasn't stored.
 - If the stored working plan can't be read or breaks a rule, an open page keeps the plan that it has, and a new one starts from the network as built. The next save sets that text aside, under a key such as `kaldra.plan.unread`. An unreadable list is set aside in the same way, and a page that had read it before the damage then stores its arrangements again.
-- A stored log that can't be read or breaks a rule is treated like such a plan: an open page keeps the log that it has, a new one starts with none, and the next save sets the text aside. It costs no plan or arrangement.
+- A stored log that can't be read or breaks a rule is treated like such a plan: an open page keeps the log that it has until another tab stores one, a new one starts with none, and the next save sets the text aside. It costs no plan or arrangement.
 - Arrangements can't be told apart if the list is cut short, or if the punctuation at the very edge of one is broken.
 - A damaged arrangement stays in the stored list, and is reported at each load until you replace it by saving under its name. One named "In the field" is replaced as "In the field (2)". One whose name can't be read goes on being reported. If damage gives two the same name, the later is listed with a number, as in "Route A (2)".
 - When storage is full, Open goes by what was really stored. So it asks even if the plan is listed, when saving that arrangement failed. Likewise "In the field" doesn't count while the stored log is damaged.
@@ -64,10 +73,19 @@ The brief left the rest to be invented.
 
 Plans and the log live in this browser's ordinary storage alone, and there's no export.
 
-- Clearing the site's data erases them, and resets even an open page.
+- Clearing the site's data erases them, and resets even an open page, apart from a plan or a list that has unsaved changes.
 - A browser that's killed can lose a minute of saves.
 - Two tabs that save within milliseconds of each other can lose one of those saves.
 - Damage that leaves another sound plan, log or name can't be noticed. Nor can another tab's changes to the log, if they leave it exactly as it was.
+- While the stored log is damaged, logging in a new tab replaces the sound log that an open tab still shows. Only the damaged text is kept.
+- A yes to Replace or Delete isn't checked against other tabs. Replace stores whatever the working plan has become, and either acts on the arrangement that has the name by then, with no notice.
+
+There are a few others.
+
+- A mistaken entry and its correction can't be removed while a later entry repeats that move. The later one has to go and be logged again, with a new date.
+- Names can look alike, as "é" does in its two encodings. A zero-width space can make a blank name, or a second "As built".
+- While a question or Help is open, the browser's Print gives that and not the sheet. A long sheet is printed with a scroll bar, which hides nothing.
+- After a branch is dropped on one of its own instruments and refused, Fig. 2 shows a clear path from the site to itself.
 
 The banner, both figures and the flanks need a window of about 1260 by 660 to be seen without scrolling.
 
@@ -106,14 +124,16 @@ Each rule holds whenever its code finishes. That it never hangs or crashes is on
 
 **When the page saves, and when it asks first**
 
-These are in state/, app.stet and views/logbook.stet, and assume that a page runs as Stet's experimental model says. They say when the page asks for a save, which can still fail. Four things are only tested for all of them: what's really written to the browser, that a check notices another tab's change, what a question says, and that a yes is then acted on.
+These are in state/, app.stet and views/logbook.stet, and assume that a page runs as Stet's experimental model says. They say when the page asks for a save, which can still fail. Before a change, the page takes up any plan that another tab has stored, which is only tested. Four things are only tested for all of them: what's really written to the browser, that a check notices another tab's change, what a question says, and that a yes is then acted on.
 
 - The page asks to save the working plan exactly when this tab changes it, so never for a refused move or a trial. Nothing else saves, apart from saving or deleting an arrangement, logging, taking back and removing an entry.
+- One function does all the writing to the browser. It reports each write that fails, and claims success only if the text was written. That the report shows as a warning is only tested.
+- Letting go of a marker tries a move only if the press had become a drag. Telling a drag from a click is only tested.
 - The log is saved only after a move has been accepted, or after a yes and a check that found the log unchanged. That logging and Take back then save the right log, with no other entry missing, is only tested.
 - Remove saves only after a yes about that very entry, and a check that found the log unchanged. It asks to save that log, less that entry. That each row's button asks about its own entry is only tested.
 - The code that changes the plan, its history or the trial never saves the log. The code that logs, takes back or removes an entry never asks for such a change, or adds or removes an arrangement. That no button does both is only tested.
 - Trying a move asks for that move and nothing more. Knocking a site out, bringing it back and ending a trial ask only for a change to the trial.
-- Delete needs a yes, and Save needs a yes or a name that was found to be free. Looking the name up, and that only the arrangement that was asked about is deleted or replaced, are only tested.
+- Delete needs a yes, and Save needs a yes or a name that was found to be free. Looking the name up, and that only the name that was asked about is deleted or replaced, are only tested.
 - Open replaces a plan only if that was found to be kept, or after a yes and a check that found it unchanged. Finding it among the stored arrangements is only tested.
 
 **Saved plans**
@@ -128,7 +148,9 @@ These are in state/, app.stet and views/logbook.stet, and assume that a page run
 - What those claims build on: the terrain, line of sight, links' limits, following a route and adding up its load, which flank a site is on, and the coverage figures. Moves, and the download's Offline lines, are also compared with slow models.
 - That each gesture and button asks for the right thing, such as the sibling to land ahead of, and that the page keeps and draws the answer.
 - The two refusals that come before there's a move to try: a drop on an instrument's marker, and one outside the observatory.
-- The browser's storage: writing a plan's record there, reading it back, and hearing of another tab's change, at once or on waking. After every event in a page test, the record that was last read or saved is compared with the plan that's shown. A released page doesn't check that.
+- The browser's storage: writing a plan's record there, reading it back, and hearing of another tab's change, at once or on waking. After every event in a page test, the plan that's shown is compared with the one that was last read, saved or found impossible to save. A released page doesn't check that.
+- That a failed save never erases another tab's work, and the notices of what's lost. Two tabs move and save in drawn orders, with storage full half the time, and are compared with a model.
+- Scrolling, double presses and "Without it". test/stillness.py also presses markers in seven sizes of window, with real scroll bars, and expects the drawing not to move.
 - That damaged work gets a notice, and what that says. One test drops or changes every character of three stored arrangements in turn, and expects the other two to be read unless it broke an edge.
 - That Open asks no more often than it should, and that Cancel, Dismiss and showing a step change nothing.
 - That a move is suggested at all, and that a procedure usually has no needless steps. Those from the network as built are compared with a search of every order. From a tangled field network, the search sometimes misses an order that needs no temporary step.
@@ -145,6 +167,7 @@ In site/src, rules/ has the rules, with no vars or views. Its session.stet holds
 Of Stet's parts it uses the look, tree_view, data_table, zoomable, undo, icons, tabs, dialog, toasts, tooltips and shortcuts. It leaves out these:
 
 - panes, since the three columns have to restack on a phone and on paper.
+- toasts for the storage warning alone, since a toast can't be kept single, or withdrawn once the work is stored, without a second button.
 - menus and combobox, since a site has at most nine possible parents, and each one's verdict should stay in view. "Log other work" picks from two short lists, for which the browser's own selects do.
 
 Dragging on the drawing is written by hand, since it picks a point on a map and not a place in a list.
