@@ -2,8 +2,8 @@
 import random
 import test_tabs { BrowserTab, css }
 import ../rules/sites { Site }
-import ../views/helpers { knock_out, notices, open_page, outline, row, sleep_through }
-import ../views/log_helpers { reload, steps, unturned }
+import ../views/helpers { knock_out, notices, open_page, outline, row, says, sleep_through }
+import ../views/log_helpers { entries, log_other, open_with, reload, steps, unturned }
 import ../views/shelf_helpers { save_as }
 
 with test_tabs
@@ -251,4 +251,42 @@ test "a damaged plan or list isn't replaced while there's no room to set it asid
   }
 
   expect unturned(tab) == "R2 S8" and saved_names(tab) == ["A", "B"]
+}
+
+test "Take back leaves the log as it was, with words of its own and no warning" {
+  set_time_limit(120s)
+  tab = open_with([])
+  log_other(tab, :s8, :beacon)
+  log_other(tab, :tor, :beacon)
+  logged = entries(tab)
+  tab.set_storage_full(true)
+  tab.click("Take back")
+  tab.click("Take it back")
+  expect entries(tab) == logged and logged.size == 2 and warnings(tab) == 0
+  expect says(tab, "The browser's storage is full or turned off, so the field log stays as it was.")
+}
+
+test "a deletion that wasn't stored is given up for another tab's list, with a notice" {
+  set_time_limit(120s)
+  first = open_on_compare()
+  save_as(first, "A")
+  second = open_on_compare()
+  first.set_storage_full(true)
+  for name in ["A", "Delete", "Delete it"] { first.click(name) }
+  expect saved_names(first) == [] and warnings(first) == 1
+  second.set_storage_full(false)
+  save_as(second, "B")
+  expect saved_names(first) == ["A", "B"] and warnings(first) == 0
+  expect notices(first) == ["The arrangements were changed in another tab. “A” wasn't deleted."]
+}
+
+test "the crew's sheet has an unsaved plan's steps, and not the warning" {
+  tab = open_with([])
+  tab.set_storage_full(true)
+  tab.drag(row(:raven), row(:cinder))
+  expect tab.is_visible(css(".storage-warning"))
+  tab.click("Print")
+  tab.set_printing(true)
+  expect steps(tab) == ["1. At Raven Crag, turn the antenna from North Horn to Cinder Knob."]
+  expect not tab.is_visible(css(".storage-warning"))
 }

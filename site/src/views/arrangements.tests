@@ -1,4 +1,5 @@
-import test_tabs { css }
+import test_tabs { BrowserTab, css }
+import ../rules/sites { Site }
 import ./helpers { first_outline, knock_out, open_page, outline, row, sleep_through }
 import ./log_helpers { log_other, press_done, stored_log }
 import ./shelf_helpers {
@@ -172,4 +173,56 @@ test "an arrangement that was already named for the field is listed, and deleted
   tab.click("Delete")
   tab.click("Delete it")
   expect lines(tab)[2..] == ["In the field 56% 85% 0"] and stored_log(tab) == logged
+}
+
+// Saves "A", "B" and "C", each a move on from the last.
+fn save_three(tab: BrowserTab) {
+  for (site, parent, name) in [
+    (Site.raven, Site.cinder, "A"),
+    (Site.tor, Site.beacon, "B"),
+    (Site.goat, Site.observatory, "C"),
+  ] {
+    tab.drag(row(site), row(parent))
+    save_as(tab, name)
+  }
+}
+
+test "Delete asks about the arrangement that's chosen, and deletes that one alone" {
+  set_time_limit(120s)
+  tab = open_page()
+  tab.click("Compare")
+  save_three(tab)
+  tab.click("B")
+  tab.click("Delete")
+  expect tab.is_visible("Delete “B”?")
+  tab.click("Delete it")
+  left: List<Text> = ["A 52% 68% 1", "C 42% 66% 3"]
+  expect lines(tab)[2..] == left
+  tab.reload()
+  tab.click("Compare")
+  expect lines(tab)[2..] == left
+}
+
+test "an arrangement that's replaced goes last, and the others stay as they were" {
+  set_time_limit(120s)
+  tab = open_page()
+  tab.click("Compare")
+  save_three(tab)
+  save_as(tab, "A")
+  tab.click("Replace")
+  listed: List<Text> = ["B 52% 68% 2", "C 42% 66% 3", "A 42% 66% 3"]
+  expect lines(tab)[2..] == listed
+  tab.reload()
+  tab.click("Compare")
+  expect lines(tab)[2..] == listed
+}
+
+test "an arrangement can be deleted from a later page of the list" {
+  set_time_limit(180s)
+  tab = open_page()
+  tab.click("Compare")
+  for number in 1..=30 { save_as(tab, "P{number}") }
+  expect lines(tab).size == 25 and lines(tab)[24] == "P23 62% 94% 0"
+  for name in ["Next page", "P28", "Delete", "Delete it"] { tab.click(name) }
+  expect lines(tab) == [24, 25, 26, 27, 29, 30].map(number => "P{number} 62% 94% 0")
 }

@@ -1,5 +1,6 @@
 import test_tabs { css }
 import ./helpers { banner, open_page }
+import ./log_helpers { steps }
 
 with test_tabs
 
@@ -33,4 +34,26 @@ test "the tip does what it says" {
   tab.click("Make this move")
   expect tab.texts(css(".ranking tbody tr"))[..3]
     == ["Mill Hill 52% 11 NE SE S", "Goat Bluff 42% 9 NE SE", "Rime Ridge 36% 7 N NW"]
+}
+
+test "taking each tip in turn ends with a plan that no single move improves" {
+  set_time_limit(180s)
+  tab = open_page()
+  tab.click("Weak points")
+  var tips = List<Text>()
+  for _ in 0..16 {
+    tips += tab.texts(css(".advice p"))
+    tab.click("Make this move")
+    test_tabs.wait(1s)
+  }
+
+  expect tips[5]
+    == "Point Far Tor at the observatory. "
+      + "The worst loss would stay at 28%, but less would hang on another repeater."
+  expect tab.texts(css(".advice p"))
+    == ["No single move would make this plan safer. Several together still might."]
+  expect tab.count(css(".advice button")) == 0
+  expect banner(tab).ends_with("The weakest point is Mill Hill, whose loss would cost 24%.")
+  tab.click("Procedure")
+  expect steps(tab).size == 16
 }
