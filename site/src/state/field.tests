@@ -1,8 +1,8 @@
 import test_tabs { BrowserTab }
 import ../rules/sites { Site }
-import ../views/helpers { notices, outline, says, sleep_through }
+import ../views/helpers { notices, open_on, outline, reload_on, says, sleep_through }
 import ../views/log_helpers {
-  entries, log_other, open_with, press_done, reload, remove_entry, steps, stored_log,
+  entries, log_other, press_done, remove_entry, steps, stored_log, two_steps,
 }
 import ../views/shelf_helpers { lines, open_with_east_route }
 
@@ -12,7 +12,7 @@ const has_changed = "The field log has changed in another tab"
 
 // Another tab logs Raven Crag's move, and this one doesn't hear of it.
 fn open_behind() -> BrowserTab {
-  tab = open_with([(:raven, :cinder), (:s8, :beacon)])
+  tab = open_on("Procedure", planned: [(:raven, :cinder), (:s8, :beacon)])
   log_other(tab, :t5, :mill)
   seen = stored_log(tab)
   log_other(tab, :raven, :cinder)
@@ -25,7 +25,7 @@ fn open_behind() -> BrowserTab {
 
 test "Done in a tab that hasn't heard of another's Done does nothing, and says so" {
   set_time_limit(120s)
-  (first, second) = (open_with([(:raven, :cinder)]), open_with([]))
+  (first, second) = (open_on("Procedure", planned: [(:raven, :cinder)]), open_on("Procedure"))
   press_done(first, 1)
   logged = stored_log(first)
   expect entries(second) == entries(first) and steps(second) == []
@@ -56,7 +56,7 @@ test "other work is judged on the newest log, and goes after it" {
 
 test "no answer takes back an entry if another tab has logged one while the question was up" {
   set_time_limit(120s)
-  (first, second) = (open_with([(:raven, :cinder)]), open_with([]))
+  (first, second) = (open_on("Procedure", planned: [(:raven, :cinder)]), open_on("Procedure"))
   press_done(first, 1)
   first.click("Take back")
   log_other(second, :tor, :beacon)
@@ -68,7 +68,7 @@ test "no answer takes back an entry if another tab has logged one while the ques
 
 test "no answer removes an entry if another tab has removed one while the question was up" {
   set_time_limit(180s)
-  (first, second) = (open_with([]), open_with([]))
+  (first, second) = (open_on("Procedure"), open_on("Procedure"))
   for (site, parent) in [(Site.s8, Site.beacon), (Site.t5, Site.mill), (Site.tor, Site.beacon)] {
     log_other(first, site, parent)
   }
@@ -87,7 +87,7 @@ test "no answer removes an entry if another tab has removed one while the questi
 
 test "a yes removes nothing from a log whose change this tab hasn't heard of" {
   set_time_limit(120s)
-  tab = open_with([])
+  tab = open_on("Procedure")
   log_other(tab, :s8, :beacon)
   theirs = (stored_log(tab) else "").replace("s8", "tor")
   tab.click("Remove entry 1")
@@ -106,7 +106,7 @@ test "a tab that wakes takes in the entries that it missed" {
 
 test "when storage is full the log stays as it was, and the page says so" {
   set_time_limit(120s)
-  tab = open_with([(:raven, :cinder), (:horn, :raven)])
+  tab = open_on("Procedure", planned: two_steps)
   press_done(tab, 1)
   before = (entries(tab), steps(tab), stored_log(tab))
   tab.set_storage_full(true)
@@ -114,13 +114,13 @@ test "when storage is full the log stays as it was, and the page says so" {
   expect says(tab, "storage is full") and (entries(tab), steps(tab), stored_log(tab)) == before
   tab.set_storage_full(false)
   press_done(tab, 2)
-  reload(tab)
+  reload_on(tab, "Procedure")
   expect entries(tab).size == 2 and steps(tab) == []
 }
 
 test "an entry isn't removed if the log can't be saved, and the page says so" {
   set_time_limit(120s)
-  tab = open_with([])
+  tab = open_on("Procedure")
   log_other(tab, :s8, :beacon)
   log_other(tab, :tor, :beacon)
   before = (entries(tab), steps(tab), stored_log(tab))
@@ -128,7 +128,7 @@ test "an entry isn't removed if the log can't be saved, and the page says so" {
   remove_entry(tab, 1)
   expect says(tab, "the field log stays as it was")
   expect (entries(tab), steps(tab), stored_log(tab)) == before
-  reload(tab)
+  reload_on(tab, "Procedure")
   expect (entries(tab), steps(tab), stored_log(tab)) == before
 }
 
@@ -150,14 +150,14 @@ test "a damaged log gets a notice and is set aside, and costs no plan or arrange
   tab.click("Procedure")
   expect steps(tab) == ["1. At Raven Crag, turn the antenna from North Horn to Cinder Knob."]
   press_done(tab, 1)
-  reload(tab)
+  reload_on(tab, "Procedure")
   expect entries(tab).size == 1 and notices(tab) == []
   expect tab.stored(:local, "kaldra.log.unread") == damaged
 }
 
 test "an open page keeps its log through any damage, and no damaged text replaces another" {
   set_time_limit(180s)
-  tab = open_with([(:raven, :cinder), (:horn, :raven), (:s8, :beacon)])
+  tab = open_on("Procedure", planned: [(:raven, :cinder), (:horn, :raven), (:s8, :beacon)])
   press_done(tab, 1)
   discovery = each("at once", "on waking", "on saving")
   for number, damaged in ["not a log", "nor this"] {
@@ -174,13 +174,13 @@ test "an open page keeps its log through any damage, and no damaged text replace
     tab.click("Dismiss")
   }
 
-  reload(tab)
+  reload_on(tab, "Procedure")
   expect entries(tab).size == 3 and tab.stored(:local, "kaldra.log.unread") == "not a log"
   expect tab.stored(:local, "kaldra.log.unread.2") == "nor this"
 }
 
 test "damaged text isn't replaced if there's no room to set it aside" {
-  tab = open_with([(:raven, :cinder)])
+  tab = open_on("Procedure", planned: [(:raven, :cinder)])
   damaged = "not a log ".repeat(50)
   tab.store(:local, "kaldra.log", damaged)
   tab.set_storage_full(true)

@@ -2,17 +2,13 @@
 import random
 import test_tabs { BrowserTab, css }
 import ../rules/sites { Site }
-import ../views/helpers { knock_out, notices, open_page, outline, row, says, sleep_through }
-import ../views/log_helpers { entries, log_other, open_with, reload, steps, unturned }
+import ../views/helpers {
+  knock_out, notices, open_on, open_page, outline, reload_on, row, says, sleep_through,
+}
+import ../views/log_helpers { entries, log_other, steps, unturned }
 import ../views/shelf_helpers { save_as }
 
 with test_tabs
-
-fn open_on_compare() -> BrowserTab {
-  tab = open_page()
-  tab.click("Compare")
-  tab
-}
 
 fn saved_names(tab: BrowserTab) -> List<Text> { tab.texts(css(".arrangements .rival"))[1..] }
 
@@ -44,14 +40,14 @@ test "after a failed save, a tab takes up another's moves and doesn't erase them
   for tab in [first, second] {
     tab.click("Procedure")
     expect unturned(tab) == "R4 T5 S7 S8" and steps(tab).size == 4
-    reload(tab)
+    reload_on(tab, "Procedure")
     expect unturned(tab) == "R4 T5 S7 S8" and steps(tab).size == 4
   }
 }
 
 test "after a failed Save, a tab lists another's arrangements and can store its own" {
   set_time_limit(180s)
-  (first, second) = (open_on_compare(), open_on_compare())
+  (first, second) = (open_on("Compare"), open_on("Compare"))
   first.set_storage_full(true)
   save_as(first, "A")
   expect warnings(first) == 1
@@ -60,8 +56,7 @@ test "after a failed Save, a tab lists another's arrangements and can store its 
   expect saved_names(first) == ["B"] and says_is_lost(first, "A")
   save_as(first, "C")
   for tab in [first, second] {
-    tab.reload()
-    tab.click("Compare")
+    reload_on(tab, "Compare")
     expect saved_names(tab) == ["B", "C"]
   }
 }
@@ -83,7 +78,7 @@ data Unsaved { codes: List<Text> = [], names: List<Text> = [] }
 test "whichever saves fail, two tabs keep all that's stored, and lose nothing else unannounced" {
   set_time_limit(300s)
   var dice = random.new(each(1, 2, 3))
-  tabs = [open_on_compare(), open_on_compare()]
+  tabs = [open_on("Compare"), open_on("Compare")]
   var stored = Unsaved {}, unsaved = [Unsaved {}, Unsaved {}]
   for turn, (site, parent) in free_moves {
     (mine, is_full, is_move) = (dice.below(2), dice.below(2) == 0, dice.below(2) == 0)
@@ -118,14 +113,14 @@ test "whichever saves fail, two tabs keep all that's stored, and lose nothing el
     }
   }
 
-  fresh = open_on_compare()
+  fresh = open_on("Compare")
   expect fresh.count(css("[data-row] .unturned")) == stored.codes.size
   expect saved_names(fresh) == stored.names
 }
 
 test "after a failed save, a tab spares work that it slept through or never heard of" {
   set_time_limit(300s)
-  tab = open_on_compare()
+  tab = open_on("Compare")
   tab.drag(row(:s8), row(:beacon))
   save_as(tab, "Theirs")
   theirs = tab.stored_keys(:local).map(key => (key, tab.stored(:local, key)))
@@ -148,15 +143,14 @@ test "after a failed save, a tab spares work that it slept through or never hear
   if is_move { tab.drag(row(:t5), row(:mill)) } else { tab.press_in("Help", "ctrl+z") }
   save_as(tab, "C")
   expect notices(tab).has(plan_is_lost) and says_is_lost(tab, "A")
-  tab.reload()
-  tab.click("Compare")
+  reload_on(tab, "Compare")
   expect unturned(tab) == (if is_move { "T5 S8" } else { "S8" })
     and saved_names(tab) == ["Theirs", "C"]
 }
 
 test "the warning comes back after it's dismissed, and never piles up" {
   set_time_limit(180s)
-  tab = open_on_compare()
+  tab = open_on("Compare")
   tab.set_storage_full(true)
   save_as(tab, "A")
   tab.click("Dismiss")
@@ -176,7 +170,7 @@ test "the warning comes back after it's dismissed, and never piles up" {
 
 test "every kind of change that can't be stored brings the warning back" {
   set_time_limit(300s)
-  tab = open_on_compare()
+  tab = open_on("Compare")
   save_as(tab, "Stored")
   tab.set_storage_full(true)
   for change in ["move", "reorder", "undo", "redo", "save", "replace", "open", "delete"] {
@@ -204,7 +198,7 @@ test "every kind of change that can't be stored brings the warning back" {
 
 test "the warning stays until both the plan and the arrangements are stored" {
   set_time_limit(180s)
-  tab = open_on_compare()
+  tab = open_on("Compare")
   tab.set_storage_full(true)
   tab.drag(row(:tor), row(:beacon))
   save_as(tab, "A")
@@ -216,14 +210,13 @@ test "the warning stays until both the plan and the arrangements are stored" {
   }
 
   expect warnings(tab) == 0 and notices(tab) == []
-  tab.reload()
-  tab.click("Compare")
+  reload_on(tab, "Compare")
   expect unturned(tab) == "R2 S8" and saved_names(tab) == ["A", "B"]
 }
 
 test "making room by clearing storage costs no unsaved work" {
   set_time_limit(120s)
-  tab = open_on_compare()
+  tab = open_on("Compare")
   tab.drag(row(:s8), row(:beacon))
   save_as(tab, "A")
   tab.set_storage_full(true)
@@ -236,7 +229,7 @@ test "making room by clearing storage costs no unsaved work" {
 
 test "a damaged plan or list isn't replaced while there's no room to set it aside" {
   set_time_limit(120s)
-  tab = open_on_compare()
+  tab = open_on("Compare")
   (keys, damaged) = (["kaldra.plan", "kaldra.shelf"], "not a plan ".repeat(200))
   for key in keys { tab.store(:local, key, damaged) }
   for is_full in [true, false] {
@@ -255,7 +248,7 @@ test "a damaged plan or list isn't replaced while there's no room to set it asid
 
 test "Take back leaves the log as it was, with words of its own and no warning" {
   set_time_limit(120s)
-  tab = open_with([])
+  tab = open_on("Procedure")
   log_other(tab, :s8, :beacon)
   log_other(tab, :tor, :beacon)
   logged = entries(tab)
@@ -268,9 +261,9 @@ test "Take back leaves the log as it was, with words of its own and no warning" 
 
 test "a deletion that wasn't stored is given up for another tab's list, with a notice" {
   set_time_limit(120s)
-  first = open_on_compare()
+  first = open_on("Compare")
   save_as(first, "A")
-  second = open_on_compare()
+  second = open_on("Compare")
   first.set_storage_full(true)
   for name in ["A", "Delete", "Delete it"] { first.click(name) }
   expect saved_names(first) == [] and warnings(first) == 1
@@ -281,7 +274,7 @@ test "a deletion that wasn't stored is given up for another tab's list, with a n
 }
 
 test "the crew's sheet has an unsaved plan's steps, and not the warning" {
-  tab = open_with([])
+  tab = open_on("Procedure")
   tab.set_storage_full(true)
   tab.drag(row(:raven), row(:cinder))
   expect tab.is_visible(css(".storage-warning"))

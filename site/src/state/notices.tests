@@ -1,5 +1,5 @@
-import test_tabs { BrowserTab, css }
-import ../views/helpers { first_outline, notices, open_page, outline, row, sleep_through }
+import test_tabs { BrowserTab, css, wait }
+import ../views/helpers { first_outline, notices, open_page, outline, reload_on, sleep_through }
 import ../views/shelf_helpers {
   lines, open_with_both_routes, open_with_east_route, save_as, spoil_west_route, stored_shelf,
 }
@@ -31,7 +31,7 @@ test "a damaged arrangement is named until that's dismissed, which changes no sa
   spoil_west_route(tab, each("beacom", "goat"))
   saved = all_stored(tab)
   tab.reload()
-  test_tabs.wait(5m)
+  wait(5m)
   expect notices(tab) == [west_is_left_out]
   tab.click("Dismiss")
   expect all_stored(tab) == saved
@@ -115,8 +115,7 @@ test "damage while the page is open gets a notice each time, and costs neither p
     expect all_stored(tab) == saved and tab.is_enabled("Redo") == (i % 2 == 0)
   }
 
-  tab.reload()
-  tab.click("Compare")
+  reload_on(tab, "Compare")
   expect lines(tab)[2..] == ["East route 52% 68% 1", "Copy 4 52% 68% 2"]
 }
 

@@ -1,6 +1,6 @@
 import test_tabs { BrowserTab, css }
 import ../rules/sites { Site }
-import ./helpers { first_outline, knock_out, open_page, outline, row, sleep_through }
+import ./helpers { first_outline, knock_out, open_on, outline, reload_on, row, sleep_through }
 import ./log_helpers { log_other, press_done, stored_log }
 import ./shelf_helpers {
   lines, name_field, open_with_both_routes, open_with_east_route, save_as, spoil_west_route,
@@ -12,8 +12,7 @@ with test_tabs
 test "a saved arrangement is scored beside the others, and outlasts later changes" {
   tab = open_with_east_route()
   tab.drag(row(:goat), row(:observatory))
-  tab.reload()
-  tab.click("Compare")
+  reload_on(tab, "Compare")
 
   // The fullest links carry 84 of 128, 120 of 128 and 108 of 160 kbit/s.
   expect lines(tab) == ["Working plan 42% 66% 2", "As built 62% 94% 0", "East route 52% 68% 1"]
@@ -65,8 +64,7 @@ test "nothing is replaced or deleted without a yes" {
 }
 
 test "a blank or reserved name saves nothing" {
-  tab = open_page()
-  tab.click("Compare")
+  tab = open_on("Compare")
   for name in ["  ", "as built", "Working plan", "In the field"] { save_as(tab, name) }
   expect lines(tab).size == 2 and tab.is_visible("That name is taken. Choose another.")
 }
@@ -96,8 +94,7 @@ test "a tab that wakes shows what a new one would, whichever saves it missed" {
   expect saves.size >= 2
   for (key, text) in saves {
     sleep_through(tab, key, text)
-    fresh = open_page()
-    fresh.click("Compare")
+    fresh = open_on("Compare")
     expect (outline(tab), lines(tab)) == (outline(fresh), lines(fresh))
     fresh.close()
   }
@@ -117,13 +114,11 @@ test "one damaged arrangement doesn't hide the rest, even after another is saved
   tab = open_with_both_routes()
   parent = each("beacom", "goat")
   spoil_west_route(tab, parent)
-  tab.reload()
-  tab.click("Compare")
+  reload_on(tab, "Compare")
   expect lines(tab)[2..] == ["East route 52% 68% 1"]
 
   save_as(tab, "Third")
-  tab.reload()
-  tab.click("Compare")
+  reload_on(tab, "Compare")
   expect lines(tab)[2..] == ["East route 52% 68% 1", "Third 52% 68% 2"]
   expect stored_shelf(tab).contains(`{"site":"tor","parent":"` + parent)
 }
@@ -189,8 +184,7 @@ fn save_three(tab: BrowserTab) {
 
 test "Delete asks about the arrangement that's chosen, and deletes that one alone" {
   set_time_limit(120s)
-  tab = open_page()
-  tab.click("Compare")
+  tab = open_on("Compare")
   save_three(tab)
   tab.click("B")
   tab.click("Delete")
@@ -198,29 +192,25 @@ test "Delete asks about the arrangement that's chosen, and deletes that one alon
   tab.click("Delete it")
   left: List<Text> = ["A 52% 68% 1", "C 42% 66% 3"]
   expect lines(tab)[2..] == left
-  tab.reload()
-  tab.click("Compare")
+  reload_on(tab, "Compare")
   expect lines(tab)[2..] == left
 }
 
 test "an arrangement that's replaced goes last, and the others stay as they were" {
   set_time_limit(120s)
-  tab = open_page()
-  tab.click("Compare")
+  tab = open_on("Compare")
   save_three(tab)
   save_as(tab, "A")
   tab.click("Replace")
   listed: List<Text> = ["B 52% 68% 2", "C 42% 66% 3", "A 42% 66% 3"]
   expect lines(tab)[2..] == listed
-  tab.reload()
-  tab.click("Compare")
+  reload_on(tab, "Compare")
   expect lines(tab)[2..] == listed
 }
 
 test "an arrangement can be deleted from a later page of the list" {
   set_time_limit(180s)
-  tab = open_page()
-  tab.click("Compare")
+  tab = open_on("Compare")
   for number in 1..=30 { save_as(tab, "P{number}") }
   expect lines(tab).size == 25 and lines(tab)[24] == "P23 62% 94% 0"
   for name in ["Next page", "P28", "Delete", "Delete it"] { tab.click(name) }

@@ -1,6 +1,6 @@
 import test_tabs { BrowserTab }
 import ../rules/sites { Site }
-import ./helpers { banner, first_outline, knock_out, open_page, outline, row, says }
+import ./helpers { banner, first_outline, knock_out, open_on, open_page, outline, row, says }
 import ./log_helpers { press_done, steps, stored_log }
 import ./shelf_helpers {
   lines, open_with_both_routes, open_with_east_route, save_as, spoil_west_route,
@@ -15,13 +15,6 @@ fn asks_to_open(tab: BrowserTab, name: Str) -> Bool {
   tab.is_visible("The working plan has no name, and will be replaced.")
 }
 
-fn open_with_unnamed_plan() -> BrowserTab {
-  tab = open_page()
-  tab.click("Compare")
-  tab.drag(row(:raven), row(:cinder))
-  tab
-}
-
 fn drop_above(tab: BrowserTab, site: Site, next: Site) {
   tab.hover(row(site))
   tab.pointer_down()
@@ -32,7 +25,7 @@ fn drop_above(tab: BrowserTab, site: Site, next: Site) {
 
 test "Open asks before it replaces an unnamed plan, and Cancel changes nothing" {
   set_time_limit(120s)
-  tab = open_with_unnamed_plan()
+  tab = open_on("Compare", planned: [(:raven, :cinder)])
   tab.drag(row(:tor), row(:beacon))
   tab.click("Undo")
   knock_out(tab, :mill)
@@ -85,7 +78,7 @@ test "Open asks if the plan's arrangement is damaged, deleted or couldn't be sto
 
 test "no answer replaces a plan that another tab made while the question was up" {
   set_time_limit(120s)
-  (first, second) = (open_with_unnamed_plan(), open_page())
+  (first, second) = (open_on("Compare", planned: [(:raven, :cinder)]), open_page())
   expect asks_to_open(first, "As built")
   second.drag(row(:tor), row(:beacon))
   both_moves = outline(second)
@@ -98,7 +91,7 @@ test "no answer replaces a plan that another tab made while the question was up"
 
 test "a yes spares another tab's plan even if this tab hasn't taken it in" {
   set_time_limit(120s)
-  tab = open_with_unnamed_plan()
+  tab = open_on("Compare", planned: [(:raven, :cinder)])
   tab.drag(row(:tor), row(:beacon))
   theirs = tab.stored(:local, "kaldra.plan")
   tab.click("Undo")
@@ -123,7 +116,7 @@ test "Open asks about another tab's unnamed plan that this tab hasn't yet heard 
 }
 
 test "Undo's key does nothing while the question is up" {
-  tab = open_with_unnamed_plan()
+  tab = open_on("Compare", planned: [(:raven, :cinder)])
   tab.drag(row(:tor), row(:beacon))
   expect asks_to_open(tab, "As built")
   planned = outline(tab)

@@ -1,7 +1,7 @@
 // A double click or tap does what one press would, and nothing that she hasn't read.
 import test_tabs { BrowserTab, css, wait }
 import ../rules/sites { Site }
-import ./helpers { first_outline, open_page, outline, row }
+import ./helpers { first_outline, open_on, open_page, outline, row }
 import ./log_helpers { steps }
 
 with test_tabs
@@ -18,8 +18,7 @@ fn click_twice(tab: BrowserTab, target: Str, pause: Duration) {
 
 test "a double click on the tip makes one move, and a later click makes the next" {
   set_time_limit(180s)
-  tab = open_page()
-  tab.click("Weak points")
+  tab = open_on("Weak points")
   click_twice(tab, "Make this move", each(60ms, 150ms, 300ms))
   tab.click("Procedure")
   expect steps(tab) == ["1. At Raven Crag, turn the antenna from North Horn to Goat Bluff."]
@@ -71,8 +70,7 @@ test "two quick presses store what one would, each time that a button offers som
 }
 
 test "the keys can take one tip after another" {
-  tab = open_page()
-  tab.click("Weak points")
+  tab = open_on("Weak points")
   tab.press_in("Make this move", "enter")
   wait(1s)
   tab.press("enter")

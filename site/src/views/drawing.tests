@@ -1,4 +1,4 @@
-import test_tabs { BrowserTab, css }
+import test_tabs { BrowserTab, css, wait }
 import ./helpers { first_outline, knock_out, marker, open_page, outline, row, says }
 
 with test_tabs
@@ -50,7 +50,7 @@ test "a marker that's dragged is offered the hubs that can take it" {
 test "a marker can be dragged while the drawing is zoomed in" {
   tab = open_page()
   tab.click("Zoom in")
-  test_tabs.wait(1s)
+  wait(1s)
   pull(tab, :g4, :mill)
   tab.pointer_up()
   expect is_joined(tab, :g4, :mill)
@@ -103,7 +103,7 @@ test "a click beside the selected marker isn't taken for a drag onto its neighbo
 test "letting go over the outline doesn't reach a hub that zooming has put out of sight" {
   tab = open_page()
   tab.click("Zoom in")
-  test_tabs.wait(1s)
+  wait(1s)
   pull(tab, :g5, :beacon)
   tab.pointer_up()
   expect is_joined(tab, :g5, :mill) and tab.is_disabled("Undo")
@@ -123,7 +123,7 @@ test "a drag finds exactly the hubs that are in view, wherever the drawing has b
   tab = open_page()
   for key in each("0", "+", "+ left", "+ right up").words() {
     tab.press_in("Drawing of the volcano", key)
-    test_tabs.wait(1s)
+    wait(1s)
   }
 
   window = tab.bounding_box(css("html"))

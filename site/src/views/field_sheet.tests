@@ -1,20 +1,16 @@
-import test_tabs { BrowserTab, css }
+import test_tabs { BrowserTab, css, wait }
 import ../rules/sites { Site }
-import ./helpers { banner, knock_out, marker, open_page, outline, row, silent_markers }
+import ./helpers { banner, knock_out, marker, open_on, open_page, outline, row, silent_markers }
+import ./log_helpers { two_steps }
 
 with test_tabs
 
-fn open_two_steps() -> BrowserTab {
-  tab = open_page()
-  tab.click("Procedure")
-  expect tab.has_text(css(".job"), "nothing to do in the field")
-  tab.drag(row(:raven), row(:cinder))
-  tab.drag(row(:horn), row(:raven))
-  tab
+test "the network as built has no steps" {
+  expect open_on("Procedure").has_text(css(".job"), "nothing to do in the field")
 }
 
 test "the steps give the aim and who is offline, on the page and in the download" {
-  tab = open_two_steps()
+  tab = open_on("Procedure", planned: two_steps)
   expect tab.texts(css(".steps li p")) == [
     "At Raven Crag, turn the antenna from North Horn to Cinder Knob.",
     "At North Horn, turn the antenna from Rime Ridge to Raven Crag.",
@@ -32,7 +28,7 @@ test "the steps give the aim and who is offline, on the page and in the download
 }
 
 test "a step is drawn as the crew will find it, without the trial's failures" {
-  tab = open_two_steps()
+  tab = open_on("Procedure", planned: two_steps)
   planned = outline(tab)
   knock_out(tab, :beacon)
   tab.click("Show step 1")
@@ -44,7 +40,7 @@ test "a step is drawn as the crew will find it, without the trial's failures" {
 }
 
 test "the drawing goes back to the plan as soon as she does anything else" {
-  tab = open_two_steps()
+  tab = open_on("Procedure", planned: two_steps)
   for target in [marker(:s5), "Undo", "Redo", "Site"] {
     tab.click("Show step 1")
     expect banner(tab).contains("Step 1")
@@ -54,7 +50,7 @@ test "the drawing goes back to the plan as soon as she does anything else" {
 }
 
 test "the printed sheet has the plan's drawing and its steps, and no controls" {
-  tab = open_two_steps()
+  tab = open_on("Procedure", planned: two_steps)
   tab.click("Show step 1")
   tab.click("Print")
   tab.set_printing(true)
@@ -87,7 +83,7 @@ fn distract(tab: BrowserTab, distraction: Distraction) {
 }
 
 test "a sheet that's printed during a trial shows the plan, and the trial then goes on" {
-  tab = open_two_steps()
+  tab = open_on("Procedure", planned: two_steps)
   knock_out(tab, :rime)
   tab.click("Print")
   tab.set_printing(true)
@@ -99,7 +95,7 @@ test "a sheet that's printed during a trial shows the plan, and the trial then g
 
 test "the browser's own Print gives the same sheet, whatever is on the screen" {
   set_time_limit(120s)
-  tab = open_two_steps()
+  tab = open_on("Procedure", planned: two_steps)
   undisturbed = sheet(tab)
   tab.set_printing(true)
   plain = sheet(tab)
@@ -115,7 +111,7 @@ test "the browser's own Print gives the same sheet, whatever is on the screen" {
 }
 
 test "a trial can still be printed from another tab, which has no steps for the crew" {
-  tab = open_two_steps()
+  tab = open_on("Procedure", planned: two_steps)
   knock_out(tab, :rime)
   tab.click("Compare")
   tab.set_printing(true)
@@ -128,18 +124,18 @@ fn hidden_markers(tab: BrowserTab) -> Int {
 }
 
 test "the sheet has the whole volcano even if she has zoomed in, and the zoom then comes back" {
-  tab = open_two_steps()
+  tab = open_on("Procedure", planned: two_steps)
   tab.click("Zoom in")
-  test_tabs.wait(1s)
+  wait(1s)
   tab.set_printing(true)
   expect hidden_markers(tab) == 0
   tab.set_printing(false)
-  test_tabs.wait(1s)
+  wait(1s)
   expect hidden_markers(tab) > 0
 }
 
 test "the step that's on the drawing isn't picked out on the sheet" {
-  tab = open_two_steps()
+  tab = open_on("Procedure", planned: two_steps)
   tab.click("Show step 2")
   expect tab.count(css(".steps .shown")) == 1
   tab.set_printing(true)
@@ -171,7 +167,7 @@ fn marked_in(tab: BrowserTab, part: Str) -> List<Text> {
 
 test "every part of the page marks just a shown step's offline sites, whatever is on trial" {
   set_time_limit(180s)
-  tab = open_two_steps()
+  tab = open_on("Procedure", planned: two_steps)
   planned = outline(tab)
   for knocked_out in [none, some(Site.s1), some(Site.raven), some(Site.observatory)] {
     if knocked_out is some(site) { knock_out(tab, site) }

@@ -1,12 +1,33 @@
 import test_tabs { BrowserTab, css, open_blank_tab }
 import ../rules/sites { Site }
 
-// The window is tall enough for every row of the outline.
-pub fn open_page(browser: Str = "tab") -> BrowserTab {
+// The usual window is tall enough for every row of the outline. Tabs that have the same `browser`
+// share their storage.
+pub fn open_page(
+  size: (Int, Int) = (1440, 1000),
+  has_touch: Bool = false,
+  time_zone: Str = "UTC",
+  browser: Str = "tab",
+) -> BrowserTab {
   tab = open_blank_tab(browser: browser)
-  tab.resize(1440, 1000)
+  if has_touch { tab.add_touch_screen() }
+  tab.set_time_zone(time_zone)
+  tab.resize(size.0, size.1)
   tab.visit("/")
   tab
+}
+
+// Opens one of the workbench's tabs, and drags each of these sites to its new parent.
+pub fn open_on(job: Str, planned: [(Site, Site)] = []) -> BrowserTab {
+  tab = open_page()
+  tab.click(job)
+  for (site, parent) in planned { tab.drag(row(site), row(parent)) }
+  tab
+}
+
+pub fn reload_on(tab: BrowserTab, job: Str) {
+  tab.reload()
+  tab.click(job)
 }
 
 pub fn row(site: Site) -> Text { css("[data-row={site.name}]") }

@@ -1,19 +1,8 @@
 import test_tabs { BrowserTab, css }
 import ../rules/sites { Site }
-import ./helpers { open_page, row }
 
-// Opens the Procedure tab, with these moves planned.
-pub fn open_with(planned: [(Site, Site)]) -> BrowserTab {
-  tab = open_page()
-  tab.click("Procedure")
-  for (site, parent) in planned { tab.drag(row(site), row(parent)) }
-  tab
-}
-
-pub fn reload(tab: BrowserTab) {
-  tab.reload()
-  tab.click("Procedure")
-}
+// The second of these moves is only allowed after the first.
+pub const two_steps: List<(Site, Site)> = [(:raven, :cinder), (:horn, :raven)]
 
 pub fn press_done(tab: BrowserTab, number: Int) { tab.click("Done with step {number}") }
 

@@ -1,7 +1,9 @@
-import test_tabs { css }
-import ../rules/sites { Site }
-import ./helpers { banner, first_outline, knock_out, outline, row, says, silent_markers }
-import ./log_helpers { entries, log_other, open_with, press_done, reload, steps, stored_log }
+import test_tabs { css, wait }
+import ./helpers {
+  banner, first_outline, knock_out, open_on, open_page, outline, reload_on, row, says,
+  silent_markers,
+}
+import ./log_helpers { entries, log_other, press_done, steps, stored_log, two_steps }
 
 with test_tabs
 
@@ -9,7 +11,7 @@ const raven_to_cinder = "1 Raven Crag North Horn Cinder Knob 2027-03-01"
 
 test "Done logs a step that's allowed, and the page, the sheet and the download have the rest" {
   set_time_limit(120s)
-  tab = open_with([(:raven, :cinder), (:horn, :raven)])
+  tab = open_on("Procedure", planned: two_steps)
   tab.click("Download")
   expect tab.downloads()[0].text().contains("\nFrom the network as built to this plan.")
   press_done(tab, 2)
@@ -17,7 +19,7 @@ test "Done logs a step that's allowed, and the page, the sheet and the download 
   expect entries(tab) == [] and stored_log(tab) is none
 
   press_done(tab, 1)
-  reload(tab)
+  reload_on(tab, "Procedure")
   left = "2. At North Horn, turn the antenna from Rime Ridge to Raven Crag."
   details: List<Text> = ["111° true, 1.5° down, 8.6 km", "R3, S1, S2, T1", "No flank"]
   expect entries(tab) == [raven_to_cinder] and steps(tab) == [left]
@@ -43,7 +45,7 @@ test "Done logs a step that's allowed, and the page, the sheet and the download 
 }
 
 test "Done leaves the plan and the trial alone, and Undo and Redo leave the log" {
-  tab = open_with([(:raven, :cinder)])
+  tab = open_on("Procedure", planned: [(:raven, :cinder)])
   knock_out(tab, :mill)
   saved = tab.stored(:local, "kaldra.plan")
   press_done(tab, 1)
@@ -60,7 +62,7 @@ test "Done leaves the plan and the trial alone, and Undo and Redo leave the log"
 }
 
 test "a shown step draws the mountain as the logged work has left it" {
-  tab = open_with([(:raven, :cinder)])
+  tab = open_on("Procedure", planned: [(:raven, :cinder)])
   press_done(tab, 1)
   in_the_field = tab.attribute(css("[data-link=raven]"), "d")
   tab.click("Undo")
@@ -72,27 +74,24 @@ test "a shown step draws the mountain as the logged work has left it" {
 }
 
 test "a double click on Done logs one step" {
-  tab = open_with([(:s8, :beacon), (:t5, :mill)])
+  tab = open_on("Procedure", planned: [(:s8, :beacon), (:t5, :mill)])
   tab.double_click("Done with step 1")
   expect entries(tab).size == 1 and steps(tab).size == 1
 }
 
 test "an entry has the device's date, and keeps it" {
-  tab = test_tabs.open_blank_tab()
-  tab.set_time_zone("Pacific/Honolulu")
-  tab.resize(1440, 1000)
-  tab.visit("/")
+  tab = open_page(time_zone: "Pacific/Honolulu")
   tab.click("Procedure")
   tab.drag(row(:raven), row(:cinder))
   press_done(tab, 1)
-  test_tabs.wait(2h)
-  reload(tab)
+  wait(2h)
+  reload_on(tab, "Procedure")
   expect entries(tab) == ["1 Raven Crag North Horn Cinder Knob 2027-02-28"]
 }
 
 test "a refusal gives the field network's figures, and logs nothing" {
   set_time_limit(120s)
-  tab = open_with([(:tor, :beacon), (:s5, :raven)])
+  tab = open_on("Procedure", planned: [(:tor, :beacon), (:s5, :raven)])
   overload = "from Rime Ridge to the observatory would be overloaded, with 136 kbit/s where 128 fit"
   press_done(tab, 2)
   expect says(tab, overload)
@@ -117,7 +116,7 @@ test "a refusal gives the field network's figures, and logs nothing" {
 
 test "other work is logged whatever the plan says, and is taken back only after a yes" {
   set_time_limit(120s)
-  tab = open_with([(:horn, :tor)])
+  tab = open_on("Procedure", planned: [(:horn, :tor)])
   knock_out(tab, :horn)
   planned = (outline(tab), banner(tab), tab.stored(:local, "kaldra.plan"))
   expect tab.is_disabled("Log other work") and not tab.is_visible("Take back")
@@ -145,13 +144,13 @@ test "other work is logged whatever the plan says, and is taken back only after 
 
 test "a procedure with a temporary step keeps its numbers and words through every reload" {
   set_time_limit(180s)
-  tab = open_with([(:tor, :beacon), (:horn, :tor), (:mill, :rime)])
+  tab = open_on("Procedure", planned: [(:tor, :beacon), (:horn, :tor), (:mill, :rime)])
   log_other(tab, :mill, :beacon)
   held = tab.texts(css(".steps li"))
   expect held.size == 4 and held[0].contains("temporary. The antenna is turned again in step 5.")
   for done in 0..4 {
     press_done(tab, done + 2)
-    reload(tab)
+    reload_on(tab, "Procedure")
     expect tab.texts(css(".steps li")) == held[done + 1..]
   }
 

@@ -1,6 +1,6 @@
-import test_tabs { BrowserTab, css }
-import ./helpers { first_outline, open_page, outline, row, says }
-import ./log_helpers { log_other, open_with, press_done, unturned }
+import test_tabs { css, wait }
+import ./helpers { first_outline, open_on, open_page, outline, row, says }
+import ./log_helpers { log_other, press_done, two_steps, unturned }
 
 with test_tabs
 
@@ -107,7 +107,7 @@ test "wherever a row is pressed, a loop is named exactly if an allowed move woul
 test "a finger's drop inside the branch that it holds is refused as a loop" {
   tab = open_page()
   tab.finger_down(row(:horn), 40.0, 14.0)
-  test_tabs.wait(1s)
+  wait(1s)
   tab.finger_move(row(:raven), 40.0, 14.0)
   tab.finger_up()
   expect says(tab, "a loop")
@@ -123,7 +123,7 @@ test "a drop among a branch's own instruments is refused in words that make sens
 
 test "the outline marks each site whose parent in the field isn't the plan's" {
   set_time_limit(120s)
-  tab = open_with([(:raven, :cinder), (:horn, :raven)])
+  tab = open_on("Procedure", planned: two_steps)
   expect unturned(tab) == "R4 R3"
   press_done(tab, 1)
   expect unturned(tab) == "R3"

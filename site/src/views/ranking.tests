@@ -1,5 +1,5 @@
-import test_tabs { css }
-import ./helpers { banner, open_page }
+import test_tabs { css, wait }
+import ./helpers { banner, open_on }
 import ./log_helpers { steps }
 
 with test_tabs
@@ -16,8 +16,7 @@ const first_ranking: List<Text> = [
 ]
 
 test "the repeaters are ranked by the plan, whatever is knocked out" {
-  tab = open_page()
-  tab.click("Weak points")
+  tab = open_on("Weak points")
   expect tab.texts(css(".ranking tbody tr")) == first_ranking
   expect tab.attribute(css(".loss-bar", text: "62%"), "style") == "--fill: 62%;"
   tab.click(css(".ranking [aria-label='Knock out Mill Hill']"))
@@ -27,8 +26,7 @@ test "the repeaters are ranked by the plan, whatever is knocked out" {
 }
 
 test "the tip does what it says" {
-  tab = open_page()
-  tab.click("Weak points")
+  tab = open_on("Weak points")
   expect tab.texts(css(".advice p"))
     == ["Point Raven Crag at Goat Bluff. The worst loss would fall from 62% to 52%."]
   tab.click("Make this move")
@@ -38,13 +36,12 @@ test "the tip does what it says" {
 
 test "taking each tip in turn ends with a plan that no single move improves" {
   set_time_limit(180s)
-  tab = open_page()
-  tab.click("Weak points")
+  tab = open_on("Weak points")
   var tips = List<Text>()
   for _ in 0..16 {
     tips += tab.texts(css(".advice p"))
     tab.click("Make this move")
-    test_tabs.wait(1s)
+    wait(1s)
   }
 
   expect tips[5]

@@ -1,21 +1,19 @@
 // Removing any one entry from the field log.
 import json
-import test_tabs { BrowserTab, css }
+import test_tabs { BrowserTab, css, wait }
 import time { Date }
 import ../rules/field_log { Log }
 import ../rules/helpers as rule_helpers
 import ../rules/plan { Plan }
-import ./helpers { banner, first_outline, knock_out, outline, row, says }
-import ./log_helpers {
-  entries, log_other, open_with, press_done, reload, remove_entry, steps, stored_log, unturned,
-}
+import ./helpers { banner, first_outline, knock_out, open_on, outline, reload_on, row, says }
+import ./log_helpers { entries, log_other, press_done, remove_entry, steps, stored_log, unturned }
 import ./shelf_helpers { lines, save_as, stored_shelf }
 
 with test_tabs
 
 // Far Tor's step is entry 1, and Raven Crag's is entry 2.
 fn open_with_both_done() -> BrowserTab {
-  tab = open_with([(:tor, :beacon), (:raven, :cinder)])
+  tab = open_on("Procedure", planned: [(:tor, :beacon), (:raven, :cinder)])
   press_done(tab, 1)
   press_done(tab, 2)
   tab
@@ -37,7 +35,7 @@ test "Remove asks first, and after a yes the page goes on as if the entry had ne
     expect steps(tab) == ["2. At Far Tor, turn the antenna from Rime Ridge to Old Beacon."]
     expect tab.texts(css(".steps dd"))[..2] == ["198° true, 1.3° down, 8.9 km", "R2, T6, G1"]
     expect unturned(tab) == "R2"
-    reload(tab)
+    reload_on(tab, "Procedure")
   }
 
   tab.click("Site")
@@ -47,13 +45,13 @@ test "Remove asks first, and after a yes the page goes on as if the entry had ne
 
 test "the later entries keep their dates, and the sheet and the download start from the last" {
   set_time_limit(180s)
-  tab = open_with([])
+  tab = open_on("Procedure")
   log_other(tab, :s8, :beacon)
-  test_tabs.wait(24h)
+  wait(24h)
   log_other(tab, :t5, :mill)
-  test_tabs.wait(24h)
+  wait(24h)
   log_other(tab, :tor, :beacon)
-  test_tabs.wait(24h)
+  wait(24h)
   remove_entry(tab, 2)
   expect entries(tab) == [
     "2 Far Tor Rime Ridge Old Beacon 2027-03-03",
@@ -78,7 +76,7 @@ test "the later entries keep their dates, and the sheet and the download start f
 
 test "an entry's From is where its site pointed just before it" {
   set_time_limit(120s)
-  tab = open_with([(:raven, :cinder)])
+  tab = open_on("Procedure", planned: [(:raven, :cinder)])
   log_other(tab, :raven, :goat)
   log_other(tab, :raven, :cinder)
   remove_entry(tab, 1)
@@ -111,7 +109,7 @@ test "Compare follows, and the plan, its history, the trial and the arrangements
 
 test "an entry that a later one needs isn't removed, and the page says why" {
   set_time_limit(120s)
-  tab = open_with([])
+  tab = open_on("Procedure")
   log_other(tab, :raven, :cinder)
   is_loop = each(true, false)
   log_other(tab, if is_loop { :horn } else { :raven }, if is_loop { :raven } else { :horn })
@@ -128,7 +126,7 @@ test "an entry that a later one needs isn't removed, and the page says why" {
 // Opens the Procedure tab, with the log that "Log other work" would store for moves such as
 // "raven>goat s8>beacon".
 fn open_with_log(logged: Str) -> BrowserTab {
-  tab = open_with([])
+  tab = open_on("Procedure")
   date = Date { year: 2027, month: 2, day: 1 }
   var log = Log()
   for move in rule_helpers.read_moves(logged) { log.add(log.entry_for(move, date, Plan())) }

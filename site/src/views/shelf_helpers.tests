@@ -1,5 +1,5 @@
 import test_tabs { BrowserTab, css }
-import ./helpers { open_page, row }
+import ./helpers { open_on, row }
 
 pub const name_field = "Name for the working plan"
 
@@ -11,9 +11,7 @@ pub fn save_as(tab: BrowserTab, name: Str) {
 }
 
 pub fn open_with_east_route() -> BrowserTab {
-  tab = open_page()
-  tab.click("Compare")
-  tab.drag(row(:raven), row(:cinder))
+  tab = open_on("Compare", planned: [(:raven, :cinder)])
   save_as(tab, " East route ")
   tab
 }

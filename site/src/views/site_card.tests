@@ -1,6 +1,6 @@
 import test_tabs { BrowserTab, css }
-import ./helpers { first_outline, knock_out, open_page, outline, row }
-import ./log_helpers { log_other, open_with, press_done }
+import ./helpers { first_outline, knock_out, open_on, open_page, outline, row }
+import ./log_helpers { log_other, press_done, two_steps }
 
 with test_tabs
 
@@ -61,7 +61,7 @@ fn verdicts(tab: BrowserTab, parent: Site) -> List<Text> {
 
 test "the card says where an antenna really points, until the crew has turned it" {
   set_time_limit(120s)
-  tab = open_with([(:raven, :cinder), (:horn, :raven)])
+  tab = open_on("Procedure", planned: two_steps)
   press_done(tab, 1)
   tab.click("Site")
   expect tab.texts(css(".pointing"))
@@ -82,7 +82,7 @@ test "the card says where an antenna really points, until the crew has turned it
 
 test "an antenna may really point where the plan wouldn't allow" {
   set_time_limit(120s)
-  tab = open_with([(:horn, :tor)])
+  tab = open_on("Procedure", planned: [(:horn, :tor)])
   log_other(tab, :tor, :horn)
   tab.click("Site")
   tab.click(row(:tor))
@@ -93,7 +93,7 @@ test "an antenna may really point where the plan wouldn't allow" {
 
 test "an overload under where an antenna really points is said to be the plan's" {
   set_time_limit(120s)
-  tab = open_with([(:tor, :beacon), (:horn, :tor), (:mill, :rime)])
+  tab = open_on("Procedure", planned: [(:tor, :beacon), (:horn, :tor), (:mill, :rime)])
   tab.click("Site")
   tab.click(row(:horn))
   expect verdicts(tab, :rime) == [

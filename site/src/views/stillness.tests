@@ -1,19 +1,11 @@
 // The page and the drawing stay where they are, in windows of every shape.
-import test_tabs { BrowserTab, css, open_blank_tab, wait }
+import test_tabs { BrowserTab, css, wait }
 import ../art/markers
 import ../art/projection { sheet_width }
 import ../rules/sites { Site }
 import ./helpers { first_outline, marker, open_page, outline, row }
 
 with test_tabs
-
-fn open_window(width: Int, height: Int, has_touch: Bool = false) -> BrowserTab {
-  tab = open_blank_tab()
-  if has_touch { tab.add_touch_screen() }
-  tab.resize(width, height)
-  tab.visit("/")
-  tab
-}
 
 fn scrolled(tab: BrowserTab) -> F64 { 0.0 - tab.bounding_box(css("html")).y }
 
@@ -79,7 +71,7 @@ test "the page opens at its top, and the first screen's drag works in a small wi
     (1100, 800, false),
   )
 
-  tab = open_window(width, height, has_touch: is_finger)
+  tab = open_page(size: (width, height), has_touch: is_finger)
   expect scrolled(tab) == 0.0
   (pointer, from, to) = (Pointer { tab, is_finger }, spot_of(tab, :raven), spot_of(tab, :cinder))
   pointer.press(from)
@@ -91,7 +83,7 @@ test "the page opens at its top, and the first screen's drag works in a small wi
 }
 
 test "a slow click beside a marker's middle only selects it" {
-  tab = open_window(960, 1280)
+  tab = open_page(size: (960, 1280))
   (pointer, spot) = (Pointer { tab }, spot_of(tab, :raven))
   pointer.press(Spot { ..spot, x: spot.x - 10.0 })
   wait(100ms)
@@ -105,7 +97,7 @@ fn is_in_view(tab: BrowserTab, site: Site, height: Int) -> Bool {
 }
 
 test "an outline that has its own column scrolls to the selected row" {
-  tab = open_window(1366, 768)
+  tab = open_page(size: (1366, 768))
   expect not is_in_view(tab, :t5, 768)
   tab.click(marker(:t5))
   expect is_in_view(tab, :t5, 768) and scrolled(tab) == 0.0
@@ -113,7 +105,7 @@ test "an outline that has its own column scrolls to the selected row" {
 
 test "on a phone, Repoint, Undo, Redo and the tip don't scroll the page" {
   set_time_limit(120s)
-  tab = open_window(390, 800, has_touch: true)
+  tab = open_page(size: (390, 800), has_touch: true)
   tab.tap(marker(:raven))
   tab.scroll_by(css(".masthead"), 0.0, tab.bounding_box(css(".bench")).y - 60.0)
   before = scrolled(tab)
@@ -127,7 +119,7 @@ test "on a phone, Repoint, Undo, Redo and the tip don't scroll the page" {
 }
 
 test "a tab of the workbench stays in place when it makes the outline start lower" {
-  tab = open_window(390, 800, has_touch: true)
+  tab = open_page(size: (390, 800), has_touch: true)
   tab.tap("Procedure")
   tab.scroll_by(css(".masthead"), 0.0, tab.bounding_box(css(".bench")).y - 100.0)
   before = scrolled(tab)
@@ -137,7 +129,7 @@ test "a tab of the workbench stays in place when it makes the outline start lowe
 }
 
 test "on a phone, Undo leaves in place the part of the page that she was working in" {
-  tab = open_window(390, 800, has_touch: true)
+  tab = open_page(size: (390, 800), has_touch: true)
   tab.tap(marker(:raven))
   tab.tap("Repoint to Cinder Knob")
   tab.scroll_by(css(".masthead"), 0.0, tab.bounding_box(css(".outline")).y - 400.0)
@@ -153,7 +145,7 @@ test "on a phone, Undo leaves in place the part of the page that she was working
 }
 
 test "on a phone, the page doesn't follow a row of the ranking as that's sorted again" {
-  tab = open_window(390, 800, has_touch: true)
+  tab = open_page(size: (390, 800), has_touch: true)
   tab.tap("Weak points")
   tab.scroll_by(css(".masthead"), 0.0, middle(tab, "Make this move").y - 400.0)
   before = scrolled(tab)
@@ -164,7 +156,7 @@ test "on a phone, the page doesn't follow a row of the ranking as that's sorted 
 }
 
 test "in a narrow window, the page still follows the keys through the outline" {
-  tab = open_window(390, 500)
+  tab = open_page(size: (390, 500))
   tab.click(row(:rime))
   tab.press("end")
   expect is_in_view(tab, :t5, 500) and not is_in_view(tab, :rime, 500)
@@ -174,7 +166,7 @@ test "in a narrow window, the page still follows the keys through the outline" {
 
 test "a click that slips a few pixels toward a neighbor is never a drop" {
   set_time_limit(300s)
-  tab = open_window(360, 800)
+  tab = open_page(size: (360, 800))
   pointer = Pointer { tab, is_finger: each(false, true) }
   for site in Site.all {
     from = spot_of(tab, site)
@@ -209,7 +201,7 @@ test "a click is never a drop, even if the drawing is zoomed under the pointer" 
 
 test "however the selected row changes from outside the outline, the page doesn't go to it" {
   set_time_limit(300s)
-  tab = open_window(each(390, 1099), 700)
+  tab = open_page(size: (each(390, 1099), 700))
   other = open_page()
 
   // This leaves the focus in the outline.
