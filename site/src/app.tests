@@ -2,15 +2,16 @@ import test_tabs { BrowserTab, css }
 import ./rules/sites { Site }
 import ./views/helpers { banner, first_outline, knock_out, open_page, outline, row }
 import ./views/log_helpers { log_other }
+import ./views/storage_helpers { plan_key, store_elsewhere, stored_plan }
 
 with test_tabs
 
 test "the plan outlasts a reload, and a trial is never saved" {
   tab = open_page()
   tab.drag(row(:tor), row(:beacon))
-  (planned, saved) = (outline(tab), tab.stored(:local, "kaldra.plan"))
+  (planned, saved) = (outline(tab), stored_plan(tab))
   knock_out(tab, :beacon)
-  expect saved is not none and tab.stored(:local, "kaldra.plan") == saved
+  expect saved is not none and stored_plan(tab) == saved
   tab.reload()
   expect outline(tab) == planned and planned != first_outline and banner(tab).starts_with("100% ")
 }
@@ -26,8 +27,8 @@ test "two tabs share one plan, and neither can undo the other's work" {
 test "a saved plan that's been damaged gives way to the network as built" {
   tab = open_page()
   tab.drag(row(:tor), row(:beacon))
-  saved = tab.stored(:local, "kaldra.plan") else ""
-  tab.store(:local, "kaldra.plan", saved.replace(`"parent":"beacon"`, `"parent":"goat"`))
+  saved = stored_plan(tab) else ""
+  store_elsewhere(tab, plan_key, saved.replace(`"parent":"beacon"`, `"parent":"goat"`))
   tab.reload()
   expect outline(tab) == first_outline
 }

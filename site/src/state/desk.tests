@@ -1,14 +1,11 @@
 import test_tabs { BrowserTab, css }
-import ../views/helpers {
-  banner, first_outline, knock_out, marker, open_page, outline, row, says, sleep_through,
-}
+import ../views/helpers { banner, first_outline, knock_out, marker, open_page, outline, row, says }
+import ../views/storage_helpers { plan_key, store_elsewhere, stored_plan }
 
 with test_tabs
 
-fn stored_text(tab: BrowserTab) -> Text? { tab.stored(:local, "kaldra.plan") }
-
 // The plan as it's shown, and as it's stored.
-fn snapshot(tab: BrowserTab) -> (Text, Text?) { (outline(tab), stored_text(tab)) }
+fn snapshot(tab: BrowserTab) -> (Text, Text?) { (outline(tab), stored_plan(tab)) }
 
 // Meets every kind of refusal, including the two that never get as far as being a move.
 fn be_refused(tab: BrowserTab) {
@@ -83,11 +80,11 @@ test "a trial or a refusal doesn't even replace a stored plan that's being ignor
   tab = open_page()
   tab.drag(row(:tor), row(:beacon))
   damaged = each(`{"work":[],"order":[]}`, "not a plan")
-  tab.store(:local, "kaldra.plan", damaged)
+  store_elsewhere(tab, plan_key, damaged)
   tab.reload()
   knock_out(tab, :rime)
   tab.drag(row(:raven), row(:mill))
-  expect outline(tab) == first_outline and stored_text(tab) == damaged
+  expect outline(tab) == first_outline and stored_plan(tab) == damaged
 }
 
 test "a stored plan that's damaged while the page is open costs neither the plan nor its history" {
@@ -96,23 +93,23 @@ test "a stored plan that's damaged while the page is open costs neither the plan
   (planned, text) = snapshot(tab)
   blocked = (text else "").replace(`"parent":"beacon"`, `"parent":"goat"`)
   damaged = each(blocked, `{"work":[],"order":[]}`, "not a plan")
-  tab.store(:local, "kaldra.plan", damaged)
+  store_elsewhere(tab, plan_key, damaged)
   expect outline(tab) == planned and tab.is_enabled("Undo")
 
   // Her next change is saved as usual, and the text that it replaces is set aside.
   tab.drag(row(:s8), row(:beacon))
   tab.reload()
   expect outline(tab).ends_with("..R2 ...T6 ...G1 ..S8")
-  expect tab.stored(:local, "kaldra.plan.unread") == damaged
+  expect tab.stored(:local, "{plan_key}.unread") == damaged
 }
 
 test "a tab that slept through another's move doesn't erase it, by a move or by Undo" {
   tab = open_page()
   tab.drag(row(:s8), row(:beacon))
   tab.drag(row(:tor), row(:beacon))
-  theirs = stored_text(tab)
+  theirs = stored_plan(tab)
   tab.click("Undo")
-  sleep_through(tab, "kaldra.plan", theirs)
+  store_elsewhere(tab, plan_key, theirs, found: :on_waking)
 
   is_move = each(true, false)
   if is_move { tab.drag(row(:raven), row(:cinder)) } else { tab.press("ctrl+z") }
@@ -142,6 +139,6 @@ test "waking loses nothing if no plan could be stored, or if the stored one is u
   is_full = each(true, false)
   tab.set_storage_full(is_full)
   tab.drag(row(:tor), row(:beacon))
-  sleep_through(tab, "kaldra.plan", if is_full { none } else { some("not a plan") })
+  store_elsewhere(tab, plan_key, if is_full { none } else { some("not a plan") }, found: :on_waking)
   expect outline(tab).ends_with("..R2 ...T6 ...G1") and tab.is_enabled("Undo")
 }

@@ -1,10 +1,9 @@
 import test_tabs { BrowserTab }
 import ../rules/sites { Site }
-import ../views/helpers { notices, open_on, outline, reload_on, says, sleep_through }
-import ../views/log_helpers {
-  entries, log_other, press_done, remove_entry, steps, stored_log, two_steps,
-}
+import ../views/helpers { notices, open_on, outline, reload_on, says }
+import ../views/log_helpers { entries, log_other, press_done, remove_entry, steps, two_steps }
 import ../views/shelf_helpers { lines, open_with_east_route }
+import ../views/storage_helpers { Discovery, log_key, store_elsewhere, stored_log }
 
 with test_tabs
 
@@ -17,8 +16,8 @@ fn open_behind() -> BrowserTab {
   seen = stored_log(tab)
   log_other(tab, :raven, :cinder)
   theirs = stored_log(tab)
-  tab.store(:local, "kaldra.log", seen)
-  tab.store(:local, "kaldra.log", theirs, is_heard: false)
+  store_elsewhere(tab, log_key, seen)
+  store_elsewhere(tab, log_key, theirs, found: :on_saving)
   expect entries(tab).size == 1
   tab
 }
@@ -31,8 +30,8 @@ test "Done in a tab that hasn't heard of another's Done does nothing, and says s
   expect entries(second) == entries(first) and steps(second) == []
 
   // This puts the second tab back where it was before it heard.
-  second.store(:local, "kaldra.log", none)
-  second.store(:local, "kaldra.log", logged, is_heard: false)
+  store_elsewhere(second, log_key, none)
+  store_elsewhere(second, log_key, logged, found: :on_saving)
   press_done(second, 1)
   expect says(second, has_changed) and stored_log(second) == logged
   expect entries(second).size == 1 and entries(first) == entries(second)
@@ -91,7 +90,7 @@ test "a yes removes nothing from a log whose change this tab hasn't heard of" {
   log_other(tab, :s8, :beacon)
   theirs = (stored_log(tab) else "").replace("s8", "tor")
   tab.click("Remove entry 1")
-  tab.store(:local, "kaldra.log", theirs, is_heard: false)
+  store_elsewhere(tab, log_key, theirs, found: :on_saving)
   tab.click("Remove it")
   expect says(tab, has_changed) and stored_log(tab) == theirs
 }
@@ -139,7 +138,7 @@ test "a damaged log gets a notice and is set aside, and costs no plan or arrange
   tab.click("Procedure")
   press_done(tab, 1)
   damaged = each("not a log", (stored_log(tab) else "").replace("cinder", "mill"))
-  tab.store(:local, "kaldra.log", damaged)
+  store_elsewhere(tab, log_key, damaged)
   tab.reload()
   expect notices(tab)
     == ["The field log couldn't be read, so procedures start from the network as built."]
@@ -152,22 +151,17 @@ test "a damaged log gets a notice and is set aside, and costs no plan or arrange
   press_done(tab, 1)
   reload_on(tab, "Procedure")
   expect entries(tab).size == 1 and notices(tab) == []
-  expect tab.stored(:local, "kaldra.log.unread") == damaged
+  expect tab.stored(:local, "{log_key}.unread") == damaged
 }
 
 test "an open page keeps its log through any damage, and no damaged text replaces another" {
   set_time_limit(180s)
   tab = open_on("Procedure", planned: [(:raven, :cinder), (:horn, :raven), (:s8, :beacon)])
   press_done(tab, 1)
-  discovery = each("at once", "on waking", "on saving")
+  discovery = each(Discovery.at_once, :on_waking, :on_saving)
   for number, damaged in ["not a log", "nor this"] {
-    if discovery == "on waking" {
-      sleep_through(tab, "kaldra.log", damaged)
-    } else {
-      tab.store(:local, "kaldra.log", damaged, is_heard: discovery == "at once")
-    }
-
-    expect discovery == "on saving" or notices(tab).size == 1
+    store_elsewhere(tab, log_key, damaged, found: discovery)
+    expect discovery == :on_saving or notices(tab).size == 1
     press_done(tab, number + 2)
     expect notices(tab)
       == ["The saved field log couldn't be read, so this tab keeps the log that it already had."]
@@ -175,14 +169,14 @@ test "an open page keeps its log through any damage, and no damaged text replace
   }
 
   reload_on(tab, "Procedure")
-  expect entries(tab).size == 3 and tab.stored(:local, "kaldra.log.unread") == "not a log"
-  expect tab.stored(:local, "kaldra.log.unread.2") == "nor this"
+  expect entries(tab).size == 3 and tab.stored(:local, "{log_key}.unread") == "not a log"
+  expect tab.stored(:local, "{log_key}.unread.2") == "nor this"
 }
 
 test "damaged text isn't replaced if there's no room to set it aside" {
   tab = open_on("Procedure", planned: [(:raven, :cinder)])
   damaged = "not a log ".repeat(50)
-  tab.store(:local, "kaldra.log", damaged)
+  store_elsewhere(tab, log_key, damaged)
   tab.set_storage_full(true)
   press_done(tab, 1)
   expect says(tab, "storage is full") and stored_log(tab) == damaged and entries(tab) == []

@@ -2,11 +2,10 @@
 import random
 import test_tabs { BrowserTab, css }
 import ../rules/sites { Site }
-import ../views/helpers {
-  knock_out, notices, open_on, open_page, outline, reload_on, row, says, sleep_through,
-}
+import ../views/helpers { knock_out, notices, open_on, open_page, outline, reload_on, row, says }
 import ../views/log_helpers { entries, log_other, steps, unturned }
 import ../views/shelf_helpers { save_as }
+import ../views/storage_helpers { Discovery, all_stored, plan_key, shelf_key, store_elsewhere }
 
 with test_tabs
 
@@ -123,21 +122,15 @@ test "after a failed save, a tab spares work that it slept through or never hear
   tab = open_on("Compare")
   tab.drag(row(:s8), row(:beacon))
   save_as(tab, "Theirs")
-  theirs = tab.stored_keys(:local).map(key => (key, tab.stored(:local, key)))
-  for (key, _) in theirs { tab.store(:local, key, none) }
+  theirs = all_stored(tab)
+  for (key, _) in theirs { store_elsewhere(tab, key, none) }
 
   tab.set_storage_full(true)
   tab.drag(row(:tor), row(:beacon))
   save_as(tab, "A")
   tab.set_storage_full(false)
-  was_asleep = each(true, false)
-  for (key, text) in theirs {
-    if was_asleep {
-      sleep_through(tab, key, text)
-    } else {
-      tab.store(:local, key, text, is_heard: false)
-    }
-  }
+  discovery = each(Discovery.on_waking, :on_saving)
+  for (key, text) in theirs { store_elsewhere(tab, key, text, found: discovery) }
 
   is_move = each(true, false)
   if is_move { tab.drag(row(:t5), row(:mill)) } else { tab.press_in("Help", "ctrl+z") }
@@ -223,15 +216,15 @@ test "making room by clearing storage costs no unsaved work" {
   tab.drag(row(:tor), row(:beacon))
   save_as(tab, "B")
   tab.set_storage_full(false)
-  for key in tab.stored_keys(:local) { tab.store(:local, key, none) }
+  for key in tab.stored_keys(:local) { store_elsewhere(tab, key, none) }
   expect unturned(tab) == "S8 R2" and saved_names(tab) == ["A", "B"] and warnings(tab) == 1
 }
 
 test "a damaged plan or list isn't replaced while there's no room to set it aside" {
   set_time_limit(120s)
   tab = open_on("Compare")
-  (keys, damaged) = (["kaldra.plan", "kaldra.shelf"], "not a plan ".repeat(200))
-  for key in keys { tab.store(:local, key, damaged) }
+  (keys, damaged) = ([plan_key, shelf_key], "not a plan ".repeat(200))
+  for key in keys { store_elsewhere(tab, key, damaged) }
   for is_full in [true, false] {
     dismiss_all(tab)
     tab.set_storage_full(is_full)

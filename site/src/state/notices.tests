@@ -1,7 +1,10 @@
-import test_tabs { BrowserTab, css, wait }
-import ../views/helpers { first_outline, notices, open_page, outline, reload_on, sleep_through }
+import test_tabs { css, wait }
+import ../views/helpers { first_outline, notices, open_page, outline, reload_on }
 import ../views/shelf_helpers {
-  lines, open_with_both_routes, open_with_east_route, save_as, spoil_west_route, stored_shelf,
+  lines, open_with_both_routes, open_with_east_route, save_as, spoil_west_route,
+}
+import ../views/storage_helpers {
+  Discovery, all_stored, plan_key, shelf_key, store_elsewhere, stored_shelf,
 }
 
 with test_tabs
@@ -13,10 +16,6 @@ const none_is_listed =
 
 const plan_is_kept =
   "The saved working plan couldn't be read, so the plan that this tab already had is shown instead."
-
-fn all_stored(tab: BrowserTab) -> List<(Text, Text?)> {
-  tab.stored_keys(:local).map(key => (key, tab.stored(:local, key)))
-}
 
 test "neither a first visit nor sound work gets a notice" {
   expect notices(open_page()) == []
@@ -50,7 +49,7 @@ test "an unreadable working plan gives way to the network as built, with a notic
   set_time_limit(120s)
   tab = open_with_east_route()
   planned = outline(tab)
-  tab.store(:local, "kaldra.plan", "not a plan")
+  store_elsewhere(tab, plan_key, "not a plan")
   tab.reload()
   notice = "The saved working plan couldn't be read, so the network as built is shown instead."
   expect notices(tab) == [notice] and outline(tab) == first_outline
@@ -58,7 +57,7 @@ test "an unreadable working plan gives way to the network as built, with a notic
   tab.click("Compare")
   tab.click("East route")
   tab.click("Open")
-  expect outline(tab) == planned and tab.stored(:local, "kaldra.plan.unread") == "not a plan"
+  expect outline(tab) == planned and tab.stored(:local, "{plan_key}.unread") == "not a plan"
   for job in ["Compare", "Procedure"] {
     tab.click(job)
     tab.set_printing(true)
@@ -72,7 +71,7 @@ test "a list that's too broken to tell apart lists none, and is set aside at the
   set_time_limit(120s)
   tab = open_with_both_routes()
   cut_short = stored_shelf(tab).cut_text("West").0 + "West"
-  tab.store(:local, "kaldra.shelf", cut_short)
+  store_elsewhere(tab, shelf_key, cut_short)
   is_reloaded = each(true, false)
   if is_reloaded { tab.reload() }
   tab.click("Compare")
@@ -81,10 +80,8 @@ test "a list that's too broken to tell apart lists none, and is set aside at the
   // A page that has stayed open still has the sound list, and stores that again.
   save_as(tab, "Third")
   expect lines(tab).size == if is_reloaded { 3 } else { 5 }
-  expect tab.stored(:local, "kaldra.shelf.unread") == cut_short
+  expect tab.stored(:local, "{shelf_key}.unread") == cut_short
 }
-
-type Discovery = at_once | on_waking | on_saving
 
 test "damage while the page is open gets a notice each time, and costs neither plan nor history" {
   set_time_limit(180s)
@@ -92,20 +89,15 @@ test "damage while the page is open gets a notice each time, and costs neither p
   discovery = each(Discovery.at_once, :on_waking, :on_saving)
   spoiled = stored_shelf(tab).replace(`"parent":"beacon"`, `"parent":"beacom"`)
   cases = [
-    ("kaldra.plan", "not a plan", plan_is_kept),
-    ("kaldra.plan", "not a plan", plan_is_kept),
-    ("kaldra.shelf", "not a list", none_is_listed),
-    ("kaldra.shelf", "not a list", none_is_listed),
-    ("kaldra.shelf", spoiled[..], west_is_left_out),
+    (plan_key, "not a plan", plan_is_kept),
+    (plan_key, "not a plan", plan_is_kept),
+    (shelf_key, "not a list", none_is_listed),
+    (shelf_key, "not a list", none_is_listed),
+    (shelf_key, spoiled[..], west_is_left_out),
   ]
 
   for i, (key, text, notice) in cases {
-    if discovery == :on_waking {
-      sleep_through(tab, key, text)
-    } else {
-      tab.store(:local, key, text, is_heard: discovery == :at_once)
-    }
-
+    store_elsewhere(tab, key, text, found: discovery)
     expect discovery == :on_saving or notices(tab) == [notice]
     save_as(tab, "Copy {i}")
     tab.click(if i % 2 == 0 { "Undo" } else { "Redo" })
@@ -121,7 +113,7 @@ test "damage while the page is open gets a notice each time, and costs neither p
 
 test "one notice has every arrangement that's left out, with or without a name" {
   tab = open_page()
-  tab.store(:local, "kaldra.shelf", `{"entries":[{"name":"West route"},7]}`)
+  store_elsewhere(tab, shelf_key, `{"entries":[{"name":"West route"},7]}`)
   expect notices(tab) == [
     west_is_left_out + " An arrangement couldn't be read, and nor could its name. It's left out.",
   ]

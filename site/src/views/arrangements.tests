@@ -1,11 +1,11 @@
 import test_tabs { BrowserTab, css }
 import ../rules/sites { Site }
-import ./helpers { first_outline, knock_out, open_on, outline, reload_on, row, sleep_through }
-import ./log_helpers { log_other, press_done, stored_log }
+import ./helpers { first_outline, knock_out, open_on, outline, reload_on, row }
+import ./log_helpers { log_other, press_done }
 import ./shelf_helpers {
   lines, name_field, open_with_both_routes, open_with_east_route, save_as, spoil_west_route,
-  stored_shelf,
 }
+import ./storage_helpers { all_stored, shelf_key, store_elsewhere, stored_log, stored_shelf }
 
 with test_tabs
 
@@ -71,7 +71,7 @@ test "a blank or reserved name saves nothing" {
 
 test "she's asked before an arrangement that this tab isn't showing is replaced" {
   tab = open_with_east_route()
-  renamed = (tab.stored(:local, "kaldra.shelf") else "").replace("East route", "Theirs")
+  renamed = stored_shelf(tab).replace("East route", "Theirs")
   is_damaged = each(false, true)
   theirs = if is_damaged {
     renamed.replace(`"parent":"cinder"`, `"parent":"mill"`)
@@ -79,21 +79,21 @@ test "she's asked before an arrangement that this tab isn't showing is replaced"
     renamed
   }
 
-  sleep_through(tab, "kaldra.shelf", theirs)
+  store_elsewhere(tab, shelf_key, theirs, found: :on_waking)
   tab.click("Undo")
   save_as(tab, "Theirs")
-  expect tab.stored(:local, "kaldra.shelf") == theirs and tab.is_visible("Replace")
+  expect stored_shelf(tab) == theirs and tab.is_visible("Replace")
 }
 
 test "a tab that wakes shows what a new one would, whichever saves it missed" {
   set_time_limit(120s)
   tab = open_with_east_route()
-  saves = tab.stored_keys(:local).map(key => (key, tab.stored(:local, key)))
+  saves = all_stored(tab)
   tab.drag(row(:tor), row(:beacon))
   save_as(tab, "West route")
   expect saves.size >= 2
   for (key, text) in saves {
-    sleep_through(tab, key, text)
+    store_elsewhere(tab, key, text, found: :on_waking)
     fresh = open_on("Compare")
     expect (outline(tab), lines(tab)) == (outline(fresh), lines(fresh))
     fresh.close()
@@ -158,7 +158,7 @@ test "the field network is listed while there's a log, and every Steps figure co
 test "an arrangement that was already named for the field is listed, and deleted, under a number" {
   set_time_limit(120s)
   tab = open_with_east_route()
-  tab.store(:local, "kaldra.shelf", stored_shelf(tab).replace("East route", "In the field"))
+  store_elsewhere(tab, shelf_key, stored_shelf(tab).replace("East route", "In the field"))
   tab.click("Procedure")
   log_other(tab, :tor, :beacon)
   logged = stored_log(tab)

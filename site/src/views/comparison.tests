@@ -1,10 +1,11 @@
 import test_tabs { BrowserTab }
 import ../rules/sites { Site }
 import ./helpers { banner, first_outline, knock_out, open_on, open_page, outline, row, says }
-import ./log_helpers { press_done, steps, stored_log }
+import ./log_helpers { press_done, steps }
 import ./shelf_helpers {
   lines, open_with_both_routes, open_with_east_route, save_as, spoil_west_route,
 }
+import ./storage_helpers { log_key, plan_key, shelf_key, store_elsewhere, stored_log, stored_plan }
 
 with test_tabs
 
@@ -29,11 +30,11 @@ test "Open asks before it replaces an unnamed plan, and Cancel changes nothing" 
   tab.drag(row(:tor), row(:beacon))
   tab.click("Undo")
   knock_out(tab, :mill)
-  (planned, saved) = (outline(tab), tab.stored(:local, "kaldra.plan"))
+  (planned, saved) = (outline(tab), stored_plan(tab))
   expect asks_to_open(tab, "As built")
   if each(true, false) { tab.click("Cancel") } else { tab.press("escape") }
   expect banner(tab).starts_with("48% ") and outline(tab) == planned
-  expect tab.is_enabled("Redo") and tab.stored(:local, "kaldra.plan") == saved
+  expect tab.is_enabled("Redo") and stored_plan(tab) == saved
 
   expect asks_to_open(tab, "As built")
   tab.click("Open anyway")
@@ -64,7 +65,7 @@ test "Open asks if the plan's arrangement is damaged, deleted or couldn't be sto
   tab = open_with_both_routes()
   match each("damaged", "deleted", "unstored") {
     "damaged" => spoil_west_route(tab, "beacom")
-    "deleted" => tab.store(:local, "kaldra.shelf", `{"entries":[]}`, is_heard: false)
+    "deleted" => store_elsewhere(tab, shelf_key, `{"entries":[]}`, found: :on_saving)
     else => {
       tab.drag(row(:s8), row(:beacon))
       tab.set_storage_full(true)
@@ -93,7 +94,7 @@ test "a yes spares another tab's plan even if this tab hasn't taken it in" {
   set_time_limit(120s)
   tab = open_on("Compare", planned: [(:raven, :cinder)])
   tab.drag(row(:tor), row(:beacon))
-  theirs = tab.stored(:local, "kaldra.plan")
+  theirs = stored_plan(tab)
   tab.click("Undo")
   has_failed_save = each(false, true)
   tab.set_storage_full(has_failed_save)
@@ -101,17 +102,17 @@ test "a yes spares another tab's plan even if this tab hasn't taken it in" {
   tab.set_storage_full(false)
 
   expect asks_to_open(tab, "As built")
-  tab.store(:local, "kaldra.plan", theirs, is_heard: has_failed_save)
+  store_elsewhere(tab, plan_key, theirs, found: if has_failed_save { :at_once } else { :on_saving })
   tab.click("Open anyway")
-  expect tab.stored(:local, "kaldra.plan") == theirs
+  expect stored_plan(tab) == theirs
 }
 
 test "Open asks about another tab's unnamed plan that this tab hasn't yet heard of" {
   tab = open_with_both_routes()
   tab.drag(row(:s8), row(:beacon))
-  theirs = tab.stored(:local, "kaldra.plan")
+  theirs = stored_plan(tab)
   tab.click("Undo")
-  tab.store(:local, "kaldra.plan", theirs, is_heard: false)
+  store_elsewhere(tab, plan_key, theirs, found: :on_saving)
   expect asks_to_open(tab, "As built")
 }
 
@@ -149,6 +150,6 @@ test "the field network can be opened, and counts as listed" {
 test "Open asks about the field's plan if the stored log no longer has it" {
   set_time_limit(120s)
   tab = open_in_the_field()
-  tab.store(:local, "kaldra.log", each("not a log", `{"entries":[]}`), is_heard: false)
+  store_elsewhere(tab, log_key, each("not a log", `{"entries":[]}`), found: :on_saving)
   expect asks_to_open(tab, "As built")
 }

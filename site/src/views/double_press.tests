@@ -3,6 +3,7 @@ import test_tabs { BrowserTab, css, wait }
 import ../rules/sites { Site }
 import ./helpers { first_outline, open_on, open_page, outline, row }
 import ./log_helpers { steps }
+import ./storage_helpers { all_stored }
 
 with test_tabs
 
@@ -41,10 +42,6 @@ fn tap_twice(tab: BrowserTab, target: Str) {
   }
 }
 
-fn stored_work(tab: BrowserTab) -> (Text?, Text?) {
-  (tab.stored(:local, "kaldra.plan"), tab.stored(:local, "kaldra.log"))
-}
-
 // These are all the buttons that change the plan or the log without asking, but Undo and Redo.
 test "two quick presses store what one would, each time that a button offers something new" {
   set_time_limit(300s)
@@ -61,10 +58,10 @@ test "two quick presses store what one would, each time that a button offers som
   }
 
   for is_finger in [false, true] {
-    before = stored_work(once)
+    before = all_stored(once)
     once.click(css(button))
     if is_finger { tap_twice(twice, css(button)) } else { twice.double_click(css(button)) }
-    expect stored_work(twice) == stored_work(once) and stored_work(once) != before
+    expect all_stored(twice) == all_stored(once) and all_stored(once) != before
     wait(1s)
   }
 }

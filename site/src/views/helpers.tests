@@ -66,10 +66,3 @@ pub fn knock_out(tab: BrowserTab, site: Site) {
 
 // The codes of the sites that the drawing shows as silent.
 pub fn silent_markers(tab: BrowserTab) -> Text { tab.texts(css(".marker.silent text")).join(" ") }
-
-// Another tab stores a text while this one is frozen, and so doesn't hear of it.
-pub fn sleep_through(tab: BrowserTab, key: Str, text: Str?) {
-  tab.hide()
-  tab.store(:local, key, text, is_heard: false)
-  tab.show()
-}

@@ -33,5 +33,3 @@ pub fn steps(tab: BrowserTab) -> List<Text> {
 pub fn unturned(tab: BrowserTab) -> Text {
   tab.texts(css("[data-row]:has(.unturned) .tag")).join(" ")
 }
-
-pub fn stored_log(tab: BrowserTab) -> Text? { tab.stored(:local, "kaldra.log") }

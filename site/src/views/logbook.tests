@@ -3,7 +3,8 @@ import ./helpers {
   banner, first_outline, knock_out, open_on, open_page, outline, reload_on, row, says,
   silent_markers,
 }
-import ./log_helpers { entries, log_other, press_done, steps, stored_log, two_steps }
+import ./log_helpers { entries, log_other, press_done, steps, two_steps }
+import ./storage_helpers { stored_log, stored_plan }
 
 with test_tabs
 
@@ -47,9 +48,9 @@ test "Done logs a step that's allowed, and the page, the sheet and the download 
 test "Done leaves the plan and the trial alone, and Undo and Redo leave the log" {
   tab = open_on("Procedure", planned: [(:raven, :cinder)])
   knock_out(tab, :mill)
-  saved = tab.stored(:local, "kaldra.plan")
+  saved = stored_plan(tab)
   press_done(tab, 1)
-  expect banner(tab).starts_with("48% ") and tab.stored(:local, "kaldra.plan") == saved
+  expect banner(tab).starts_with("48% ") and stored_plan(tab) == saved
   logged = stored_log(tab)
 
   tab.click("Undo")
@@ -118,10 +119,10 @@ test "other work is logged whatever the plan says, and is taken back only after 
   set_time_limit(120s)
   tab = open_on("Procedure", planned: [(:horn, :tor)])
   knock_out(tab, :horn)
-  planned = (outline(tab), banner(tab), tab.stored(:local, "kaldra.plan"))
+  planned = (outline(tab), banner(tab), stored_plan(tab))
   expect tab.is_disabled("Log other work") and not tab.is_visible("Take back")
   log_other(tab, :tor, :horn)
-  expect (outline(tab), banner(tab), tab.stored(:local, "kaldra.plan")) == planned
+  expect (outline(tab), banner(tab), stored_plan(tab)) == planned
   both: List<Text> = [
     "2. At Far Tor, turn the antenna from North Horn to Rime Ridge.",
     "3. At North Horn, turn the antenna from Rime Ridge to Far Tor.",
@@ -137,7 +138,7 @@ test "other work is logged whatever the plan says, and is taken back only after 
   tab.click("Take it back")
   expect entries(tab) == []
   expect steps(tab) == ["1. At North Horn, turn the antenna from Rime Ridge to Far Tor."]
-  expect (outline(tab), banner(tab), tab.stored(:local, "kaldra.plan")) == planned
+  expect (outline(tab), banner(tab), stored_plan(tab)) == planned
   tab.click("Undo")
   expect outline(tab) == first_outline and tab.is_disabled("Undo")
 }

@@ -6,8 +6,9 @@ import ../rules/field_log { Log }
 import ../rules/helpers as rule_helpers
 import ../rules/plan { Plan }
 import ./helpers { banner, first_outline, knock_out, open_on, outline, reload_on, row, says }
-import ./log_helpers { entries, log_other, press_done, remove_entry, steps, stored_log, unturned }
-import ./shelf_helpers { lines, save_as, stored_shelf }
+import ./log_helpers { entries, log_other, press_done, remove_entry, steps, unturned }
+import ./shelf_helpers { lines, save_as }
+import ./storage_helpers { log_key, store_elsewhere, stored_log, stored_plan, stored_shelf }
 
 with test_tabs
 
@@ -89,11 +90,11 @@ test "Compare follows, and the plan, its history, the trial and the arrangements
   tab.click("Compare")
   save_as(tab, "Both")
   knock_out(tab, :mill)
-  kept = (outline(tab), tab.stored(:local, "kaldra.plan"), stored_shelf(tab))
+  kept = (outline(tab), stored_plan(tab), stored_shelf(tab))
   tab.click("Procedure")
   remove_entry(tab, 1)
   expect banner(tab).starts_with("48% ")
-  expect (outline(tab), tab.stored(:local, "kaldra.plan"), stored_shelf(tab)) == kept
+  expect (outline(tab), stored_plan(tab), stored_shelf(tab)) == kept
   tab.click("Compare")
   expect tab.texts(css(".arrangements td:is(:first-child, :last-child)"))
     == ["Working plan", "1", "As built", "1", "In the field", "0", "Both", "1"]
@@ -130,7 +131,7 @@ fn open_with_log(logged: Str) -> BrowserTab {
   date = Date { year: 2027, month: 2, day: 1 }
   var log = Log()
   for move in rule_helpers.read_moves(logged) { log.add(log.entry_for(move, date, Plan())) }
-  tab.store(:local, "kaldra.log", json.encode(log.record()))
+  store_elsewhere(tab, log_key, json.encode(log.record()))
   tab
 }
 

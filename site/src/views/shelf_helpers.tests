@@ -1,5 +1,6 @@
 import test_tabs { BrowserTab, css }
 import ./helpers { open_on, row }
+import ./storage_helpers { shelf_key, store_elsewhere, stored_shelf }
 
 pub const name_field = "Name for the working plan"
 
@@ -23,12 +24,8 @@ pub fn open_with_both_routes() -> BrowserTab {
   tab
 }
 
-pub fn stored_shelf(tab: BrowserTab) -> Text {
-  tab.stored(:local, "kaldra.shelf") else panic("nothing has been saved")
-}
-
 // Changes the parent that West route's stored text gives to Far Tor.
 pub fn spoil_west_route(tab: BrowserTab, parent: Str) {
   spoiled = stored_shelf(tab).replace(`"parent":"beacon"`, "\"parent\":\"{parent}\"")
-  tab.store(:local, "kaldra.shelf", spoiled)
+  store_elsewhere(tab, shelf_key, spoiled)
 }
