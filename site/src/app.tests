@@ -1,6 +1,6 @@
 import test_tabs { BrowserTab, css }
 import ./rules/sites { Site }
-import ./views/helpers { banner, first_outline, knock_out, open_page, outline, row }
+import ./views/helpers { banner, first_outline, knock_out, open_page, outline, row, share_in_view }
 import ./views/log_helpers { log_other }
 import ./views/storage_helpers { plan_key, store_elsewhere, stored_plan }
 
@@ -59,24 +59,20 @@ test "every tab fits a phone, a tablet and a small laptop" {
   }
 }
 
-// Whether all of a part lies in the window, which is `height` pixels tall.
-fn is_in_view(tab: BrowserTab, part: Str, height: Int) -> Bool {
-  box = tab.bounding_box(css(part))
-  box.y >= 0.0 and box.y + box.height <= F64(height)
-}
-
 test "a laptop shows both figures whole when a path is blocked" {
   tab = open_page()
   tab.resize(1366, 768)
   tab.drag(row(:raven), row(:mill))
   expect tab.has_text(css(".profile"), "blocked by the summit cone")
   expect tab.texts(css(".names text")) == ["R4 Raven Crag", "15.6 km", "R7 Mill Hill"]
-  for part in ["#drawing", ".crest", ".names", ".profile"] { expect is_in_view(tab, part, 768) }
+  for part in ["#drawing", ".crest", ".names", ".profile"] {
+    expect share_in_view(tab, css(part), 768) == 1.0
+  }
 }
 
 fn expect_plates_to_fit(tab: BrowserTab, height: Int) {
   parts = [".banner", ".drawing", ".flanks", ".profile"]
-  for part in parts { expect is_in_view(tab, part, height) }
+  for part in parts { expect share_in_view(tab, css(part), height) == 1.0 }
   boxes = parts.map(part => tab.bounding_box(css(part)))
   for i, box in boxes { expect not boxes[..i].any(other => other.overlaps(box)) }
 

@@ -1,5 +1,6 @@
 import test_tabs { BrowserTab, css }
-import ../views/helpers { banner, first_outline, knock_out, marker, open_page, outline, row, says }
+import ../views/helpers { banner, first_outline, knock_out, open_page, outline, row, says }
+import ../views/pointer_helpers { Pointer }
 import ../views/storage_helpers { plan_key, store_elsewhere, stored_plan }
 
 with test_tabs
@@ -15,7 +16,9 @@ fn be_refused(tab: BrowserTab) {
   expect says(tab, "no line of sight")
   tab.drag(row(:horn), row(:cinder))
   expect says(tab, "would be overloaded")
-  tab.drag(marker(:raven), marker(:s5))
+  mouse = Pointer { tab }
+  mouse.pull(:raven, :s5)
+  mouse.lift()
   expect says(tab, "has no receiver")
   tab.click(row(:mill))
   tab.press("alt+shift+left")

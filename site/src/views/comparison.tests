@@ -1,7 +1,7 @@
 import test_tabs { BrowserTab }
-import ../rules/sites { Site }
 import ./helpers { banner, first_outline, knock_out, open_on, open_page, outline, row, says }
 import ./log_helpers { press_done, steps }
+import ./pointer_helpers { drop_above }
 import ./shelf_helpers {
   lines, open_with_both_routes, open_with_east_route, save_as, spoil_west_route,
 }
@@ -14,14 +14,6 @@ fn asks_to_open(tab: BrowserTab, name: Str) -> Bool {
   tab.click(name)
   tab.click("Open")
   tab.is_visible("The working plan has no name, and will be replaced.")
-}
-
-fn drop_above(tab: BrowserTab, site: Site, next: Site) {
-  tab.hover(row(site))
-  tab.pointer_down()
-  tab.point_at(row(:g1), 40.0, 14.0)
-  tab.point_at(row(next), 40.0, 2.0)
-  tab.pointer_up()
 }
 
 test "Open asks before it replaces an unnamed plan, and Cancel changes nothing" {

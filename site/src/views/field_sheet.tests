@@ -1,7 +1,10 @@
 import test_tabs { BrowserTab, css, wait }
+import ../art/markers
+import ../art/projection { Point }
 import ../rules/sites { Site }
 import ./helpers { banner, knock_out, marker, open_on, open_page, outline, row, silent_markers }
 import ./log_helpers { two_steps }
+import ./pointer_helpers { Pointer }
 
 with test_tabs
 
@@ -75,9 +78,9 @@ fn distract(tab: BrowserTab, distraction: Distraction) {
     :step => tab.click("Show step 1")
     :refusal => tab.drag(row(:raven), row(:mill))
     :drag => {
-      tab.hover(marker(:s8))
-      tab.pointer_down()
-      tab.point_at(css("#drawing"), 600.0, 650.0)
+      mouse = Pointer { tab }
+      mouse.press(markers.head(:s8))
+      mouse.slide(Point { x: 600.0, y: 650.0 })
     }
   }
 }

@@ -66,3 +66,15 @@ pub fn knock_out(tab: BrowserTab, site: Site) {
 
 // The codes of the sites that the drawing shows as silent.
 pub fn silent_markers(tab: BrowserTab) -> Text { tab.texts(css(".marker.silent text")).join(" ") }
+
+// The name in the outline's selected row.
+pub fn selected(tab: BrowserTab) -> List<Text> {
+  tab.texts(css("[role=treeitem][aria-selected=true] .name"))
+}
+
+// How much of a target's height shows, from 0 to 1, in a window that's `height` pixels tall.
+pub fn share_in_view(tab: BrowserTab, target: Str, height: Int) -> F64 {
+  box = tab.bounding_box(target)
+  (above, below) = (max(0.0, -box.y), max(0.0, box.y + box.height - F64(height)))
+  max(0.0, 1.0 - (above + below) / box.height)
+}

@@ -1,6 +1,7 @@
 import test_tabs { css, wait }
 import ./helpers { first_outline, open_on, open_page, outline, row, says }
 import ./log_helpers { log_other, press_done, two_steps, unturned }
+import ./pointer_helpers { drop_above }
 
 with test_tabs
 
@@ -64,11 +65,7 @@ test "dropping a row where it already is makes no step to undo, and leaves Redo 
 
 test "a branch that's dropped between two rows lands there" {
   tab = open_page()
-  tab.hover(row(:tor))
-  tab.pointer_down()
-  tab.point_at(row(:s7), 40.0, 14.0)
-  tab.point_at(row(:t5), 40.0, 2.0)
-  tab.pointer_up()
+  drop_above(tab, :tor, :t5)
   expect outline(tab).ends_with(".R8 ..S7 ..R2 ...T6 ...G1 ..T5")
   tab.click("Undo")
   expect outline(tab) == first_outline

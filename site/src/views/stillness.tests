@@ -1,65 +1,13 @@
 // The page and the drawing stay where they are, in windows of every shape.
 import test_tabs { BrowserTab, css, wait }
 import ../art/markers
-import ../art/projection { sheet_width }
 import ../rules/sites { Site }
-import ./helpers { first_outline, marker, open_page, outline, row }
+import ./helpers { first_outline, marker, open_page, outline, row, selected, share_in_view }
+import ./pointer_helpers { Pointer, Spot, middle, point_under, spot_of }
 
 with test_tabs
 
 fn scrolled(tab: BrowserTab) -> F64 { 0.0 - tab.bounding_box(css("html")).y }
-
-// A place in the window, which stays put even if the page moves under it.
-data Spot { x: F64, y: F64 }
-
-fn Spot.toward(self, other: Spot, pixels: F64) -> Spot {
-  (across, down) = (other.x - @x, other.y - @y)
-  share = pixels / (across * across + down * down).sqrt()
-  Spot { x: @x + across * share, y: @y + down * share }
-}
-
-fn middle(tab: BrowserTab, target: Str) -> Spot {
-  box = tab.bounding_box(target)
-  Spot { x: box.x + box.width / 2.0, y: box.y + box.height / 2.0 }
-}
-
-fn spot_of(tab: BrowserTab, site: Site) -> Spot {
-  middle(tab, css("[data-marker={site.name}] .plate"))
-}
-
-// A finger or a mouse.
-data Pointer { tab: BrowserTab, is_finger: Bool = false }
-
-// The point of the drawing that's at this spot just now.
-fn Pointer.point(self, spot: Spot) -> (F64, F64) {
-  sheet = @tab.bounding_box(css("#drawing"))
-  scale = sheet_width / sheet.width
-  ((spot.x - sheet.x) * scale, (spot.y - sheet.y) * scale)
-}
-
-fn Pointer.press(self, spot: Spot) {
-  (x, y) = @point(spot)
-  if @is_finger { return @tab.finger_down(css("#drawing"), x, y) }
-  @tab.point_at(css("#drawing"), x, y)
-  @tab.pointer_down()
-}
-
-fn Pointer.slide(self, spot: Spot) {
-  (x, y) = @point(spot)
-  if @is_finger {
-    @tab.finger_move(css("#drawing"), x, y)
-  } else {
-    @tab.point_at(css("#drawing"), x, y)
-  }
-}
-
-fn Pointer.lift(self) {
-  if @is_finger { @tab.finger_up() } else { @tab.pointer_up() }
-}
-
-fn selected(tab: BrowserTab) -> List<Text> {
-  tab.texts(css("[role=treeitem][aria-selected=true] .name"))
-}
 
 test "the page opens at its top, and the first screen's drag works in a small window" {
   set_time_limit(180s)
@@ -74,9 +22,9 @@ test "the page opens at its top, and the first screen's drag works in a small wi
   tab = open_page(size: (width, height), has_touch: is_finger)
   expect scrolled(tab) == 0.0
   (pointer, from, to) = (Pointer { tab, is_finger }, spot_of(tab, :raven), spot_of(tab, :cinder))
-  pointer.press(from)
+  pointer.press(point_under(tab, from))
   expect spot_of(tab, :cinder) == to
-  pointer.slide(to)
+  pointer.slide(point_under(tab, to))
   expect spot_of(tab, :cinder) == to
   pointer.lift()
   expect outline(tab).contains("....G3 ....R4") and scrolled(tab) == 0.0
@@ -85,22 +33,18 @@ test "the page opens at its top, and the first screen's drag works in a small wi
 test "a slow click beside a marker's middle only selects it" {
   tab = open_page(size: (960, 1280))
   (pointer, spot) = (Pointer { tab }, spot_of(tab, :raven))
-  pointer.press(Spot { ..spot, x: spot.x - 10.0 })
+  pointer.press(point_under(tab, Spot { ..spot, x: spot.x - 10.0 }))
   wait(100ms)
   pointer.lift()
   expect selected(tab) == ["Raven Crag"] and outline(tab) == first_outline
   expect tab.is_disabled("Undo") and tab.count(css(".toast")) == 0
 }
 
-fn is_in_view(tab: BrowserTab, site: Site, height: Int) -> Bool {
-  0.0 < middle(tab, row(site)).y < F64(height)
-}
-
 test "an outline that has its own column scrolls to the selected row" {
   tab = open_page(size: (1366, 768))
-  expect not is_in_view(tab, :t5, 768)
+  expect share_in_view(tab, row(:t5), 768) == 0.0
   tab.click(marker(:t5))
-  expect is_in_view(tab, :t5, 768) and scrolled(tab) == 0.0
+  expect share_in_view(tab, row(:t5), 768) > 0.5 and scrolled(tab) == 0.0
 }
 
 test "on a phone, Repoint, Undo, Redo and the tip don't scroll the page" {
@@ -123,9 +67,9 @@ test "a tab of the workbench stays in place when it makes the outline start lowe
   tab.tap("Procedure")
   tab.scroll_by(css(".masthead"), 0.0, tab.bounding_box(css(".bench")).y - 100.0)
   before = scrolled(tab)
-  expect is_in_view(tab, :rime, 800)
+  expect share_in_view(tab, row(:rime), 800) > 0.5
   tab.tap("Site")
-  expect scrolled(tab) == before and not is_in_view(tab, :rime, 800)
+  expect scrolled(tab) == before and share_in_view(tab, row(:rime), 800) == 0.0
 }
 
 test "on a phone, Undo leaves in place the part of the page that she was working in" {
@@ -159,9 +103,9 @@ test "in a narrow window, the page still follows the keys through the outline" {
   tab = open_page(size: (390, 500))
   tab.click(row(:rime))
   tab.press("end")
-  expect is_in_view(tab, :t5, 500) and not is_in_view(tab, :rime, 500)
+  expect share_in_view(tab, row(:t5), 500) > 0.5 and share_in_view(tab, row(:rime), 500) == 0.0
   tab.press("home")
-  expect is_in_view(tab, :rime, 500) and not is_in_view(tab, :t5, 500)
+  expect share_in_view(tab, row(:rime), 500) > 0.5 and share_in_view(tab, row(:t5), 500) == 0.0
 }
 
 test "a click that slips a few pixels toward a neighbor is never a drop" {
@@ -174,8 +118,8 @@ test "a click that slips a few pixels toward a neighbor is never a drop" {
       (head, toward) = (markers.head(site), markers.head(hub))
       if hub == site or head.distance_to(toward) > 90.0 { continue }
       to = spot_of(tab, hub)
-      pointer.press(from.toward(to, 4.0))
-      pointer.slide(from.toward(to, 12.0))
+      pointer.press(point_under(tab, from.toward(to, 4.0)))
+      pointer.slide(point_under(tab, from.toward(to, 12.0)))
       pointer.lift()
       expect selected(tab) == [site.label] and tab.is_disabled("Undo")
       expect tab.count(css(".toast")) == 0
@@ -188,7 +132,7 @@ test "a click is never a drop, even if the drawing is zoomed under the pointer" 
   tab = open_page()
   pointer = Pointer { tab }
   for site in [Site.tor, :raven, :s3, :t4, :s8, :s7] {
-    pointer.press(spot_of(tab, site))
+    pointer.press(point_under(tab, spot_of(tab, site)))
     tab.press_in("Drawing of the volcano", "+")
     wait(1s)
     pointer.lift()
