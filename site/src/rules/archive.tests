@@ -1,20 +1,12 @@
-import ./moves { Move }
-import ./plan { Plan }
+import ./helpers { plan_after }
 
-fn entry(name: Str, moves: [Move]) -> Entry {
-  var arranged = Plan()
-  for move in moves {
-    arranged.move(move) catch _ { panic("the move is allowed") }
-  }
+fn entry(name: Str, moves: Str) -> Entry { Entry { name, recipe: plan_after(moves).recipe() } }
 
-  Entry { name, recipe: arranged.recipe() }
-}
-
-const east = entry("East route", [Move { site: :raven, parent: :cinder }])
-const west = entry("West route", [Move { site: :tor, parent: :beacon }])
+const east = entry("East route", "raven>cinder")
+const west = entry("West route", "tor>beacon")
 
 // Its name has all that could be mistaken for the edge of an arrangement.
-const odd = entry(`]}},{"name":"x","recipe":`, [Move { site: :s8, parent: :beacon }])
+const odd = entry(`]}},{"name":"x","recipe":`, "s8>beacon")
 
 fn list_of(pieces: [Text], ending: Str = "]}") -> Text {
   `{"entries":[` + pieces.join(",") + ending

@@ -1,13 +1,10 @@
-import ./moves
-import ./plan { Plan }
+import ./helpers { plan_after }
 
 fn shelf_of(names: [Str], moved: Str = "") -> Shelf {
-  var other = Plan()
-  other.move(moves.Move { site: :tor, parent: :beacon })
   Shelf {
     entries: names.map(name => archive.Entry {
       name,
-      recipe: if name == moved { other.recipe() } else { Plan().recipe() },
+      recipe: plan_after(if name == moved { "tor>beacon" } else { "" }).recipe(),
     }),
   }
 }
