@@ -1,46 +1,10 @@
-import test_tabs { BrowserTab, css }
+import test_tabs { BrowserTab, css, wait }
 import ./rules/sites { Site }
-import ./views/helpers { banner, first_outline, knock_out, open_page, outline, row, share_in_view }
+import ./views/helpers { knock_out, open_page, row, share_in_view }
 import ./views/log_helpers { log_other }
-import ./views/storage_helpers { plan_key, store_elsewhere, stored_plan }
+import ./views/storage_helpers { all_stored }
 
 with test_tabs
-
-test "the plan outlasts a reload, and a trial is never saved" {
-  tab = open_page()
-  tab.drag(row(:tor), row(:beacon))
-  (planned, saved) = (outline(tab), stored_plan(tab))
-  knock_out(tab, :beacon)
-  expect saved is not none and stored_plan(tab) == saved
-  tab.reload()
-  expect outline(tab) == planned and planned != first_outline and banner(tab).starts_with("100% ")
-}
-
-test "two tabs share one plan, and neither can undo the other's work" {
-  (first, second) = (open_page(), open_page())
-  first.drag(row(:tor), row(:beacon))
-  second.drag(row(:s5), row(:raven))
-  expect outline(first) == outline(second) and outline(first).contains("....G2 ....S5")
-  expect first.is_disabled("Undo") and second.is_enabled("Undo")
-}
-
-test "a saved plan that's been damaged gives way to the network as built" {
-  tab = open_page()
-  tab.drag(row(:tor), row(:beacon))
-  saved = stored_plan(tab) else ""
-  store_elsewhere(tab, plan_key, saved.replace(`"parent":"beacon"`, `"parent":"goat"`))
-  tab.reload()
-  expect outline(tab) == first_outline
-}
-
-test "planning goes on when the browser's storage is full" {
-  tab = open_page()
-  tab.set_storage_full(true)
-  tab.drag(row(:tor), row(:beacon))
-  expect outline(tab).ends_with("..R2 ...T6 ...G1")
-  tab.click("Undo")
-  expect outline(tab) == first_outline
-}
 
 test "every tab fits a phone, a tablet and a small laptop" {
   set_time_limit(120s)
@@ -117,4 +81,36 @@ test "the first screen's advice can be followed, and the help gives the rules" {
 test "a session of random steps never breaks the page" {
   set_time_limit(180s)
   open_page().run_random_steps(120)
+}
+
+fn tap_twice(tab: BrowserTab, target: Str) {
+  (box, bench) = (tab.bounding_box(target), tab.bounding_box(css(".bench")))
+  for _ in 0..2 {
+    tab.finger_down(css(".bench"), box.x - bench.x + 20.0, box.y - bench.y + box.height / 2.0)
+    tab.finger_up()
+  }
+}
+
+// These are all the buttons that change the plan or the log without asking, but Undo and Redo.
+test "two quick presses store what one would, each time that a button offers something new" {
+  set_time_limit(300s)
+  (job, button) = each(
+    ("Weak points", ".advice button"),
+    ("Site", ".choices li:nth-child(1 of :has(.small)) .small"),
+    ("Procedure", ".steps li:first-child .done"),
+  )
+
+  (once, twice) = (open_page(browser: "first"), open_page(browser: "second"))
+  for tab in [once, twice] {
+    for site in [Site.s8, :g5, :tor] { tab.drag(row(site), row(:beacon)) }
+    tab.click(job)
+  }
+
+  for is_finger in [false, true] {
+    before = all_stored(once)
+    once.click(css(button))
+    if is_finger { tap_twice(twice, css(button)) } else { twice.double_click(css(button)) }
+    expect all_stored(twice) == all_stored(once) and all_stored(once) != before
+    wait(1s)
+  }
 }

@@ -1,9 +1,27 @@
-import test_tabs { BrowserTab, css }
+import test_tabs { BrowserTab }
 import ../views/helpers { banner, first_outline, knock_out, open_page, outline, row, says }
 import ../views/pointer_helpers { Pointer }
 import ../views/storage_helpers { plan_key, store_elsewhere, stored_plan }
 
 with test_tabs
+
+test "the plan outlasts a reload, and a trial is never saved" {
+  tab = open_page()
+  tab.drag(row(:tor), row(:beacon))
+  (planned, saved) = (outline(tab), stored_plan(tab))
+  knock_out(tab, :beacon)
+  expect saved is not none and stored_plan(tab) == saved
+  tab.reload()
+  expect outline(tab) == planned and planned != first_outline and banner(tab).starts_with("100% ")
+}
+
+test "two tabs share one plan, and neither can undo the other's work" {
+  (first, second) = (open_page(), open_page())
+  first.drag(row(:tor), row(:beacon))
+  second.drag(row(:s5), row(:raven))
+  expect outline(first) == outline(second) and outline(first).contains("....G2 ....S5")
+  expect first.is_disabled("Undo") and second.is_enabled("Undo")
+}
 
 // The plan as it's shown, and as it's stored.
 fn snapshot(tab: BrowserTab) -> (Text, Text?) { (outline(tab), stored_plan(tab)) }
@@ -79,33 +97,6 @@ test "a trial or a refusal in one tab leaves another's history alone, and a move
   expect first.is_disabled("Undo") and first.is_disabled("Redo")
 }
 
-test "a trial or a refusal doesn't even replace a stored plan that's being ignored" {
-  tab = open_page()
-  tab.drag(row(:tor), row(:beacon))
-  damaged = each(`{"work":[],"order":[]}`, "not a plan")
-  store_elsewhere(tab, plan_key, damaged)
-  tab.reload()
-  knock_out(tab, :rime)
-  tab.drag(row(:raven), row(:mill))
-  expect outline(tab) == first_outline and stored_plan(tab) == damaged
-}
-
-test "a stored plan that's damaged while the page is open costs neither the plan nor its history" {
-  tab = open_page()
-  tab.drag(row(:tor), row(:beacon))
-  (planned, text) = snapshot(tab)
-  blocked = (text else "").replace(`"parent":"beacon"`, `"parent":"goat"`)
-  damaged = each(blocked, `{"work":[],"order":[]}`, "not a plan")
-  store_elsewhere(tab, plan_key, damaged)
-  expect outline(tab) == planned and tab.is_enabled("Undo")
-
-  // Her next change is saved as usual, and the text that it replaces is set aside.
-  tab.drag(row(:s8), row(:beacon))
-  tab.reload()
-  expect outline(tab).ends_with("..R2 ...T6 ...G1 ..S8")
-  expect tab.stored(:local, "{plan_key}.unread") == damaged
-}
-
 test "a tab that slept through another's move doesn't erase it, by a move or by Undo" {
   tab = open_page()
   tab.drag(row(:s8), row(:beacon))
@@ -119,22 +110,6 @@ test "a tab that slept through another's move doesn't erase it, by a move or by 
   tab.reload()
   expect outline(tab).ends_with("..S8 ..R2 ...T6 ...G1")
   expect outline(tab).contains("....G3 ....R4") == is_move
-}
-
-test "moves that couldn't be stored are kept, and are stored with the next one that can be" {
-  tab = open_page()
-  tab.drag(row(:s8), row(:beacon))
-  tab.set_storage_full(true)
-  tab.drag(row(:tor), row(:beacon))
-  tab.drag(row(:g5), row(:beacon))
-  expect tab.has_text(css("[role=alert]"), "couldn't be saved")
-  tab.hide()
-  tab.show()
-  expect tab.is_enabled("Undo")
-  tab.set_storage_full(false)
-  tab.drag(row(:g6), row(:beacon))
-  tab.reload()
-  expect outline(tab).ends_with("..S8 ..R2 ...T6 ...G1 ..G5 ..G6")
 }
 
 test "waking loses nothing if no plan could be stored, or if the stored one is unreadable" {

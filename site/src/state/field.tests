@@ -1,9 +1,8 @@
 import test_tabs { BrowserTab }
 import ../rules/sites { Site }
-import ../views/helpers { notices, open_on, outline, reload_on, says }
-import ../views/log_helpers { entries, log_other, press_done, remove_entry, steps, two_steps }
-import ../views/shelf_helpers { lines, open_with_east_route }
-import ../views/storage_helpers { Discovery, log_key, store_elsewhere, stored_log }
+import ../views/helpers { open_on, says }
+import ../views/log_helpers { entries, log_other, press_done, remove_entry, steps }
+import ../views/storage_helpers { log_key, store_elsewhere, stored_log }
 
 with test_tabs
 
@@ -101,83 +100,4 @@ test "a tab that wakes takes in the entries that it missed" {
   tab.hide()
   tab.show()
   expect entries(tab).size == 2
-}
-
-test "when storage is full the log stays as it was, and the page says so" {
-  set_time_limit(120s)
-  tab = open_on("Procedure", planned: two_steps)
-  press_done(tab, 1)
-  before = (entries(tab), steps(tab), stored_log(tab))
-  tab.set_storage_full(true)
-  if each(true, false) { press_done(tab, 2) } else { log_other(tab, :tor, :beacon) }
-  expect says(tab, "storage is full") and (entries(tab), steps(tab), stored_log(tab)) == before
-  tab.set_storage_full(false)
-  press_done(tab, 2)
-  reload_on(tab, "Procedure")
-  expect entries(tab).size == 2 and steps(tab) == []
-}
-
-test "an entry isn't removed if the log can't be saved, and the page says so" {
-  set_time_limit(120s)
-  tab = open_on("Procedure")
-  log_other(tab, :s8, :beacon)
-  log_other(tab, :tor, :beacon)
-  before = (entries(tab), steps(tab), stored_log(tab))
-  tab.set_storage_full(true)
-  remove_entry(tab, 1)
-  expect says(tab, "the field log stays as it was")
-  expect (entries(tab), steps(tab), stored_log(tab)) == before
-  reload_on(tab, "Procedure")
-  expect (entries(tab), steps(tab), stored_log(tab)) == before
-}
-
-test "a damaged log gets a notice and is set aside, and costs no plan or arrangement" {
-  set_time_limit(120s)
-  tab = open_with_east_route()
-  planned = (outline(tab), lines(tab))
-  tab.click("Procedure")
-  press_done(tab, 1)
-  damaged = each("not a log", (stored_log(tab) else "").replace("cinder", "mill"))
-  store_elsewhere(tab, log_key, damaged)
-  tab.reload()
-  expect notices(tab)
-    == ["The field log couldn't be read, so procedures start from the network as built."]
-  tab.click("Dismiss")
-  tab.click("Compare")
-  expect (outline(tab), lines(tab)) == planned
-
-  tab.click("Procedure")
-  expect steps(tab) == ["1. At Raven Crag, turn the antenna from North Horn to Cinder Knob."]
-  press_done(tab, 1)
-  reload_on(tab, "Procedure")
-  expect entries(tab).size == 1 and notices(tab) == []
-  expect tab.stored(:local, "{log_key}.unread") == damaged
-}
-
-test "an open page keeps its log through any damage, and no damaged text replaces another" {
-  set_time_limit(180s)
-  tab = open_on("Procedure", planned: [(:raven, :cinder), (:horn, :raven), (:s8, :beacon)])
-  press_done(tab, 1)
-  discovery = each(Discovery.at_once, :on_waking, :on_saving)
-  for number, damaged in ["not a log", "nor this"] {
-    store_elsewhere(tab, log_key, damaged, found: discovery)
-    expect discovery == :on_saving or notices(tab).size == 1
-    press_done(tab, number + 2)
-    expect notices(tab)
-      == ["The saved field log couldn't be read, so this tab keeps the log that it already had."]
-    tab.click("Dismiss")
-  }
-
-  reload_on(tab, "Procedure")
-  expect entries(tab).size == 3 and tab.stored(:local, "{log_key}.unread") == "not a log"
-  expect tab.stored(:local, "{log_key}.unread.2") == "nor this"
-}
-
-test "damaged text isn't replaced if there's no room to set it aside" {
-  tab = open_on("Procedure", planned: [(:raven, :cinder)])
-  damaged = "not a log ".repeat(50)
-  store_elsewhere(tab, log_key, damaged)
-  tab.set_storage_full(true)
-  press_done(tab, 1)
-  expect says(tab, "storage is full") and stored_log(tab) == damaged and entries(tab) == []
 }

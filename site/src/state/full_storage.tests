@@ -2,10 +2,16 @@
 import random
 import test_tabs { BrowserTab, css }
 import ../rules/sites { Site }
-import ../views/helpers { knock_out, notices, open_on, open_page, outline, reload_on, row, says }
-import ../views/log_helpers { entries, log_other, steps, unturned }
+import ../views/helpers {
+  first_outline, knock_out, notices, open_on, open_page, outline, reload_on, row, says,
+}
+import ../views/log_helpers {
+  entries, log_other, press_done, remove_entry, steps, two_steps, unturned,
+}
 import ../views/shelf_helpers { save_as }
-import ../views/storage_helpers { Discovery, all_stored, plan_key, shelf_key, store_elsewhere }
+import ../views/storage_helpers {
+  Discovery, all_stored, log_key, plan_key, shelf_key, store_elsewhere, stored_log,
+}
 
 with test_tabs
 
@@ -71,14 +77,14 @@ fn dismiss_all(tab: BrowserTab) {
   if warnings(tab) > 0 { tab.click("Dismiss") }
 }
 
-// What a tab has done that couldn't be stored.
-data Unsaved { codes: List<Text> = [], names: List<Text> = [] }
+// The sites that have been moved, and the arrangements that have been saved.
+data Changes { codes: List<Text> = [], names: List<Text> = [] }
 
 test "whichever saves fail, two tabs keep all that's stored, and lose nothing else unannounced" {
   set_time_limit(300s)
   var dice = random.new(each(1, 2, 3))
   tabs = [open_on("Compare"), open_on("Compare")]
-  var stored = Unsaved {}, unsaved = [Unsaved {}, Unsaved {}]
+  var stored = Changes {}, unsaved = [Changes {}, Changes {}]
   for turn, (site, parent) in free_moves {
     (mine, is_full, is_move) = (dice.below(2), dice.below(2) == 0, dice.below(2) == 0)
     (tab, other) = (tabs[mine], tabs[1 - mine])
@@ -239,19 +245,6 @@ test "a damaged plan or list isn't replaced while there's no room to set it asid
   expect unturned(tab) == "R2 S8" and saved_names(tab) == ["A", "B"]
 }
 
-test "Take back leaves the log as it was, with words of its own and no warning" {
-  set_time_limit(120s)
-  tab = open_on("Procedure")
-  log_other(tab, :s8, :beacon)
-  log_other(tab, :tor, :beacon)
-  logged = entries(tab)
-  tab.set_storage_full(true)
-  tab.click("Take back")
-  tab.click("Take it back")
-  expect entries(tab) == logged and logged.size == 2 and warnings(tab) == 0
-  expect says(tab, "The browser's storage is full or turned off, so the field log stays as it was.")
-}
-
 test "a deletion that wasn't stored is given up for another tab's list, with a notice" {
   set_time_limit(120s)
   first = open_on("Compare")
@@ -275,4 +268,79 @@ test "the crew's sheet has an unsaved plan's steps, and not the warning" {
   tab.set_printing(true)
   expect steps(tab) == ["1. At Raven Crag, turn the antenna from North Horn to Cinder Knob."]
   expect not tab.is_visible(css(".storage-warning"))
+}
+
+test "damaged text isn't replaced if there's no room to set it aside" {
+  tab = open_on("Procedure", planned: [(:raven, :cinder)])
+  damaged = "not a log ".repeat(50)
+  store_elsewhere(tab, log_key, damaged)
+  tab.set_storage_full(true)
+  press_done(tab, 1)
+  expect says(tab, "storage is full") and stored_log(tab) == damaged and entries(tab) == []
+}
+
+test "planning goes on when the browser's storage is full" {
+  tab = open_page()
+  tab.set_storage_full(true)
+  tab.drag(row(:tor), row(:beacon))
+  expect outline(tab).ends_with("..R2 ...T6 ...G1")
+  tab.click("Undo")
+  expect outline(tab) == first_outline
+}
+
+test "moves that couldn't be stored are kept, and are stored with the next one that can be" {
+  tab = open_page()
+  tab.drag(row(:s8), row(:beacon))
+  tab.set_storage_full(true)
+  tab.drag(row(:tor), row(:beacon))
+  tab.drag(row(:g5), row(:beacon))
+  expect tab.has_text(css("[role=alert]"), "couldn't be saved")
+  tab.hide()
+  tab.show()
+  expect tab.is_enabled("Undo")
+  tab.set_storage_full(false)
+  tab.drag(row(:g6), row(:beacon))
+  tab.reload()
+  expect outline(tab).ends_with("..S8 ..R2 ...T6 ...G1 ..G5 ..G6")
+}
+
+test "when storage is full the log stays as it was, and the page says so" {
+  set_time_limit(120s)
+  tab = open_on("Procedure", planned: two_steps)
+  press_done(tab, 1)
+  before = (entries(tab), steps(tab), stored_log(tab))
+  tab.set_storage_full(true)
+  if each(true, false) { press_done(tab, 2) } else { log_other(tab, :tor, :beacon) }
+  expect says(tab, "storage is full") and (entries(tab), steps(tab), stored_log(tab)) == before
+  tab.set_storage_full(false)
+  press_done(tab, 2)
+  reload_on(tab, "Procedure")
+  expect entries(tab).size == 2 and steps(tab) == []
+}
+
+test "an entry isn't removed if the log can't be saved, and the page says so" {
+  set_time_limit(120s)
+  tab = open_on("Procedure")
+  log_other(tab, :s8, :beacon)
+  log_other(tab, :tor, :beacon)
+  before = (entries(tab), steps(tab), stored_log(tab))
+  tab.set_storage_full(true)
+  remove_entry(tab, 1)
+  expect says(tab, "the field log stays as it was")
+  expect (entries(tab), steps(tab), stored_log(tab)) == before
+  reload_on(tab, "Procedure")
+  expect (entries(tab), steps(tab), stored_log(tab)) == before
+}
+
+test "Take back leaves the log as it was, with words of its own and no warning" {
+  set_time_limit(120s)
+  tab = open_on("Procedure")
+  log_other(tab, :s8, :beacon)
+  log_other(tab, :tor, :beacon)
+  logged = entries(tab)
+  tab.set_storage_full(true)
+  tab.click("Take back")
+  tab.click("Take it back")
+  expect entries(tab) == logged and logged.size == 2 and warnings(tab) == 0
+  expect says(tab, "The browser's storage is full or turned off, so the field log stays as it was.")
 }

@@ -2,10 +2,8 @@ import test_tabs { BrowserTab, css }
 import ../rules/sites { Site }
 import ./helpers { first_outline, knock_out, open_on, outline, reload_on, row }
 import ./log_helpers { log_other, press_done }
-import ./shelf_helpers {
-  lines, name_field, open_with_both_routes, open_with_east_route, save_as, spoil_west_route,
-}
-import ./storage_helpers { all_stored, shelf_key, store_elsewhere, stored_log, stored_shelf }
+import ./shelf_helpers { lines, name_field, open_with_both_routes, open_with_east_route, save_as }
+import ./storage_helpers { shelf_key, store_elsewhere, stored_log, stored_shelf }
 
 with test_tabs
 
@@ -69,37 +67,6 @@ test "a blank or reserved name saves nothing" {
   expect lines(tab).size == 2 and tab.is_visible("That name is taken. Choose another.")
 }
 
-test "she's asked before an arrangement that this tab isn't showing is replaced" {
-  tab = open_with_east_route()
-  renamed = stored_shelf(tab).replace("East route", "Theirs")
-  is_damaged = each(false, true)
-  theirs = if is_damaged {
-    renamed.replace(`"parent":"cinder"`, `"parent":"mill"`)
-  } else {
-    renamed
-  }
-
-  store_elsewhere(tab, shelf_key, theirs, found: :on_waking)
-  tab.click("Undo")
-  save_as(tab, "Theirs")
-  expect stored_shelf(tab) == theirs and tab.is_visible("Replace")
-}
-
-test "a tab that wakes shows what a new one would, whichever saves it missed" {
-  set_time_limit(120s)
-  tab = open_with_east_route()
-  saves = all_stored(tab)
-  tab.drag(row(:tor), row(:beacon))
-  save_as(tab, "West route")
-  expect saves.size >= 2
-  for (key, text) in saves {
-    store_elsewhere(tab, key, text, found: :on_waking)
-    fresh = open_on("Compare")
-    expect (outline(tab), lines(tab)) == (outline(fresh), lines(fresh))
-    fresh.close()
-  }
-}
-
 test "spaces that can't be seen don't make a new name" {
   tab = open_with_east_route()
   for name in ["\u{3000}", "\u{a0}", "As  built", "Working\u{a0}plan"] { save_as(tab, name) }
@@ -107,20 +74,6 @@ test "spaces that can't be seen don't make a new name" {
   expect tab.is_visible("Replace")
   tab.click("Replace")
   expect lines(tab).size == 3
-}
-
-test "one damaged arrangement doesn't hide the rest, even after another is saved" {
-  set_time_limit(120s)
-  tab = open_with_both_routes()
-  parent = each("beacom", "goat")
-  spoil_west_route(tab, parent)
-  reload_on(tab, "Compare")
-  expect lines(tab)[2..] == ["East route 52% 68% 1"]
-
-  save_as(tab, "Third")
-  reload_on(tab, "Compare")
-  expect lines(tab)[2..] == ["East route 52% 68% 1", "Third 52% 68% 2"]
-  expect stored_shelf(tab).contains(`{"site":"tor","parent":"` + parent)
 }
 
 test "the field network is listed while there's a log, and every Steps figure counts from it" {

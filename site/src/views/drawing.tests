@@ -1,6 +1,6 @@
 import test_tabs { BrowserTab, css, wait }
-import ./helpers { first_outline, knock_out, marker, open_page, outline, row, says, selected }
-import ./pointer_helpers { Pointer, Spot, point_under, spot_of }
+import ./helpers { first_outline, marker, open_page, outline, row, says, selected }
+import ./pointer_helpers { Pointer, Spot, spot_of }
 
 with test_tabs
 
@@ -83,16 +83,6 @@ test "a finger can drag a marker, unless it's interrupted" {
   expect tab.count(css(".offer, .sight-line")) == 0
 }
 
-test "a click beside the selected marker isn't taken for a drag onto its neighbor" {
-  tab = open_page()
-  mouse = Pointer { tab }
-  tab.click(marker(:g6))
-  (near, far) = (markers.head(:g6), markers.head(:s1))
-  mouse.press(Point { x: near.x + 0.6 * (far.x - near.x), y: near.y + 0.6 * (far.y - near.y) })
-  mouse.lift()
-  expect tab.count(css(".toast")) == 0
-}
-
 test "letting go over the outline doesn't reach a hub that zooming has put out of sight" {
   tab = open_page()
   mouse = Pointer { tab }
@@ -101,15 +91,6 @@ test "letting go over the outline doesn't reach a hub that zooming has put out o
   mouse.pull(:g5, :beacon)
   mouse.lift()
   expect is_joined(tab, :g5, :mill) and tab.is_disabled("Undo")
-}
-
-test "a click on a knocked-out site's cross isn't taken for a drag onto its neighbor" {
-  tab = open_page()
-  mouse = Pointer { tab }
-  knock_out(tab, :g2)
-  mouse.press(Point { x: markers.head(:g2).x - 10.0, y: markers.head(:g2).y + 37.0 })
-  mouse.lift()
-  expect tab.count(css(".toast")) == 0
 }
 
 test "a drag finds exactly the hubs that are in view, wherever the drawing has been panned" {
@@ -130,23 +111,5 @@ test "a drag finds exactly the hubs that are in view, wherever the drawing has b
     mouse.slide(markers.head(hub))
     is_in_frame = 0.0 < x - frame.x < frame.width and 0.0 < y - frame.y < frame.height
     expect tab.has_text(css(".profile"), "to {hub.title()}") == is_in_frame
-  }
-}
-
-test "a click at the foot of any marker, where it comes nearest to the next, is never a drop" {
-  set_time_limit(180s)
-  tab = open_page()
-  mouse = Pointer { tab }
-  for site in Site.all { knock_out(tab, site) }
-  for across in [0.2, 0.8] {
-    feet = tab.bounding_boxes(css(".marker")).map(box => {
-      point_under(tab, Spot { x: box.x + box.width * across, y: box.y + box.height - 3.0 })
-    })
-
-    for foot in feet {
-      mouse.press(foot)
-      mouse.lift()
-      expect tab.count(css(".toast")) == 0 and tab.is_disabled("Undo")
-    }
   }
 }

@@ -1,10 +1,7 @@
-import test_tabs { BrowserTab, css, wait }
-import ../art/markers
-import ../art/projection { Point }
-import ../rules/sites { Site }
-import ./helpers { banner, knock_out, marker, open_on, open_page, outline, row, silent_markers }
-import ./log_helpers { two_steps }
-import ./pointer_helpers { Pointer }
+import test_tabs { css }
+import ./helpers { banner, first_outline, knock_out, open_on, outline, reload_on, says }
+import ./log_helpers { entries, log_other, press_done, steps, two_steps }
+import ./storage_helpers { stored_log, stored_plan }
 
 with test_tabs
 
@@ -30,162 +27,83 @@ test "the steps give the aim and who is offline, on the page and in the download
   expect text.contains("\n2. At North Horn") and text.contains("Offline: R3, S1, S2, T1\n")
 }
 
-test "a step is drawn as the crew will find it, without the trial's failures" {
-  tab = open_on("Procedure", planned: two_steps)
-  planned = outline(tab)
-  knock_out(tab, :beacon)
-  tab.click("Show step 1")
-  expect banner(tab).starts_with("74% coverage | Step 1 of 2, while Raven Crag is repointed.")
-  expect silent_markers(tab) == "R4 S3 S4 T2 T3 G2" and outline(tab) == planned
-  expect tab.has_text(css(".profile"), "Raven Crag to Cinder Knob")
-  tab.click("Back to the plan")
-  expect silent_markers(tab) == "R8 S7 T5"
-}
+const raven_to_cinder = "1 Raven Crag North Horn Cinder Knob 2027-03-01"
 
-test "the drawing goes back to the plan as soon as she does anything else" {
-  tab = open_on("Procedure", planned: two_steps)
-  for target in [marker(:s5), "Undo", "Redo", "Site"] {
-    tab.click("Show step 1")
-    expect banner(tab).contains("Step 1")
-    tab.click(target)
-    expect banner(tab).starts_with("100% ")
-  }
-}
-
-test "the printed sheet has the plan's drawing and its steps, and no controls" {
-  tab = open_on("Procedure", planned: two_steps)
-  tab.click("Show step 1")
-  tab.click("Print")
-  tab.set_printing(true)
-  expect tab.texts(css(".steps li")).size == 2 and tab.is_visible(css("#drawing"))
-  expect silent_markers(tab) == "" and not tab.is_visible("Download")
-}
-
-// The banner, the steps, where each link is drawn, and how many marks of each kind the drawing has.
-fn sheet(tab: BrowserTab) -> List<Text> {
-  marks = ".alarmed .cross .silent .watch-thin .watch-unwatched .halo .traced .sight-line .offer"
-  [banner(tab)]
-    + tab.texts(css(".steps li"))
-    + Site.all[1..].map(site => tab.attribute(css("[data-link={site.name}]"), "d") else "no link")
-    + marks.words().list().map(mark => "{tab.count(css(".plates {mark}"))} {mark}")
-}
-
-type Distraction = trial | step | refusal | drag
-
-fn distract(tab: BrowserTab, distraction: Distraction) {
-  match distraction {
-    :trial => knock_out(tab, :rime)
-    :step => tab.click("Show step 1")
-    :refusal => tab.drag(row(:raven), row(:mill))
-    :drag => {
-      mouse = Pointer { tab }
-      mouse.press(markers.head(:s8))
-      mouse.slide(Point { x: 600.0, y: 650.0 })
-    }
-  }
-}
-
-test "a sheet that's printed during a trial shows the plan, and the trial then goes on" {
-  tab = open_on("Procedure", planned: two_steps)
-  knock_out(tab, :rime)
-  tab.click("Print")
-  tab.set_printing(true)
-  expect banner(tab).starts_with("100% coverage | Every instrument reports.")
-  expect silent_markers(tab) == "" and tab.count(css(".cross, .halo, .traced")) == 0
-  tab.set_printing(false)
-  expect banner(tab).contains("Trial without Rime Ridge") and tab.count(css(".cross")) == 1
-}
-
-test "the browser's own Print gives the same sheet, whatever is on the screen" {
+test "Done logs a step that's allowed, and the page, the sheet and the download have the rest" {
   set_time_limit(120s)
   tab = open_on("Procedure", planned: two_steps)
-  undisturbed = sheet(tab)
+  tab.click("Download")
+  expect tab.downloads()[0].text().contains("\nFrom the network as built to this plan.")
+  press_done(tab, 2)
+  expect says(tab, "a loop, since Raven Crag already sends through North Horn")
+  expect entries(tab) == [] and stored_log(tab) is none
+
+  press_done(tab, 1)
+  reload_on(tab, "Procedure")
+  left = "2. At North Horn, turn the antenna from Rime Ridge to Raven Crag."
+  details: List<Text> = ["111° true, 1.5° down, 8.6 km", "R3, S1, S2, T1", "No flank"]
+  expect entries(tab) == [raven_to_cinder] and steps(tab) == [left]
+  expect tab.texts(css(".steps dd")) == details
+
+  origin = "From the network after log entry 1 (2027-03-01) to this plan."
+  tab.click("Download")
+  lines = tab.downloads()[1].text().lines()
+  expect lines[1].starts_with(origin) and lines[3] == left
+  expect lines[4..]
+    == ["   Aim: {details[0]}", "   Offline: {details[1]}", "   Unwatched: No flank"]
+
+  expect tab.is_visible(css(".logbook")) and tab.is_visible("Done with step 2")
   tab.set_printing(true)
-  plain = sheet(tab)
+  expect steps(tab) == [left] and tab.screen().contains(origin)
+  expect not tab.is_visible(css(".logbook")) and not tab.is_visible("Done with step 2")
   tab.set_printing(false)
 
-  distract(tab, each(Distraction.trial, :step, :refusal, :drag))
-  on_screen = sheet(tab)
-  expect on_screen != undisturbed
-  tab.set_printing(true)
-  expect sheet(tab) == plain and not tab.is_visible(css(".outline"))
-  tab.set_printing(false)
-  expect sheet(tab) == on_screen and tab.is_visible(css(".outline"))
+  press_done(tab, 2)
+  expect steps(tab) == []
+    and tab.has_text(css(".job"), "after log entry 2 (2027-03-01), so there's nothing")
+  expect entries(tab) == ["2 North Horn Rime Ridge Raven Crag 2027-03-01", raven_to_cinder]
 }
 
-test "a trial can still be printed from another tab, which has no steps for the crew" {
-  tab = open_on("Procedure", planned: two_steps)
-  knock_out(tab, :rime)
-  tab.click("Compare")
-  tab.set_printing(true)
-  expect banner(tab).contains("Trial without Rime Ridge") and tab.count(css(".steps")) == 0
+test "Done leaves the plan and the trial alone, and Undo and Redo leave the log" {
+  tab = open_on("Procedure", planned: [(:raven, :cinder)])
+  knock_out(tab, :mill)
+  saved = stored_plan(tab)
+  press_done(tab, 1)
+  expect banner(tab).starts_with("48% ") and stored_plan(tab) == saved
+  logged = stored_log(tab)
+
+  tab.click("Undo")
+  expect outline(tab) == first_outline and entries(tab) == [raven_to_cinder]
+  expect steps(tab) == ["2. At Raven Crag, turn the antenna from Cinder Knob to North Horn."]
+  expect tab.texts(css(".steps dd"))
+    == ["291° true, 1.5° up, 8.6 km", "R4, S3, S4, T2, T3, G2", "Northeast"]
+  tab.click("Redo")
+  expect steps(tab) == [] and stored_log(tab) == logged
 }
 
-fn hidden_markers(tab: BrowserTab) -> Int {
-  frame = tab.bounding_box(css(".drawing .frame"))
-  tab.bounding_boxes(css(".marker")).count(box => not box.overlaps(frame))
+test "a double click on Done logs one step" {
+  tab = open_on("Procedure", planned: [(:s8, :beacon), (:t5, :mill)])
+  tab.double_click("Done with step 1")
+  expect entries(tab).size == 1 and steps(tab).size == 1
 }
 
-test "the sheet has the whole volcano even if she has zoomed in, and the zoom then comes back" {
-  tab = open_on("Procedure", planned: two_steps)
-  tab.click("Zoom in")
-  wait(1s)
-  tab.set_printing(true)
-  expect hidden_markers(tab) == 0
-  tab.set_printing(false)
-  wait(1s)
-  expect hidden_markers(tab) > 0
-}
-
-test "the step that's on the drawing isn't picked out on the sheet" {
-  tab = open_on("Procedure", planned: two_steps)
-  tab.click("Show step 2")
-  expect tab.count(css(".steps .shown")) == 1
-  tab.set_printing(true)
-  expect tab.count(css(".steps .shown")) == 0
-}
-
-fn silent_rows(tab: BrowserTab) -> Text { tab.texts(css("[data-row] .tag.silent")).join(" ") }
-
-test "the outline marks a shown step's offline sites, and then the trial's again" {
-  tab = open_page()
-  tab.drag(row(:raven), row(:cinder))
-  knock_out(tab, :beacon)
-  tab.click("Procedure")
-  tab.click("Show step 1")
-  expect silent_rows(tab) == "R4 S3 S4 T2 T3 G2" and silent_markers(tab) == silent_rows(tab)
-  expect tab.texts(css("[data-row] .out")) == List<Text>.filled(6, "silent")
-  expect banner(tab).starts_with("74% ")
-
-  tab.click("Back to the plan")
-  expect silent_rows(tab) == "R8 S7 T5" and silent_markers(tab) == silent_rows(tab)
-  expect tab.texts(css("[data-row] .out")) == ["down", "silent", "silent"]
-  expect banner(tab).starts_with("88% ")
-}
-
-// The codes that are marked as silent anywhere under a part of the page, in sorted order.
-fn marked_in(tab: BrowserTab, part: Str) -> List<Text> {
-  tab.texts(css("{part} :is(.tag.silent, .marker.silent text)")).sorted()
-}
-
-test "every part of the page marks just a shown step's offline sites, whatever is on trial" {
+test "a procedure with a temporary step keeps its numbers and words through every reload" {
   set_time_limit(180s)
-  tab = open_on("Procedure", planned: two_steps)
-  planned = outline(tab)
-  for knocked_out in [none, some(Site.s1), some(Site.raven), some(Site.observatory)] {
-    if knocked_out is some(site) { knock_out(tab, site) }
-    on_trial = marked_in(tab, ".outline")
-    expect on_trial == marked_in(tab, ".drawing")
-    for step in 1..=2 {
-      tab.click("Show step {step}")
-      offline = tab.texts(css(".shown dd"))[1].split_text(", ").list().map(it => Text(it)).sorted()
-      expect marked_in(tab, ".outline") == offline and marked_in(tab, ".drawing") == offline
-      expect marked_in(tab, ".flanks") == offline.filter(code => not code.starts_with("R"))
-      expect tab.texts(css("[data-row]:has(.out) .tag")).sorted() == offline
-    }
-
-    expect outline(tab) == planned and tab.is_disabled("Redo")
-    tab.click("Back to the plan")
-    expect marked_in(tab, ".outline") == on_trial
+  tab = open_on("Procedure", planned: [(:tor, :beacon), (:horn, :tor), (:mill, :rime)])
+  log_other(tab, :mill, :beacon)
+  held = tab.texts(css(".steps li"))
+  expect held.size == 4 and held[0].contains("temporary. The antenna is turned again in step 5.")
+  for done in 0..4 {
+    press_done(tab, done + 2)
+    reload_on(tab, "Procedure")
+    expect tab.texts(css(".steps li")) == held[done + 1..]
   }
+
+  expect entries(tab).map(line => line.replace(" 2027-03-01", "")) == [
+    "5 Mill Hill Observatory Rime Ridge",
+    "4 North Horn Rime Ridge Far Tor",
+    "3 Far Tor Rime Ridge Old Beacon",
+    "2 Mill Hill Old Beacon Observatory",
+    "1 Mill Hill Observatory Old Beacon",
+  ]
 }

@@ -1,5 +1,5 @@
-import test_tabs { css, wait }
-import ./helpers { banner, open_on }
+import test_tabs { BrowserTab, css, wait }
+import ./helpers { banner, first_outline, open_on, outline }
 import ./log_helpers { steps }
 
 with test_tabs
@@ -53,4 +53,39 @@ test "taking each tip in turn ends with a plan that no single move improves" {
   expect banner(tab).ends_with("The weakest point is Mill Hill, whose loss would cost 24%.")
   tab.click("Procedure")
   expect steps(tab).size == 16
+}
+
+// The second click lands where the first did, on whatever is there by then.
+fn click_twice(tab: BrowserTab, target: Str, pause: Duration) {
+  tab.hover(target)
+  for _ in 0..2 {
+    tab.pointer_down()
+    tab.pointer_up()
+    wait(pause)
+  }
+}
+
+test "a double click on the tip makes one move, and a later click makes the next" {
+  set_time_limit(180s)
+  tab = open_on("Weak points")
+  click_twice(tab, "Make this move", each(60ms, 150ms, 300ms))
+  tab.click("Procedure")
+  expect steps(tab) == ["1. At Raven Crag, turn the antenna from North Horn to Goat Bluff."]
+
+  tab.click("Weak points")
+  wait(1s)
+  tab.click("Make this move")
+  tab.click("Procedure")
+  expect steps(tab).size == 2
+    and steps(tab).any(step => step.ends_with("from Mill Hill to the observatory."))
+  for _ in 0..2 { tab.click("Undo") }
+  expect outline(tab) == first_outline and tab.is_disabled("Undo")
+}
+
+test "the keys can take one tip after another" {
+  tab = open_on("Weak points")
+  tab.press_in("Make this move", "enter")
+  wait(1s)
+  tab.press("enter")
+  expect tab.count(css("[data-row] .unturned")) == 2 and tab.is_focused("Make this move")
 }

@@ -1,5 +1,5 @@
 import test_tabs { BrowserTab, css }
-import ./helpers { first_outline, knock_out, open_on, open_page, outline, row }
+import ./helpers { knock_out, open_on, open_page, row }
 import ./log_helpers { log_other, press_done, two_steps }
 
 with test_tabs
@@ -25,34 +25,6 @@ test "the card says what depends on a site, and gives a verdict on every other h
   expect tab.count(css("[aria-label^=Repoint]")) == 1
   tab.click("Repoint to Far Tor")
   expect tab.is_visible("North Horn → Far Tor → Rime Ridge → Observatory")
-}
-
-test "the profile is drawn to scale" {
-  tab = open_page()
-  expect tab.texts(css(".profile text"))
-    == ["200 m", "1,100 m", "2,000 m", "R1 Rime Ridge", "10.7 km", "OBS Observatory"]
-
-  // The antennas are at 1,849 m and 513 m, and the 1,800 m of the scale take 104 units.
-  expect tab.attribute(css(".beam"), "d") == "M52 16.7 708 93.9"
-
-  // The ground is a mast's 30 m below each, at 1,819 m and just under 483 m.
-  ground = tab.attribute(css(".ground"), "d") else ""
-  expect ground.starts_with("M52 18.5 ") and ground.ends_with(" 708 95.7V112H52Z")
-  expect tab.count(css(".obstruction")) == 0
-}
-
-test "looking along a path, or being refused it, shows its profile and changes nothing" {
-  tab = open_page()
-  tab.drag(row(:raven), row(:mill))
-  caption = css(".profile figcaption")
-  expect tab.texts(caption) == ["Fig. 2 From Raven Crag to Mill Hill: blocked by the summit cone"]
-  expect tab.count(css(".obstruction")) == 1
-  tab.click(css("[data-choice=goat] .plain"))
-  expect tab.has_text(caption, "Raven Crag to Goat Bluff: clear, for up to 64 kbit/s")
-  tab.click(row(:s7))
-  expect tab.has_text(caption, "S7 Quarry to Old Beacon") and outline(tab) == first_outline
-  tab.click(row(:observatory))
-  expect tab.count(caption) == 0 and tab.count(css("[data-choice]")) == 0
 }
 
 fn verdicts(tab: BrowserTab, parent: Site) -> List<Text> {

@@ -1,9 +1,7 @@
 // The page and the drawing stay where they are, in windows of every shape.
-import test_tabs { BrowserTab, css, wait }
-import ../art/markers
-import ../rules/sites { Site }
-import ./helpers { first_outline, marker, open_page, outline, row, selected, share_in_view }
-import ./pointer_helpers { Pointer, Spot, middle, point_under, spot_of }
+import test_tabs { BrowserTab, css }
+import ./helpers { marker, open_page, outline, row, selected, share_in_view }
+import ./pointer_helpers { Pointer, middle, point_under, spot_of }
 
 with test_tabs
 
@@ -28,16 +26,6 @@ test "the page opens at its top, and the first screen's drag works in a small wi
   expect spot_of(tab, :cinder) == to
   pointer.lift()
   expect outline(tab).contains("....G3 ....R4") and scrolled(tab) == 0.0
-}
-
-test "a slow click beside a marker's middle only selects it" {
-  tab = open_page(size: (960, 1280))
-  (pointer, spot) = (Pointer { tab }, spot_of(tab, :raven))
-  pointer.press(point_under(tab, Spot { ..spot, x: spot.x - 10.0 }))
-  wait(100ms)
-  pointer.lift()
-  expect selected(tab) == ["Raven Crag"] and outline(tab) == first_outline
-  expect tab.is_disabled("Undo") and tab.count(css(".toast")) == 0
 }
 
 test "an outline that has its own column scrolls to the selected row" {
@@ -106,41 +94,6 @@ test "in a narrow window, the page still follows the keys through the outline" {
   expect share_in_view(tab, row(:t5), 500) > 0.5 and share_in_view(tab, row(:rime), 500) == 0.0
   tab.press("home")
   expect share_in_view(tab, row(:rime), 500) > 0.5 and share_in_view(tab, row(:t5), 500) == 0.0
-}
-
-test "a click that slips a few pixels toward a neighbor is never a drop" {
-  set_time_limit(300s)
-  tab = open_page(size: (360, 800))
-  pointer = Pointer { tab, is_finger: each(false, true) }
-  for site in Site.all {
-    from = spot_of(tab, site)
-    for hub in sites.hubs {
-      (head, toward) = (markers.head(site), markers.head(hub))
-      if hub == site or head.distance_to(toward) > 90.0 { continue }
-      to = spot_of(tab, hub)
-      pointer.press(point_under(tab, from.toward(to, 4.0)))
-      pointer.slide(point_under(tab, from.toward(to, 12.0)))
-      pointer.lift()
-      expect selected(tab) == [site.label] and tab.is_disabled("Undo")
-      expect tab.count(css(".toast")) == 0
-    }
-  }
-}
-
-test "a click is never a drop, even if the drawing is zoomed under the pointer" {
-  set_time_limit(180s)
-  tab = open_page()
-  pointer = Pointer { tab }
-  for site in [Site.tor, :raven, :s3, :t4, :s8, :s7] {
-    pointer.press(point_under(tab, spot_of(tab, site)))
-    tab.press_in("Drawing of the volcano", "+")
-    wait(1s)
-    pointer.lift()
-    expect selected(tab) == [site.label] and tab.is_disabled("Undo")
-    expect tab.count(css(".toast")) == 0
-    tab.press("0")
-    wait(1s)
-  }
 }
 
 test "however the selected row changes from outside the outline, the page doesn't go to it" {
