@@ -98,7 +98,9 @@ fn catch_up() {
   if @unsaved is some(ours) {
     // Storage that's been cleared has no work to make way for.
     if is_cleared { return }
-    if not ours.is_same_as(former) and not ours.is_same_as(@seen) { notices.tell(damage.lost_plan) }
+    if not ours.is_same_as(former) and not ours.is_same_as(@seen) {
+      notices.report_loss(damage.lost_plan)
+    }
   }
 
   @unsaved = none

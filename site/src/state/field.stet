@@ -2,7 +2,6 @@
 import json
 import locale
 import storage
-import widgets/toasts
 import ../rules/archive { Shelf }
 import ../rules/field_log { Log, Record }
 import ../rules/moves { Move }
@@ -31,7 +30,7 @@ pub fn in_storage() -> Plan? {
 pub fn is_still(seen: Log) -> Bool {
   catch_up()
   if @log == seen { return true }
-  refuse("The field log has changed in another tab, so nothing was done.")
+  notices.refuse("The field log has changed in another tab, so nothing was done.")
   false
 }
 
@@ -45,7 +44,7 @@ pub fn add(move: Move) -> ignorable Bool {
   today = locale.local_date(Clock.now()) else panic("the device has a time zone")
   var next = copy @log
   next.add(@log.entry_for(move, today, desk.working)) catch refusal {
-    refuse(wording.log_refusal(@tree, move, refusal))
+    notices.refuse(wording.log_refusal(@tree, move, refusal))
     return false
   }
 
@@ -76,7 +75,7 @@ pub fn remove(seen: Log, index: Size) {
 fn without(seen: Log, index: Size) -> Log? {
   if not is_still(seen) { return none }
   seen.without(index) catch conflict {
-    refuse(wording.removal_refusal(seen, index, conflict))
+    notices.refuse(wording.removal_refusal(seen, index, conflict))
     return none
   }
 }
@@ -88,8 +87,6 @@ fn save(changed: Log) -> ignorable Bool {
   job.leave_step()
   true
 }
-
-fn refuse(reason: Str) { toasts.show(reason, kind: :error, duration: 10s) }
 
 fn catch_up() {
   @stored.read_again()

@@ -6,6 +6,7 @@ import ../rules/sites { Hub, Site }
 import ../rules/wording
 import ./desk
 import ./layout
+import ./notices
 import ./selection
 
 // A click or a tap may slip by this many pixels. On a phone, a hub can be 18 from its neighbor.
@@ -53,7 +54,7 @@ pub fn release(pointer: Int, over: Site?) {
   if not held.is_drag { return }
   (site, target) = (held.site, over else return)
   if target == site or target == desk.tree.parent(site) { return }
-  parent = Hub.of(target) else return selection.refuse(
+  parent = Hub.of(target) else return notices.refuse(
     "{wording.subject(site)} can't send to {target.title()}. An instrument has no receiver."
   )
 

@@ -1,9 +1,13 @@
-// Telling the engineer whenever work is left out or lost.
+// Telling the engineer what was refused, left out or lost.
 import storage
 import widgets/toasts
 import ../rules/damage { Damage, Stored }
 
-pub fn tell(words: Str) { toasts.show(words, kind: :warning, duration: 0s) }
+// Says why something that she asked for wasn't done.
+pub fn refuse(reason: Str) { toasts.show(reason, kind: :error, duration: 10s) }
+
+// Says that work has been left out or lost. This stays until it's dismissed.
+pub fn report_loss(words: Str) { toasts.show(words, kind: :warning, duration: 0s) }
 
 // Watches one stored text. Damage gets one notice, however often it's looked at.
 pub helper watch(stored: Stored, key: Str) {
@@ -20,7 +24,7 @@ pub helper watch(stored: Stored, key: Str) {
     fresh = found.filter(it => not @reported.has(it))
     @reported = found
     if fresh.is_empty() { return }
-    tell(fresh.map(it => damage.notice(it.work, is_loading)).join(" "))
+    report_loss(fresh.map(it => damage.notice(it.work, is_loading)).join(" "))
   }
 
   task check_on_loading_and_waking {

@@ -1,10 +1,10 @@
 // The site that the engineer is looking at, and her attempts to move it.
-import widgets/toasts
 import ../rules/moves { Move }
 import ../rules/sites { Hub, Site }
 import ../rules/wording
 import ./desk
 import ./job
+import ./notices
 
 pub var site = Site.rime
 
@@ -24,8 +24,6 @@ pub fn sight(move: Move) {
   @sighted = move.parent
 }
 
-pub fn refuse(reason: Str) { toasts.show(reason, kind: :error, duration: 10s) }
-
 // Every way of moving a branch ends here.
 pub fn try_move(move: Move, before: Site? = none) {
   claim desk.apply.calls.size == 1
@@ -34,6 +32,6 @@ pub fn try_move(move: Move, before: Site? = none) {
   select(move.site)
   if desk.apply(:move(move, before: before)) is some(obstacle) {
     sight(move)
-    refuse(wording.refusal(desk.tree, move, obstacle))
+    notices.refuse(wording.refusal(desk.tree, move, obstacle))
   }
 }

@@ -100,7 +100,7 @@ fn catch_up() {
   theirs = @stored.found else return
   if theirs == draft.former { return }
   if damage.lost_arrangements(draft.former, draft.ours, theirs) is some(words) {
-    notices.tell(words)
+    notices.report_loss(words)
   }
 
   @unsaved = none

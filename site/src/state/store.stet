@@ -1,7 +1,7 @@
 // Writing to the browser's storage, and saying so when that fails. The page's slots only read,
 // since one whose save has failed goes on showing that value, and no longer hears other tabs.
-import widgets/toasts
 import ../rules/damage { Stored }
+import ./notices
 
 // What this tab shows with changes that couldn't be stored.
 var unsaved: List<Stored> = []
@@ -38,10 +38,8 @@ fn set_aside(key: Str) -> Bool {
 // Planning goes on without storage, but the log only ever shows what's stored.
 fn report_failure(stored: Stored) {
   if stored == :log {
-    return toasts.show(
-      "The browser's storage is full or turned off, so the field log stays as it was.",
-      kind: :error,
-      duration: 10s,
+    return notices.refuse(
+      "The browser's storage is full or turned off, so the field log stays as it was."
     )
   }
 

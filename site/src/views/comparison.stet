@@ -2,10 +2,10 @@
 import fields
 import extra/data_table { column }
 import widgets/dialog
-import widgets/toasts
 import ../rules/coverage { Coverage }
 import ../rules/sites
 import ../state/desk
+import ../state/notices
 import ../state/shelf { Arrangement }
 import ./loss_bar { LossBar }
 
@@ -27,10 +27,8 @@ action ask_to_open(chosen: Arrangement) {
 
     if not is_willing { return }
     if not desk.is_still_at_stake(replaced) {
-      return toasts.show(
-        "The working plan changed while you were being asked, so “{chosen.name}” wasn't opened.",
-        kind: :error,
-        duration: 10s,
+      return notices.refuse(
+        "The working plan changed while you were being asked, so “{chosen.name}” wasn't opened."
       )
     }
   }

@@ -8,6 +8,7 @@ import ../rules/moves { Move }
 import ../rules/sites { Hub, Site }
 import ../state/desk
 import ../state/field
+import ../state/notices
 import ../state/scene
 import ../state/selection
 import ./knock_out { KnockOut }
@@ -19,7 +20,7 @@ fn item_for(site: Site) -> trees.Item {
 
 fn drop_row(dropped: movable.Move) {
   site = Site.from_name(dropped.id) else return
-  parent = hub_named(dropped.parent) else return selection.refuse(
+  parent = hub_named(dropped.parent) else return notices.refuse(
     "{site.title()} needs a way home, so it has to stay below the observatory."
   )
 
