@@ -30,6 +30,7 @@ pub live tree = @working.tree
 pub live down = @current.down
 pub live can_undo = @current.can_undo()
 pub live can_redo = @current.can_redo()
+pub live has_unsaved = @unsaved is not none
 
 // Returns the obstacle, if the event is a move that's refused.
 pub fn apply(event: Event) -> ignorable Obstacle? {
@@ -104,7 +105,6 @@ fn catch_up() {
   }
 
   @unsaved = none
-  store.withdraw_warning(:plan)
   @current.apply(:outside_change(@seen))
 }
 

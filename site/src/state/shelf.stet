@@ -24,6 +24,7 @@ var rival_name = Text(as_built_name)
 data Unsaved { ours: Shelf, former: Shelf }
 
 var unsaved: Unsaved? = none
+pub live has_unsaved = @unsaved is not none
 live newest = @unsaved?.ours else @stored.value
 
 // While the list can't be read, the slot holds the last one that could, and saves that again.
@@ -104,7 +105,6 @@ fn catch_up() {
   }
 
   @unsaved = none
-  store.withdraw_warning(:shelf)
 }
 
 // A tab that was frozen may not have heard of another's save.

@@ -3,10 +3,8 @@
 import ../rules/damage { Stored }
 import ./notices
 
-// What this tab shows with changes that couldn't be stored.
-var unsaved: List<Stored> = []
-
-pub var is_warning = false
+// Whether she has dismissed the warning since the last change that couldn't be stored.
+pub var is_warning_dismissed = false
 
 // If `is_damaged`, the text that's there is set aside first. Returns whether it all worked.
 pub fn write(stored: Stored, key: Str, text: Str, is_damaged: Bool) -> Bool {
@@ -14,10 +12,7 @@ pub fn write(stored: Stored, key: Str, text: Str, is_damaged: Bool) -> Bool {
   claim after Storage.set(_, _, _) returned false { report_failure(stored) called }
   claim if result { Storage.set(:local, key, text) returned true }
 
-  if (not is_damaged or set_aside(key)) and Storage.set(:local, key, text) {
-    withdraw_warning(stored)
-    return true
-  }
+  if (not is_damaged or set_aside(key)) and Storage.set(:local, key, text) { return true }
 
   report_failure(stored)
   false
@@ -43,14 +38,7 @@ fn report_failure(stored: Stored) {
     )
   }
 
-  if not @unsaved.has(stored) { @unsaved.push(stored) }
-  @is_warning = true
+  @is_warning_dismissed = false
 }
 
-// The warning goes once nothing is left unsaved.
-pub fn withdraw_warning(stored: Stored) {
-  @unsaved.retain(other => other != stored)
-  if @unsaved.is_empty() { @is_warning = false }
-}
-
-pub fn dismiss_warning() { @is_warning = false }
+pub fn dismiss_warning() { @is_warning_dismissed = true }
