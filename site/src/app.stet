@@ -27,7 +27,7 @@ import ./views/storage_warning { StorageWarning }
 claim never uses Storage.set except [desk.save, shelf.save, shelf.discard, field.save]
 claim never uses Storage.set except [store.write]
 claim never uses desk.save except [desk.apply_and_save]
-claim never uses Session.apply except [desk.apply_and_save, desk.catch_up]
+claim never uses Session.apply except [desk.apply_and_save, desk.take_up_stored]
 
 // No arrangement is replaced or deleted without a yes.
 claim before shelf.save(name) {

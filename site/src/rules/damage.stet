@@ -3,27 +3,19 @@ import ./archive { Shelf }
 import ./field_log
 import ./plan
 
-// The texts that the page keeps in the browser.
-pub type Stored = plan | shelf | log
-
 pub type Work = working_plan | whole_list | arrangement(name: Text?) | field_log
 
 // `text` is what couldn't be read, which tells new damage from what's been reported.
 pub data Damage { work: Work, text: Text }
 
-pub fn find(stored: Stored, text: Str) -> List<Damage> {
-  match stored {
-    :plan => in_plan(text)
-    :shelf => in_shelf(text)
-    :log => in_log(text)
-  }
-}
+// A damaged arrangement leaves the rest of its list readable.
+pub fn Damage.spoils_whole_text(self) -> Bool { @work is not :arrangement(_) }
 
-fn in_plan(text: Str) -> List<Damage> {
+pub fn in_plan(text: Str) -> List<Damage> {
   if plan.read_recipe(text) is none { [Damage { work: :working_plan, text }] } else { [] }
 }
 
-fn in_shelf(text: Str) -> List<Damage> {
+pub fn in_shelf(text: Str) -> List<Damage> {
   shelf = archive.read(text) else return [Damage { work: :whole_list, text }]
   shelf.damaged.map(piece => Damage {
     work: :arrangement(name: archive.name_in(piece)),
@@ -31,7 +23,7 @@ fn in_shelf(text: Str) -> List<Damage> {
   })
 }
 
-fn in_log(text: Str) -> List<Damage> {
+pub fn in_log(text: Str) -> List<Damage> {
   if field_log.read_record(text) is none { [Damage { work: :field_log, text }] } else { [] }
 }
 

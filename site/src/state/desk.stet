@@ -9,20 +9,23 @@ import ./field
 import ./notices
 import ./store
 
-const storage_key = "kaldra.plan"
+// Unlike the shelf's and the log's, this slot only gives the first value. Its `read_again` may run
+// a handler, and then the claims that count `apply`'s calls can't be proved. So `take_up_stored`
+// reads the text for itself.
+live slot = storage.slot(store.plan_key, Plan().recipe(), from_text: plan.read_recipe)
 
-// The slot gives the first plan. It doesn't hear this tab's writes, so later ones are read afresh.
-live stored = storage.slot(storage_key, Plan().recipe(), from_text: plan.read_recipe)
-live other_tabs = storage.watch(storage_key, on.outside_change: catch_up())
-live damage_watch = notices.watch(:plan, storage_key)
+// Planning goes on when storage is full.
+live keeper = store.keeper(:plan, :warn)
+live other_tabs = store.watch(:plan, on.change: take_up_stored())
 
 // The stored plan as this tab last read or wrote it, and any that it has since failed to store.
-var seen = @stored.value.plan() else panic("only a sound recipe is read")
+var seen = @slot.value.plan() else panic("only a sound recipe is read")
 var unsaved: Plan? = none
 
 var current = Session(@seen)
 
-// What's stored is always the plan that's shown, unless saving that has failed.
+// The plan that's shown is the one that this tab last read, wrote or failed to write. This doesn't
+// look at what's really in the browser, which only the page tests do.
 tested claim (@unsaved else @seen) == @current.plan
 
 pub live working = @current.plan
@@ -39,7 +42,7 @@ pub fn apply(event: Event) -> ignorable Obstacle? {
   claim before apply_and_save(_, passed) { passed == event }
 
   // A change is made to the newest plan, even if this tab hasn't heard of that.
-  if not event.is_trial() { catch_up() }
+  if not event.is_trial() { take_up_stored() }
   var next = copy @current
   obstacle = apply_and_save(edit next, event)
   @current = next
@@ -49,15 +52,13 @@ pub fn apply(event: Event) -> ignorable Obstacle? {
 // The plans that opening another would replace. There's a second only if this tab's saves are
 // failing, when the stored plan isn't the one that's shown.
 pub fn at_stake() -> List<Plan> {
-  catch_up()
+  take_up_stored()
   if in_storage() is some(other) and other != @working { [@working, other] } else { [@working] }
 }
 
 pub fn is_still_at_stake(plans: [Plan]) -> Bool { at_stake() == plans }
 
-fn in_storage() -> Plan? {
-  plan.read_recipe(try Storage.get(:local, storage_key))?.plan()
-}
+fn in_storage() -> Plan? { plan.read_recipe(try store.read(:plan))?.plan() }
 
 fn apply_and_save(edit kept: Session, event: Event) -> Obstacle? {
   claim result
@@ -77,22 +78,17 @@ fn apply_and_save(edit kept: Session, event: Event) -> Obstacle? {
   obstacle
 }
 
-// A save sets damaged text aside, so that's reported first, and then forgotten.
 fn save(changed: Plan) {
-  @damage_watch.check()
-  is_damaged = in_storage() is none
-  if store.write(:plan, storage_key, json.encode(changed.recipe()), is_damaged) {
+  if @keeper.save(json.encode(changed.recipe())) {
     (@seen, @unsaved) = (changed, none)
   } else {
     @unsaved = changed
   }
-
-  @damage_watch.check()
 }
 
 // Takes up a plan that another tab has stored, even at the cost of changes that weren't.
-fn catch_up() {
-  is_cleared = Storage.get(:local, storage_key) is none
+fn take_up_stored() {
+  is_cleared = store.read(:plan) is none
   newest = if is_cleared { Plan() } else { in_storage() else return }
   if newest == @seen { return }
   former = replace(edit @seen, newest)
@@ -106,12 +102,4 @@ fn catch_up() {
 
   @unsaved = none
   @current.apply(:outside_change(@seen))
-}
-
-// A tab that was frozen may not have heard of another's save.
-task read_on_waking {
-  loop {
-    await Window.wait_for(["visibilitychange"])
-    catch_up()
-  }
 }

@@ -12,23 +12,29 @@ import ./job
 import ./notices
 import ./store
 
-const storage_key = "kaldra.log"
+live slot = storage.slot(store.log_key, Log().record(), from_text: field_log.read_record)
 
-live stored = storage.slot(storage_key, Log().record(), from_text: field_log.read_record)
-live damage_watch = notices.watch(:log, storage_key)
+// The log only ever shows what's stored. So unlike the plan and the arrangements, it has no unsaved
+// changes to keep or to give up.
+live keeper = store.keeper(
+  :log,
+  :refuse("The browser's storage is full or turned off, so the field log stays as it was."),
+)
 
-pub live log = @stored.value.log() else panic("only a sound record is read or saved")
+live other_tabs = store.watch(:log, on.change: @slot.read_again())
+
+pub live log = @slot.value.log() else panic("only a sound record is read or saved")
 pub live tree = @log.network()
 pub live steps = @log.steps_to(desk.working)
 
 // The field network of the log that's really stored, which may not be the one that this tab has.
 pub fn in_storage() -> Plan? {
-  field_log.read_record(try Storage.get(:local, storage_key))?.log()?.arrangement()
+  field_log.read_record(try store.read(:log))?.log()?.arrangement()
 }
 
 // Whether the log is still the one that was `seen`. If it isn't, this says so.
 pub fn is_still(seen: Log) -> Bool {
-  catch_up()
+  read_newest()
   if @log == seen { return true }
   notices.refuse("The field log has changed in another tab, so nothing was done.")
   false
@@ -40,7 +46,7 @@ pub fn add(move: Move) -> ignorable Bool {
   claim never uses Shelf.put
   claim never uses Shelf.remove
 
-  catch_up()
+  read_newest()
   today = locale.local_date(Clock.now()) else panic("the device has a time zone")
   var next = copy @log
   next.add(@log.entry_for(move, today, desk.working)) catch refusal {
@@ -81,22 +87,15 @@ fn without(seen: Log, index: Size) -> Log? {
 }
 
 fn save(changed: Log) -> ignorable Bool {
-  text = json.encode(changed.record())
-  if not store.write(:log, storage_key, text, @stored.is_unreadable) { return false }
-  catch_up()
+  if not @keeper.save(json.encode(changed.record())) { return false }
+  @slot.read_again()
   job.leave_step()
   true
 }
 
-fn catch_up() {
-  @stored.read_again()
-  @damage_watch.check()
-}
-
-// A tab that was frozen may not have heard of another's save.
-task read_on_waking {
-  loop {
-    await Window.wait_for(["visibilitychange"])
-    @stored.read_again()
-  }
+// Every change is judged on the newest log. It may be refused, and so never get as far as the save
+// that would report damage.
+fn read_newest() {
+  @slot.read_again()
+  @keeper.report_damage()
 }

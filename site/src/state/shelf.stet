@@ -9,14 +9,15 @@ import ./field
 import ./notices
 import ./store
 
-const storage_key = "kaldra.shelf"
-
 pub data Arrangement { name: Text, plan: Plan }
 
-live stored =
-  storage.slot(storage_key, Shelf {}, from_text: archive.read, on.outside_change: catch_up())
+// This slot has a handler, since an unsaved list has to give way to any other that it takes up.
+live slot =
+  storage.slot(store.shelf_key, Shelf {}, from_text: archive.read, on.outside_change: give_way())
 
-live damage_watch = notices.watch(:shelf, storage_key)
+// An arrangement is listed even when storage is full, so that planning can go on.
+live keeper = store.keeper(:shelf, :warn)
+live other_tabs = store.watch(:shelf, on.change: @slot.read_again())
 
 var rival_name = Text(as_built_name)
 
@@ -25,10 +26,11 @@ data Unsaved { ours: Shelf, former: Shelf }
 
 var unsaved: Unsaved? = none
 pub live has_unsaved = @unsaved is not none
-live newest = @unsaved?.ours else @stored.value
+live newest = @unsaved?.ours else @slot.value
 
-// While the list can't be read, the slot holds the last one that could, and saves that again.
-live entries: List<Entry> = if @stored.is_unreadable { [] } else { @newest.entries }
+// While the list can't be read, none is shown. The slot still has the last one that could be, and
+// the next Save or Delete starts from that.
+live entries: List<Entry> = if @slot.is_unreadable { [] } else { @newest.entries }
 
 live saved = @entries.map(entry => Arrangement {
   name: entry.name,
@@ -53,7 +55,7 @@ pub fn is_taken(name: Str) -> Bool { @newest.has_name(name) }
 // Whether each of these plans could be opened again. This goes by what's really stored, since an
 // arrangement is listed even if saving it failed.
 pub fn keeps(plans: [Plan]) -> Bool {
-  in_storage = archive.read(Storage.get(:local, storage_key) else "") else Shelf {}
+  in_storage = archive.read(store.read(:shelf) else "") else Shelf {}
   logged = field.in_storage()
   plans.all(it => in_storage.keeps(it) or (logged is some(arranged) and it.is_same_as(arranged)))
 }
@@ -66,51 +68,39 @@ pub fn compare_with(name: Str) { @rival_name = name }
 
 // Saves the working plan, in place of any arrangement with the same name.
 pub fn save(name: Str) {
-  @stored.read_again()
+  @slot.read_again()
   var next = copy @newest
   next.put(Entry { name, recipe: desk.working.recipe() })
   write(next)
 }
 
 pub fn discard(name: Str) {
-  @stored.read_again()
+  @slot.read_again()
   var next = copy @newest
   next.remove(name)
   write(next)
 }
 
-// A save sets damaged text aside, so that's reported first, and then forgotten.
 fn write(changed: Shelf) {
-  @damage_watch.check()
-  if store.write(:shelf, storage_key, json.encode(changed), @stored.is_unreadable) {
+  if @keeper.save(json.encode(changed)) {
     @unsaved = none
-    @stored.read_again()
+    @slot.read_again()
   } else {
-    @unsaved = Unsaved { ours: changed, former: @stored.value }
+    @unsaved = Unsaved { ours: changed, former: @slot.value }
   }
-
-  @damage_watch.check()
 }
 
-// Takes up a list that another tab has stored. Saving ours into it unasked could race with a third
-// tab that did the same, so what wasn't stored is given up, by name.
-fn catch_up() {
+// Gives up an unsaved list once another tab has stored its own, and names what's lost. Merging the
+// two unasked could race with a third tab that did the same.
+fn give_way() {
   draft = @unsaved else return
 
   // Storage that's been cleared has no work to make way for.
-  theirs = @stored.found else return
+  theirs = @slot.found else return
   if theirs == draft.former { return }
   if damage.lost_arrangements(draft.former, draft.ours, theirs) is some(words) {
     notices.report_loss(words)
   }
 
   @unsaved = none
-}
-
-// A tab that was frozen may not have heard of another's save.
-task read_on_waking {
-  loop {
-    await Window.wait_for(["visibilitychange"])
-    @stored.read_again()
-  }
 }
