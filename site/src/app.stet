@@ -48,9 +48,9 @@ claim before desk.is_still_at_stake(plans) {
   shelf.keeps(plans) returned false and dialog.confirm returned true
 }
 
-// The log is only saved with a move that it has accepted, or after a yes to taking back or removing
-// an entry of a log that was then found unchanged.
-claim never uses field.save except [field.add, field.take_back, field.remove]
+// The log is only saved with a move that it has accepted, or after a yes to removing an entry of a
+// log that was then found unchanged. Take back is one way to remove an entry.
+claim never uses field.save except [field.add, field.remove]
 
 claim before field.save(_) {
   Log.add returned _ or (dialog.confirm returned true and field.is_still returned true)
@@ -59,14 +59,12 @@ claim before field.save(_) {
 // An entry is only removed after a yes to the question about that very entry of that very log.
 claim before field.remove(seen, index) { logbook.is_willing_to_remove(seen, index) returned true }
 
-// Apart from logging and taking back, what's saved is the log that was asked about, less that
-// entry, and only if the log was found unchanged.
+// Apart from logging, what's saved is the log that was asked about, less that entry, and only if
+// the log was found unchanged.
 claim before field.save(changed) {
-  Log.entry_for called
-    or Log.take_back called
-    or any logbook.is_willing_to_remove(seen, index) returned true {
-      field.is_still(seen) returned true and Log.without(seen, index) returned changed
-    }
+  Log.entry_for called or any logbook.is_willing_to_remove(seen, index) returned true {
+    field.is_still(seen) returned true and Log.without(seen, index) returned changed
+  }
 }
 
 type Command = undo | redo | let_go | help

@@ -26,7 +26,7 @@ pub type Log { pub readonly entries: List<Entry>, pub readonly networks: List<Tr
   claim @networks.size == @entries.size + 1 and @networks[0] == as_built
   // Each entry is an allowed move that really turns an antenna, and nothing else changes the field.
   claim every i in 0..@entries.size { is_turned(@networks[i], @entries[i].move, @networks[i + 1]) }
-  // Whatever is logged, taken back or removed, no link in the field is blocked or overloaded.
+  // Whatever is logged or removed, no link in the field is blocked or overloaded.
   claim every network in @networks { moves.is_sound(network) }
 
 spec fn is_turned(before: Tree, move: Move, after: Tree) -> Bool {
@@ -55,14 +55,6 @@ pub fn Log.add(edit self, entry: Entry) {
   @networks.push(after)
 }
 
-pub fn Log.take_back(edit self) {
-  require not @entries.is_empty()
-  claim @entries == (old @entries)[..old @entries.size - 1]
-
-  @entries.truncate(@entries.size - 1)
-  @networks.truncate(@entries.size + 1)
-}
-
 // The log as if one entry had never been made. It fails with the first Conflict, since it may
 // neither drop a later entry nor keep one that breaks a rule.
 pub fn Log.without(self, index: Size) -> Log {
@@ -77,6 +69,9 @@ pub fn Log.without(self, index: Size) -> Log {
           and result.entries[i].date == @entries[i + 1].date
       })
   }
+
+  // The last entry can always go, which is all that taking it back means.
+  claim if index == @entries.size - 1 { succeeds and result.entries == @entries[..index] }
 
   // A later entry keeps its sheet just where it leaves the same network as it did.
   claim if succeeds {

@@ -17,9 +17,9 @@ fn log_after(text: Str) -> Log {
 test "the field network is the network as built, after the entries in order" {
   var log = log_after("raven>cinder horn>raven")
   expect log.network() == plan_after("raven>cinder horn>raven").tree
-  log.take_back()
+  log = log.without(log.entries.size - 1)
   expect log == log_after("raven>cinder") and log.network().parent(:horn) == :rime
-  log.take_back()
+  log = log.without(log.entries.size - 1)
   expect log == Log() and log.network() == as_built
 }
 
@@ -161,7 +161,7 @@ test "taking back a mistake restores the sheet that the crew holds" {
   held = sheet(log, goal)
   log.add(log.entry_for(Move { site: :s8, parent: :beacon }, today, goal))
   expect sheet(log, goal).size == held.size + 1
-  log.take_back()
+  log = log.without(log.entries.size - 1)
   expect sheet(log, goal) == held
 }
 

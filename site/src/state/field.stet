@@ -1,4 +1,8 @@
 // The field log, which is kept in the browser. Only this file can change it.
+//
+// It does so by `add` and `remove`, and each claims to leave the plan, its history, the trial and
+// the arrangements alone. One function for both could say that once, but the proof of app.stet's
+// rules on when the log is saved then doesn't finish.
 import json
 import locale
 import storage
@@ -55,16 +59,6 @@ pub fn add(move: Move) -> ignorable Bool {
   }
 
   save(next)
-}
-
-pub fn take_back(seen: Log) {
-  claim never uses desk.apply
-  claim never uses Shelf.put
-  claim never uses Shelf.remove
-
-  var next = copy seen
-  next.take_back()
-  if is_still(seen) { save(next) }
 }
 
 // Whether an entry of the log that was `seen` could be removed now. If not, this says why.

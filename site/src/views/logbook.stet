@@ -11,38 +11,46 @@ import ../state/field
 data Line { number: Int, site: Text, from: Text, to: Text, date: Text }
 Line is fields.Fields
 
-action ask_to_take_back(seen: Log) {
-  skip if running
+// Take back removes the last entry. It only differs from that entry's Remove in what it asks.
+type Button = take_back | remove
 
-  if not field.is_still(seen) { return }
-  last = seen.entries.last() else panic("only a log with entries offers Take back")
-  number = seen.entries.size
-  former = seen.networks[number - 1].parent(last.move.site)
-  is_willing = await dialog.confirm(
-    "Take back entry {number}?",
-    detail: "The log will then say that {last.move.site.title()} points at {former.title()}, and not at {last.move.parent.title()}.",
-    accept: "Take it back",
-    is_destructive: true,
-  )
+data Question { title: Text, detail: Text, accept: Text }
 
-  if is_willing { field.take_back(seen) }
+fn question(log: Log, index: Size, button: Button) -> Question {
+  entry = log.entries[index]
+  (site, parent) = (entry.move.site.title(), entry.move.parent.title())
+  match button {
+    :take_back => {
+      former = log.networks[index].parent(entry.move.site).title()
+      Question {
+        title: "Take back entry {index + 1}?",
+        detail: "The log will then say that {site} points at {former}, and not at {parent}.",
+        accept: "Take it back",
+      }
+    }
+    :remove => Question {
+      title: "Remove entry {index + 1}?",
+      detail: "The log will no longer say that {site} was turned to {parent} on {entry.date}. This can't be undone.",
+      accept: "Remove it",
+    }
+  }
 }
 
-action ask_to_remove(seen: Log, index: Size) {
+action ask_to_remove(seen: Log, index: Size, button: Button) {
   skip if running
 
   if not field.can_remove(seen, index) { return }
-  if await is_willing_to_remove(seen, index) { field.remove(seen, index) }
+  if await is_willing_to_remove(seen, index, button) { field.remove(seen, index) }
 }
 
-fn is_willing_to_remove(log: Log, index: Size) -> Bool {
+fn is_willing_to_remove(log: Log, index: Size, button: Button) -> Bool {
   claim if result { dialog.confirm returned true }
 
-  move = log.entries[index].move
+  asked = question(log, index, button)
   await dialog.confirm(
-    "Remove entry {index + 1}?",
-    detail: "The log will no longer say that {move.site.title()} was turned to {move.parent.title()} on {log.entries[index].date}. This can't be undone.",
-    accept: "Remove it",
+    asked.title,
+    detail: asked.detail,
+    accept: asked.accept,
     is_destructive: true,
   )
 }
@@ -52,7 +60,9 @@ pub view Logbook(log: Log) {
     <header>
       <h2>"Field log"</h2>
       if not log.entries.is_empty() {
-        <button class="small" on.click={ask_to_take_back(log)}>"Take back"</button>
+        <button class="small" on.click={ask_to_remove(log, log.entries.size - 1, :take_back)}>
+          "Take back"
+        </button>
       }
     </header>
     <OtherWork/>
@@ -94,7 +104,7 @@ view Entries(log: Log) {
         <button
           class="small remove"
           aria-label="Remove entry {line.number}"
-          on.click={ask_to_remove(log, line.number - 1)}
+          on.click={ask_to_remove(log, line.number - 1, :remove)}
         >
           "Remove"
         </button>
