@@ -26,42 +26,33 @@ hgroup p { margin: 0; color: inherit; font: italic 0.95rem var(--font-serif); }
   background: var(--sheet);
 }
 
-/* While a marker is pressed, nothing may push the drawing, change how far it can be scrolled, or
-   make a scroll bar come or go. */
-.held, .held .plates { overflow-anchor: none; }
-.held { height: var(--main-height); grid-auto-rows: max-content; overflow-y: clip; }
-.held :global(.banner) { height: var(--banner-height); overflow: clip; }
-
 /* On a small screen the drawing comes first, and Undo stays within reach. */
 @media screen and (width < 1100px) {
   .masthead { position: sticky; top: 0; z-index: 5; column-gap: 0.5rem; }
-  main { display: grid; grid-template-columns: minmax(0, 1fr); }
+  .spread { display: grid; grid-template-columns: minmax(0, 1fr); }
   .plates { grid-area: 1 / 1 / auto / -1; border-bottom: 1px solid var(--ink); }
 }
 
 @media screen and (width < 720px) {
   h1 { font-size: 1.25rem; }
   hgroup p, .tools span { display: none; }
-  main > :global(.outline) { order: 1; border-top: 1px solid var(--ink); }
+  .spread > :global(.outline) { order: 1; border-top: 1px solid var(--ink); }
 }
 
 @media screen and (720px <= width < 1100px) {
-  main { grid-template-columns: repeat(2, minmax(0, 1fr)); }
+  .spread { grid-template-columns: repeat(2, minmax(0, 1fr)); }
 }
 
 /* A wide screen has three columns, each of which scrolls by itself. */
 @media screen and (width >= 1100px) {
   .manual { display: grid; grid-template-rows: auto minmax(0, 1fr); height: 100dvh; }
 
-  main {
+  .spread {
     display: grid;
     grid-template: minmax(0, 1fr) / clamp(18.5rem, 21vw, 23rem) minmax(0, 1fr) clamp(22rem, 27vw, 30rem);
   }
 
   .plates { overflow-y: auto; border-inline: 1px solid var(--ink); }
-  .held .plates { overflow-y: hidden; }
-  .held .plates.barred { overflow-y: scroll; }
-  .held .profile-place { flex: none; min-height: var(--profile-height); }
 }
 
 /* A laptop is too short to stack both figures and the flanks, so those go beside Fig. 1. */

@@ -11,7 +11,6 @@ import ./views/banner { Banner }
 import ./views/flanks { Flanks }
 import ./state/hand
 import ./state/job
-import ./state/layout
 import ./state/scene
 import ./state/shelf
 import ./state/store
@@ -21,6 +20,7 @@ import ./views/drawing { Drawing }
 import ./views/help { Help }
 import ./views/logbook
 import ./views/outline { Outline }
+import ./views/stillness
 import ./views/storage_warning { StorageWarning }
 
 // No handler can go around the claims about what's saved, which are in state/desk.stet.
@@ -97,25 +97,20 @@ view Page() {
     on.keydown={if @listener.press(event, @commands) is some(command) { run(command) }}
   >
     <Masthead/>
-    <main
-      class.held={hand.grip is not none}
-      style.--banner-height="{layout.banner_height}px"
-      style.--profile-height="{layout.profile_height}px"
-      style.--main-height="{layout.main_height}px"
-    >
+    <stillness.Main class="spread">
       <Outline/>
-      <div class="plates" class.barred={layout.has_scroll_bar}>
+      <div class="plates" data-steady={stillness.Part.column}>
         <Banner/>
         <Drawing/>
         <Flanks/>
-        <div class="profile-place on-screen">
+        <div class="profile-place on-screen" data-steady={stillness.Part.profile}>
           if scene.path is some(path) and path.site != :observatory {
             <Profile from={path.site} to={path.parent}/>
           }
         </div>
       </div>
       <Bench/>
-    </main>
+    </stillness.Main>
     if @shows_help {
       <Help on.close={@shows_help = false}><shortcuts.Sheet commands={@commands}/></Help>
     }

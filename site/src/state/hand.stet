@@ -5,7 +5,6 @@ import ../rules/moves { Move }
 import ../rules/sites { Hub, Site }
 import ../rules/wording
 import ./desk
-import ./layout
 import ./notices
 import ./selection
 
@@ -26,7 +25,6 @@ pub live pulled = if @grip is some(grip) and markers.site_at(grip.at) != grip.si
 }
 
 pub fn grab(site: Site, pointer: Int, start: Point) {
-  layout.measure()
   @grip = Grip { site, pointer, start, at: markers.head(site) }
   selection.select(site)
 }

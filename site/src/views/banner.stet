@@ -6,6 +6,7 @@ import ../state/field
 import ../state/job
 import ../state/scene
 import ../state/trial
+import ./stillness
 
 data Words { headline: Text, detail: Text, button: Text }
 
@@ -45,7 +46,7 @@ fn press() {
 }
 
 pub view Banner() {
-  <div class="banner" class.alarmed={not scene.down.is_empty()}>
+  <div class="banner" class.alarmed={not scene.down.is_empty()} data-steady={stillness.Part.banner}>
     <p class="figure"><b>"{scene.left.percent()}%"</b> " coverage"</p>
     <p class="summary" role="status"><b>"{@words.headline} "</b> {@words.detail}</p>
     <button class="on-screen" on.click={press()}>{@words.button}</button>

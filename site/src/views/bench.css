@@ -23,6 +23,3 @@
 }
 
 .jobs :global([role="tab"][aria-selected="true"]) { background: var(--ink); color: var(--sheet); }
-
-/* A move sorts these rows again, and the browser mustn't scroll to keep one of them in place. */
-.job :global(.ranking) { overflow-anchor: none; }

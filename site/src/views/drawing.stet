@@ -12,6 +12,7 @@ import ../state/shelf
 import ../state/scene
 import ../state/selection
 import ./landscape { Landscape }
+import ./stillness
 
 fn sheet_point(event: PointerEvent) -> Point {
   Point { x: event.x * sheet_width / event.width, y: event.y * sheet_height / event.height }
@@ -128,7 +129,10 @@ view Marker(site: Site) {
     on.pointerdown={
       // Otherwise the frame would take the drag, and pan the drawing.
       event.stop_propagation()
-      if event.button == 0 { hand.grab(site, event.id, window_point(event)) }
+      if event.button == 0 {
+        stillness.measure()
+        hand.grab(site, event.id, window_point(event))
+      }
     }
     on.pointermove={}
     on.touchstart={

@@ -57,12 +57,3 @@ small { color: var(--faint); }
 .tight { --bar: var(--caution); color: var(--caution); font-weight: 700; }
 
 .rows :global(.tree-row[aria-selected="true"]) { background: var(--highlight); }
-
-/* Here the outline is below the drawing, and has no column of its own to scroll. */
-@media screen and (width < 1100px) {
-  /* A row whose margins reach past both ends of the page is always in view, so it scrolls nothing. */
-  .outline:not(.following) :global(.tree-row) { scroll-margin-block: 100000px; }
-
-  /* Nor may the browser scroll to keep the rows in place, unless she's working in them. */
-  .outline:not(.in-use) { overflow-anchor: none; }
-}

@@ -12,6 +12,8 @@ import ../state/notices
 import ../state/scene
 import ../state/selection
 import ./knock_out { KnockOut }
+import ./lifted_branch
+import ./stillness
 import ./tag { Tag }
 
 fn item_for(site: Site) -> trees.Item {
@@ -29,15 +31,8 @@ fn drop_row(dropped: movable.Move) {
 
 fn hub_named(id: Str?) -> Hub? { Hub.of(try Site.from_name(try id)) }
 
-fn row_of(element: Element) -> Site? {
-  words = try element.closest(".tree-row")?.query_selector("[data-row]")
-  Site.from_name(try words.get_attribute("data-row"))
-}
-
 pub view Outline() {
-  var lifted: Site? = none
-  var is_in_use = false
-
+  live lifted = lifted_branch.tracker()
   live items = trees.from_records(desk.working.order, item_for, site => {
     if site == :observatory { none } else { some(Text(desk.tree.parent(site).name)) }
   })
@@ -47,64 +42,21 @@ pub view Outline() {
     selected: selection.site.name,
     selects_branches: true,
     on.select: {
-      follow_row()
+      stillness.follow_row()
       selection.select(Site.from_name(value) else return)
     },
   )
 
-  // The tree scrolls to its current row whenever that changes or moves. Only while this runs can
-  // that scroll the page (outline.css).
-  action follow_row() {
-    restart if running
-
-    await next_draw()
-    _ = await Window.next_frame()
-  }
-
-  // Undo and Redo are for whichever part she was working in.
-  task hear_leaving {
-    run while @is_in_use
-
-    await Window.wait_for_press_outside(".outline, .masthead")
-    @is_in_use = false
-  }
-
-  // Movable lets a row be dragged by any part but its button, and doesn't let the press bubble.
-  fn hear_presses(section: HTMLElement) {
-    section.on_pointerdown(press => {
-      @is_in_use = true
-      pressed = document.element_from_point(press.client_x, press.client_y) else return
-      if press.button == 0 and pressed.closest("button") is none { @lifted = row_of(pressed) }
-    }, capture: true)
-
-    section.on_keydown(key => {
-      @is_in_use = key.key != "Tab"
-
-      // With Ctrl or Command, a key is the page's and not the tree's.
-      if not (key.ctrl_key or key.meta_key) { follow_row() }
-    }, capture: true)
-  }
-
-  // Movable offers no place inside the branch that's lifted, and is silent about a drop there. Such
-  // a drop is tried here, so that it's refused with a reason like any other.
-  fn let_go(event: PointerEvent) {
-    site = @lifted.take() else return
-    under = document.element_from_point(event.client_x, event.client_y) else return
-    row = row_of(under) else return
-    if row != site and desk.tree.relies_on(row, site) {
-      selection.try_move(Move { site, parent: Hub.of(row) else desk.tree.parent(row) })
-    }
-  }
-
   <section
     class="outline"
-    class.in-use={@is_in_use}
-    class.following={follow_row.running}
     aria-label="Outline"
-    on.mount={hear_presses(element)}
-    on.pointerup={let_go(event)}
-    on.pointerleave={@lifted = none}
-    on.keyup={if event.key == "Escape" { @lifted = none }}
+    on.mount={
+      @lifted.hear_presses(element)
+      stillness.hear_work_in_outline(element)
+    }
+    on.pointerup={@lifted.let_go(event)}
+    on.pointerleave={@lifted.forget()}
+    on.keyup={if event.key == "Escape" { @lifted.forget() }}
   >
     <header><h2>"Relay tree"</h2><small>"kbit/s on each link"</small></header>
     <movable.Movable
@@ -112,8 +64,8 @@ pub view Outline() {
       label="Relay tree"
       class="rows"
       on.move={
-        @lifted = none
-        follow_row()
+        @lifted.forget()
+        stillness.follow_row()
         drop_row(value)
       }
     >
