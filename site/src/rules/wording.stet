@@ -6,6 +6,7 @@ import ./moves { Move, Obstacle }
 import ./radio
 import ./terrain
 import ./tree { Tree }
+import ./verdicts { Verdict }
 
 // Names what stands in the way of a move.
 pub fn refusal(tree: Tree, move: Move, obstacle: Obstacle) -> Text {
@@ -62,8 +63,22 @@ fn blockage(move: Move) -> Text {
   "There's no line of sight: {ground} rises {excess} above the beam, {along} km out."
 }
 
-// Names an obstacle in a few words, for a list.
-pub fn obstacle_label(obstacle: Obstacle) -> Text {
+// A line below one of the Site tab's choices.
+pub fn verdict(given: Verdict) -> Text {
+  match given {
+    :points_here => "Points here now"
+    :not_yet_turned => "Planned, but not yet turned"
+    :clear(worst_loss, goes_back) => {
+      opening = if goes_back { "In the plan, going back here is clear" } else { "Clear" }
+      "{opening}. The worst loss would be {worst_loss}%"
+    }
+    :blocked(obstacle, true) => going_back_label(obstacle)
+    :blocked(obstacle, false) => obstacle_label(obstacle)
+  }
+}
+
+// Names an obstacle in a few words.
+fn obstacle_label(obstacle: Obstacle) -> Text {
   match obstacle {
     :makes_loop => "Would make a loop"
     :no_sight => "No line of sight"
@@ -73,7 +88,7 @@ pub fn obstacle_label(obstacle: Obstacle) -> Text {
 }
 
 // The same, for the parent that an antenna has in the field. The obstacle is only in the plan.
-pub fn going_back_label(obstacle: Obstacle) -> Text {
+fn going_back_label(obstacle: Obstacle) -> Text {
   outcome = match obstacle {
     :makes_loop => "make a loop"
     :no_sight => "have no line of sight"

@@ -1,8 +1,8 @@
 // The selected site: what depends on it, and where else its antenna could point.
-import ../rules/coverage
 import ../rules/moves { Move }
 import ../rules/sites { Site }
 import ../rules/terrain
+import ../rules/verdicts
 import ../rules/wording
 import ../state/desk
 import ../state/field
@@ -68,40 +68,26 @@ view Pointing(site: Site) {
 }
 
 view Choice(move: Move) {
-  live obstacle = moves.obstacle(desk.tree, move)
-  live is_current = desk.tree.parent(move.site) == move.parent
-  live is_in_field = field.tree.parent(move.site) == move.parent
-  live verdict = match @obstacle {
-    some(found) if @is_in_field => wording.going_back_label(found)
-    some(found) => wording.obstacle_label(found)
-    none if @is_current => if @is_in_field {
-      "Points here now"
-    } else {
-      "Planned, but not yet turned"
-    }
-    none => {
-      worst = coverage.worst_loss(desk.tree.moved(move.site, move.parent))
-      clear = if @is_in_field { "In the plan, going back here is clear" } else { "Clear" }
-      "{clear}. The worst loss would be {worst.left.lost()}%"
-    }
-  }
+  live standing = verdicts.standing_of(move, desk.tree, field.tree)
+  live lines = verdicts.of(move, desk.tree, @standing)
 
   <li data-choice={move.parent.name} class.sighted={selection.path.parent == move.parent}>
     <button class="plain" on.click={selection.sight(move)}>
       <Tag site={move.parent}/>
       <span>
         <b>{move.parent.label}</b> " {wording.distance(move.site, move.parent)}"
-        if @is_in_field and not @is_current { <small class="current">"Points here now"</small> }
-        <small
-          class.refused={@obstacle is not none}
-          class.current={@is_current and @is_in_field}
-          class.unturned={@is_current and not @is_in_field}
-        >
-          {@verdict}
-        </small>
+        for i, verdict in @lines key i {
+          <small
+            class.current={verdict is :points_here}
+            class.unturned={verdict is :not_yet_turned}
+            class.refused={verdict is :blocked(_, _)}
+          >
+            {wording.verdict(verdict)}
+          </small>
+        }
       </span>
     </button>
-    if @obstacle is none and not @is_current {
+    if @lines.any(verdict => verdict is :clear(_, _)) {
       <button
         class="small"
         aria-label="Repoint to {move.parent.label}"

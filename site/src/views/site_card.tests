@@ -27,7 +27,7 @@ test "the card says what depends on a site, and gives a verdict on every other h
   expect tab.is_visible("North Horn → Far Tor → Rime Ridge → Observatory")
 }
 
-fn verdicts(tab: BrowserTab, parent: Site) -> List<Text> {
+fn verdict_lines(tab: BrowserTab, parent: Site) -> List<Text> {
   tab.texts(css("[data-choice={parent.name}] small"))
 }
 
@@ -38,9 +38,9 @@ test "the card says where an antenna really points, until the crew has turned it
   tab.click("Site")
   expect tab.texts(css(".pointing"))
     == ["In the field, its antenna points at Rime Ridge. The plan has it point at Raven Crag."]
-  expect verdicts(tab, :rime)
+  expect verdict_lines(tab, :rime)
     == ["Points here now", "In the plan, going back here is clear. The worst loss would be 52%"]
-  expect verdicts(tab, :raven) == ["Planned, but not yet turned"]
+  expect verdict_lines(tab, :raven) == ["Planned, but not yet turned"]
   expect tab.is_visible("Repoint to Rime Ridge")
 
   tab.click("Procedure")
@@ -48,8 +48,8 @@ test "the card says where an antenna really points, until the crew has turned it
   tab.click("Site")
   expect tab.texts(css(".pointing"))
     == ["In the field, its antenna points at Raven Crag, as planned."]
-  expect verdicts(tab, :rime) == ["Clear. The worst loss would be 52%"]
-  expect verdicts(tab, :raven) == ["Points here now"]
+  expect verdict_lines(tab, :rime) == ["Clear. The worst loss would be 52%"]
+  expect verdict_lines(tab, :raven) == ["Points here now"]
 }
 
 test "an antenna may really point where the plan wouldn't allow" {
@@ -58,9 +58,9 @@ test "an antenna may really point where the plan wouldn't allow" {
   log_other(tab, :tor, :horn)
   tab.click("Site")
   tab.click(row(:tor))
-  expect verdicts(tab, :horn)
+  expect verdict_lines(tab, :horn)
     == ["Points here now", "In the plan, going back here would make a loop"]
-  expect verdicts(tab, :rime) == ["Planned, but not yet turned"]
+  expect verdict_lines(tab, :rime) == ["Planned, but not yet turned"]
 }
 
 test "an overload under where an antenna really points is said to be the plan's" {
@@ -68,7 +68,7 @@ test "an overload under where an antenna really points is said to be the plan's"
   tab = open_on("Procedure", planned: [(:tor, :beacon), (:horn, :tor), (:mill, :rime)])
   tab.click("Site")
   tab.click(row(:horn))
-  expect verdicts(tab, :rime) == [
+  expect verdict_lines(tab, :rime) == [
     "Points here now",
     "In the plan, going back here would need 168 of 128 kbit/s, and overload Rime Ridge's link",
   ]
