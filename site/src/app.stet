@@ -23,9 +23,14 @@ import ./views/outline { Outline }
 import ./views/stillness
 import ./views/storage_warning { StorageWarning }
 
-// No handler can go around the claims about what's saved, which are in state/desk.stet.
+// Each write to the browser has to keep both of these. The first names the only ways to a write,
+// so that other claims can say when each is taken. The second has them all go through store.write,
+// which claims to report each failure.
 claim never uses Storage.set except [desk.save, shelf.save, shelf.discard, field.save]
 claim never uses Storage.set except [store.write]
+
+// No handler can go around the claims on when the plan is saved, which are in state/desk.stet.
+// Those for the arrangements and the log are below.
 claim never uses desk.save except [desk.apply_and_save]
 claim never uses Session.apply except [desk.apply_and_save, desk.take_up_stored]
 

@@ -7,16 +7,18 @@ pub const working_name = "Working plan"
 pub const as_built_name = "As built"
 pub const field_name = "In the field"
 
-pub data Entry { name: Text, recipe: Recipe }
-pub Entry is Json
+// An arrangement as it's saved.
+pub data NamedRecipe { name: Text, recipe: Recipe }
+pub NamedRecipe is Json
 
 // `damaged` keeps each arrangement that can't be read, or that breaks a rule. One that isn't even
 // JSON is kept in quotes, so that it can't break the list again.
-pub data Shelf { entries: List<Entry> = [], damaged: List<RawJson> = [] }
-pub Shelf is Json
+pub data Shelf { recipes: List<NamedRecipe> = [], damaged: List<RawJson> = [] }
+pub Shelf is Json { recipes as "entries" }
 
 // A stored Shelf whose arrangements are still to be read.
-data Listing is Json { entries: List<RawJson>, damaged: List<RawJson> = [] }
+data Listing { recipes: List<RawJson>, damaged: List<RawJson> = [] }
+Listing is Json { recipes as "entries" }
 
 data Label is Json { name: Text }
 
@@ -28,7 +30,7 @@ const after_name = `,"recipe":`
 // Returns none if the text is too broken to tell the arrangements apart.
 pub fn read(text: Str) -> Shelf? {
   listing = json.try_decode<Listing>(text) else try cut_apart(text)
-  sort_out(listing.entries + listing.damaged)
+  sort_out(listing.recipes + listing.damaged)
 }
 
 // One stray quote or bracket spoils the JSON of the whole list. Its arrangements can still be told
@@ -42,59 +44,60 @@ fn cut_apart(text: Str) -> Listing? {
 
   set_aside = damaged else ""
   Listing {
-    entries: pieces.map(piece => RawJson.read_json(piece) else json.encode_raw(piece)),
+    recipes: pieces.map(piece => RawJson.read_json(piece) else json.encode_raw(piece)),
     damaged: json.try_decode<List<RawJson>>("[{set_aside}]") else [json.encode_raw(set_aside)],
   }
 }
 
-// Each is read as a Shelf of its own, since that's the type that saved/ keeps a history of.
-fn sound_entry(piece: RawJson) -> Entry? {
+// Returns none for a damaged arrangement. Each is read as a Shelf of its own, since that's the type
+// that saved/ keeps a history of.
+fn sound_recipe(piece: RawJson) -> NamedRecipe? {
   alone = try json.try_decode<Shelf>(`{"entries":[` + piece.text() + "]}")
-  entry = try alone.entries.first()
-  if entry.recipe.plan() is none { none } else { entry }
+  saved = try alone.recipes.first()
+  if saved.recipe.plan() is none { none } else { saved }
 }
 
 fn sort_out(pieces: [RawJson]) -> Shelf {
   // Whatever state the others are in, a sound arrangement is listed and a damaged one is kept.
   claim every piece in pieces {
-    if sound_entry(piece) is some(entry) {
-      any listed in result.entries { listed.recipe == entry.recipe }
+    if sound_recipe(piece) is some(saved) {
+      any listed in result.recipes { listed.recipe == saved.recipe }
     } else {
       result.damaged.has(piece)
     }
   }
 
-  claim every listed in result.entries { listed.recipe.plan() is not none }
+  claim every listed in result.recipes { listed.recipe.plan() is not none }
 
   Shelf {
-    entries: named_apart(pieces.filter_map(piece => sound_entry(piece))),
-    damaged: pieces.filter(piece => sound_entry(piece) is none),
+    recipes: named_apart(pieces.filter_map(piece => sound_recipe(piece))),
+    damaged: pieces.filter(piece => sound_recipe(piece) is none),
   }
 }
 
 // Damage can turn one name into another. The later one then gets a number, as in "Route A (2)", so
 // that each can still be chosen, replaced or deleted by itself. So does one that was saved as "In
 // the field" before there was a log.
-fn named_apart(entries: [Entry]) -> List<Entry> {
-  claim result.size == entries.size
-  claim every i in 0..entries.size { result[i].recipe == entries[i].recipe }
+fn named_apart(recipes: [NamedRecipe]) -> List<NamedRecipe> {
+  claim result.size == recipes.size
+  claim every i in 0..recipes.size { result[i].recipe == recipes[i].recipe }
   claim every i in 0..result.size {
     every j in 0..i { result[j].name != result[i].name }
   }
 
-  var named = List<Entry>()
-  for entry in entries {
-    var name = copy entry.name, number = 1
+  var named = List<NamedRecipe>()
+  for saved in recipes {
+    var name = copy saved.name, number = 1
     while name == working_name
         or name == as_built_name
         or name.equals_no_case_ascii(field_name)
         or named.any(other => other.name == name)
-        or (number > 1 and entries.any(other => other.name == name)) {
+        or (number > 1 and recipes.any(other => other.name == name)) {
       number += 1
-      name = "{entry.name} ({number})"
+      name = "{saved.name} ({number})"
     }
 
-    named.push(Entry { ..entry, name })
+    named.push(NamedRecipe { ..saved, name })
   }
 
   named
@@ -115,29 +118,29 @@ pub fn name_in(piece: RawJson) -> Text? {
 
 // Whether saving under this name would replace anything, even a damaged arrangement.
 pub fn Shelf.has_name(self, name: Str) -> Bool {
-  @entries.any(entry => entry.name == name) or @damaged.any(piece => name_in(piece) == name)
+  @recipes.any(saved => saved.name == name) or @damaged.any(piece => name_in(piece) == name)
 }
 
 // Whether a plan is the same as the network as built, or as one of the arrangements.
 pub fn Shelf.keeps(self, working: Plan) -> Bool {
   working.is_same_as(Plan())
-    or @entries.any(entry => entry.recipe.plan() is some(saved) and working.is_same_as(saved))
+    or @recipes.any(saved => saved.recipe.plan() is some(other) and working.is_same_as(other))
 }
 
 // Adds an arrangement, in place of any with the same name.
-pub fn Shelf.put(edit self, entry: Entry) {
-  claim @entries.has(entry)
-  claim every other in old @entries { other.name == entry.name or @entries.has(other) }
-  claim every piece in old @damaged { name_in(piece) == entry.name or @damaged.has(piece) }
+pub fn Shelf.put(edit self, saved: NamedRecipe) {
+  claim @recipes.has(saved)
+  claim every other in old @recipes { other.name == saved.name or @recipes.has(other) }
+  claim every piece in old @damaged { name_in(piece) == saved.name or @damaged.has(piece) }
 
-  @remove(entry.name)
-  @damaged.retain(piece => name_in(piece) != entry.name)
-  @entries.push(entry)
+  @remove(saved.name)
+  @damaged.retain(piece => name_in(piece) != saved.name)
+  @recipes.push(saved)
 }
 
 pub fn Shelf.remove(edit self, name: Str) {
-  claim every entry in old @entries { @entries.has(entry) == (entry.name != name) }
+  claim every saved in old @recipes { @recipes.has(saved) == (saved.name != name) }
   claim @damaged == old @damaged
 
-  @entries.retain(entry => entry.name != name)
+  @recipes.retain(saved => saved.name != name)
 }

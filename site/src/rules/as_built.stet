@@ -1,5 +1,5 @@
-// The network as it stands in the field today. It grew outward from Rime Ridge, so a dozen
-// instruments depend on that one mast.
+// The network as it was built, before any of the work in the field log. It grew outward from Rime
+// Ridge, so a dozen instruments depend on that one mast.
 import ./sites { Hub, Site }
 import ./tree { Tree }
 

@@ -1,36 +1,37 @@
-// The work that the page has to leave out or give up, and what its notice says.
+// What the page has to leave out of a stored text or give up unsaved, and what its notice says.
 import ./archive { Shelf }
 import ./field_log
 import ./plan
 
-pub type Work = working_plan | whole_list | arrangement(name: Text?) | field_log
+// The part of what's stored that can't be read.
+pub type Unread = working_plan | whole_list | arrangement(name: Text?) | field_log
 
 // `text` is what couldn't be read, which tells new damage from what's been reported.
-pub data Damage { work: Work, text: Text }
+pub data Damage { unread: Unread, text: Text }
 
 // A damaged arrangement leaves the rest of its list readable.
-pub fn Damage.spoils_whole_text(self) -> Bool { @work is not :arrangement(_) }
+pub fn Damage.spoils_whole_text(self) -> Bool { @unread is not :arrangement(_) }
 
 pub fn in_plan(text: Str) -> List<Damage> {
-  if plan.read_recipe(text) is none { [Damage { work: :working_plan, text }] } else { [] }
+  if plan.read_recipe(text) is none { [Damage { unread: :working_plan, text }] } else { [] }
 }
 
 pub fn in_shelf(text: Str) -> List<Damage> {
-  shelf = archive.read(text) else return [Damage { work: :whole_list, text }]
+  shelf = archive.read(text) else return [Damage { unread: :whole_list, text }]
   shelf.damaged.map(piece => Damage {
-    work: :arrangement(name: archive.name_in(piece)),
+    unread: :arrangement(name: archive.name_in(piece)),
     text: piece.json(),
   })
 }
 
 pub fn in_log(text: Str) -> List<Damage> {
-  if field_log.read_record(text) is none { [Damage { work: :field_log, text }] } else { [] }
+  if field_log.read_record(text) is none { [Damage { unread: :field_log, text }] } else { [] }
 }
 
 // A page that's loading has no plan or log of its own to keep.
-pub fn notice(work: Work, is_loading: Bool) -> Text {
+pub fn notice(unread: Unread, is_loading: Bool) -> Text {
   shown = if is_loading { "the network as built" } else { "the plan that this tab already had" }
-  match work {
+  match unread {
     :working_plan => "The saved working plan couldn't be read, so {shown} is shown instead."
     :whole_list =>
       "The whole list of saved arrangements couldn't be read, so none of them is listed."
@@ -49,8 +50,8 @@ pub const lost_plan =
 // Says what a tab's unsaved list had, now that another tab has stored its own. `former` is the
 // stored list that they both came after.
 pub fn lost_arrangements(former: Shelf, ours: Shelf, theirs: Shelf) -> Text? {
-  lost = ours.entries.filter(it => not former.entries.has(it) and not theirs.entries.has(it))
-  back = former.entries.filter(it => not ours.has_name(it.name) and theirs.has_name(it.name))
+  lost = ours.recipes.filter(it => not former.recipes.has(it) and not theirs.recipes.has(it))
+  back = former.recipes.filter(it => not ours.has_name(it.name) and theirs.has_name(it.name))
   losses = lost.map(it => "This tab's “{it.name}” was never stored, and is lost.")
     + back.map(it => "“{it.name}” wasn't deleted.")
   if losses.is_empty() { return none }

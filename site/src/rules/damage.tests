@@ -2,7 +2,7 @@ import ./helpers { plan_after }
 
 fn shelf_of(names: [Str], moved: Str = "") -> Shelf {
   Shelf {
-    entries: names.map(name => archive.Entry {
+    recipes: names.map(name => archive.NamedRecipe {
       name,
       recipe: plan_after(if name == moved { "tor>beacon" } else { "" }).recipe(),
     }),

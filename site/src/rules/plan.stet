@@ -1,4 +1,4 @@
-// The arrangement that the engineer is working on.
+// An arrangement of the network, whether it's the working plan, a saved one or the field's.
 import json { Json }
 import ./as_built { as_built, first_order }
 import ./moves { Move }
@@ -8,7 +8,8 @@ import ./tree { Tree }
 
 part proofs/plan
 
-// The outline lists siblings as they come in `order`. `work` leads here from the network as built.
+// The outline lists siblings as they come in `order`. `work` has moves that would lead here from
+// the network as built, whatever the crew has really done.
 pub type Plan {
   pub readonly tree: Tree,
   pub readonly order: List<Site>,

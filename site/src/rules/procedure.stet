@@ -6,7 +6,7 @@ import ./tree { Tree, reroutes }
 
 const usual_attempts = 8
 
-// The network that these moves leave in the field, or none if any of them would be refused.
+// The network that these moves would leave, or none if any of them would be refused.
 pub fn replay(start: Tree, work: [Move]) -> Tree? {
   // A crew can stop after any step, and leave no link blocked or overloaded.
   claim if moves.is_sound(start) and result is some(field) { moves.is_sound(field) }
@@ -128,7 +128,7 @@ pub fn steps(start: Tree, work: [Move], done: Size = 0) -> List<Step> {
   }
 
   List.filled_by(work.size, i => {
-    before = replay(start, work[..i]) else panic("a plan's work is never refused")
+    before = replay(start, work[..i]) else panic("a procedure's moves are never refused")
     Step { number: done + i + 1, move: work[i], before }
   })
 }

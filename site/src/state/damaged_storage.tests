@@ -5,7 +5,7 @@ import ../views/helpers {
 }
 import ../views/log_helpers { entries, press_done, steps }
 import ../views/shelf_helpers {
-  lines, open_with_both_routes, open_with_east_route, save_as, spoil_west_route,
+  compare_rows, open_with_both_routes, open_with_east_route, save_as, spoil_west_route,
 }
 import ../views/storage_helpers {
   Discovery, all_stored, log_key, plan_key, shelf_key, store_elsewhere, stored_log, stored_plan,
@@ -80,11 +80,11 @@ test "a list that's too broken to tell apart lists none, and is set aside at the
   is_reloaded = each(true, false)
   if is_reloaded { tab.reload() }
   tab.click("Compare")
-  expect notices(tab) == [none_is_listed] and lines(tab).size == 2
+  expect notices(tab) == [none_is_listed] and compare_rows(tab).size == 2
 
   // A page that has stayed open still has the sound list, and stores that again.
   save_as(tab, "Third")
-  expect lines(tab).size == if is_reloaded { 3 } else { 5 }
+  expect compare_rows(tab).size == if is_reloaded { 3 } else { 5 }
   expect tab.stored(:local, "{shelf_key}.unread") == cut_short
 }
 
@@ -113,7 +113,7 @@ test "damage while the page is open gets a notice each time, and costs neither p
   }
 
   reload_on(tab, "Compare")
-  expect lines(tab)[2..] == ["East route 52% 68% 1", "Copy 4 52% 68% 2"]
+  expect compare_rows(tab)[2..] == ["East route 52% 68% 1", "Copy 4 52% 68% 2"]
 }
 
 test "one notice has every arrangement that's left out, with or without a name" {
@@ -166,18 +166,18 @@ test "one damaged arrangement doesn't hide the rest, even after another is saved
   parent = each("beacom", "goat")
   spoil_west_route(tab, parent)
   reload_on(tab, "Compare")
-  expect lines(tab)[2..] == ["East route 52% 68% 1"]
+  expect compare_rows(tab)[2..] == ["East route 52% 68% 1"]
 
   save_as(tab, "Third")
   reload_on(tab, "Compare")
-  expect lines(tab)[2..] == ["East route 52% 68% 1", "Third 52% 68% 2"]
+  expect compare_rows(tab)[2..] == ["East route 52% 68% 1", "Third 52% 68% 2"]
   expect stored_shelf(tab).contains(`{"site":"tor","parent":"` + parent)
 }
 
 test "a damaged log gets a notice and is set aside, and costs no plan or arrangement" {
   set_time_limit(120s)
   tab = open_with_east_route()
-  planned = (outline(tab), lines(tab))
+  planned = (outline(tab), compare_rows(tab))
   tab.click("Procedure")
   press_done(tab, 1)
   damaged = each("not a log", (stored_log(tab) else "").replace("cinder", "mill"))
@@ -187,7 +187,7 @@ test "a damaged log gets a notice and is set aside, and costs no plan or arrange
     == ["The field log couldn't be read, so procedures start from the network as built."]
   tab.click("Dismiss")
   tab.click("Compare")
-  expect (outline(tab), lines(tab)) == planned
+  expect (outline(tab), compare_rows(tab)) == planned
 
   tab.click("Procedure")
   expect steps(tab) == ["1. At Raven Crag, turn the antenna from North Horn to Cinder Knob."]

@@ -49,8 +49,8 @@ pub fn apply(event: Event) -> ignorable Obstacle? {
   obstacle
 }
 
-// The plans that opening another would replace. There's a second only if this tab's saves are
-// failing, when the stored plan isn't the one that's shown.
+// The plans that opening another would replace. There's a second only while this tab has unsaved
+// changes, when the stored plan isn't the one that's shown.
 pub fn at_stake() -> List<Plan> {
   take_up_stored()
   if in_storage() is some(other) and other != @working { [@working, other] } else { [@working] }
@@ -60,21 +60,21 @@ pub fn is_still_at_stake(plans: [Plan]) -> Bool { at_stake() == plans }
 
 fn in_storage() -> Plan? { plan.read_recipe(try store.read(:plan))?.plan() }
 
-fn apply_and_save(edit kept: Session, event: Event) -> Obstacle? {
+fn apply_and_save(edit changing: Session, event: Event) -> Obstacle? {
   claim result
-    == if event is :move(move, _) { moves.obstacle(old kept.plan.tree, move) } else { none }
+    == if event is :move(move, _) { moves.obstacle(old changing.plan.tree, move) } else { none }
 
   // A refusal changes nothing: not the plan, its history, the trial or what's stored.
-  claim if result is not none { identical(kept, old kept) and save never called }
-  claim if event.is_trial() { kept.plan == old kept.plan and save never called }
+  claim if result is not none { identical(changing, old changing) and save never called }
+  claim if event.is_trial() { changing.plan == old changing.plan and save never called }
 
   // Whenever the plan changes, the new one is saved, and nothing else ever is.
-  claim save.calls.size == if kept.plan == old kept.plan { 0 } else { 1 }
-  claim if kept.plan != old kept.plan { save(kept.plan) called }
+  claim save.calls.size == if changing.plan == old changing.plan { 0 } else { 1 }
+  claim if changing.plan != old changing.plan { save(changing.plan) called }
 
-  former = copy kept.plan
-  obstacle = kept.apply(event)
-  if kept.plan != former { save(kept.plan) }
+  former = copy changing.plan
+  obstacle = changing.apply(event)
+  if changing.plan != former { save(changing.plan) }
   obstacle
 }
 

@@ -1,7 +1,7 @@
 // The saved arrangements, and the one that the working plan is being compared with.
 import json
 import storage
-import ../rules/archive { Entry, Shelf, as_built_name, field_name, working_name }
+import ../rules/archive { NamedRecipe, Shelf, as_built_name, field_name, working_name }
 import ../rules/damage
 import ../rules/plan { Plan }
 import ./desk
@@ -30,11 +30,11 @@ live newest = @unsaved?.ours else @slot.value
 
 // While the list can't be read, none is shown. The slot still has the last one that could be, and
 // the next Save or Delete starts from that.
-live entries: List<Entry> = if @slot.is_unreadable { [] } else { @newest.entries }
+live recipes: List<NamedRecipe> = if @slot.is_unreadable { [] } else { @newest.recipes }
 
-live saved = @entries.map(entry => Arrangement {
-  name: entry.name,
-  plan: entry.recipe.plan() else panic("only a sound recipe is read or saved"),
+live saved = @recipes.map(named => Arrangement {
+  name: named.name,
+  plan: named.recipe.plan() else panic("only a sound recipe is read or saved"),
 })
 
 live in_field: List<Arrangement> = if field.log.entries.is_empty() {
@@ -70,7 +70,7 @@ pub fn compare_with(name: Str) { @rival_name = name }
 pub fn save(name: Str) {
   @slot.read_again()
   var next = copy @newest
-  next.put(Entry { name, recipe: desk.working.recipe() })
+  next.put(NamedRecipe { name, recipe: desk.working.recipe() })
   write(next)
 }
 

@@ -1,6 +1,6 @@
 import test_tabs
 import ../views/helpers { open_on, outline, row }
-import ../views/shelf_helpers { lines, open_with_east_route, save_as }
+import ../views/shelf_helpers { compare_rows, open_with_east_route, save_as }
 import ../views/storage_helpers { all_stored, shelf_key, store_elsewhere, stored_shelf }
 
 with test_tabs
@@ -31,7 +31,7 @@ test "a tab that wakes shows what a new one would, whichever saves it missed" {
   for (key, text) in saves {
     store_elsewhere(tab, key, text, found: :on_waking)
     fresh = open_on("Compare")
-    expect (outline(tab), lines(tab)) == (outline(fresh), lines(fresh))
+    expect (outline(tab), compare_rows(tab)) == (outline(fresh), compare_rows(fresh))
     fresh.close()
   }
 }

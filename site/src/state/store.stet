@@ -71,7 +71,7 @@ pub helper keeper(stored: Stored, if_full: IfFull) {
     @checked = text
     fresh = @found.filter(it => not reported.has(it))
     if fresh.is_empty() { return }
-    notices.report_loss(fresh.map(it => damage.notice(it.work, is_loading)).join(" "))
+    notices.report_loss(fresh.map(it => damage.notice(it.unread, is_loading)).join(" "))
   }
 }
 

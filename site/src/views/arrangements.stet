@@ -47,8 +47,8 @@ pub view Arrangements() {
   <h2>"Arrangements"</h2>
   <SaveForm/>
   <data_table.Table table={@table} label="Arrangements" class="ledger arrangements" cards={false}>
-    view cell(line, field) {
-      match field {
+    view cell(line, column_name) {
+      match column_name {
         "worst" => <LossBar percent={line.worst}/>
         "in_trial" => <LossBar percent={line.in_trial}/>
         "fullest" => "{line.fullest}%"

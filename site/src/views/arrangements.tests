@@ -2,7 +2,9 @@ import test_tabs { BrowserTab, css }
 import ../rules/sites { Site }
 import ./helpers { first_outline, knock_out, open_on, outline, reload_on, row }
 import ./log_helpers { log_other, press_done }
-import ./shelf_helpers { lines, name_field, open_with_both_routes, open_with_east_route, save_as }
+import ./shelf_helpers {
+  compare_rows, name_field, open_with_both_routes, open_with_east_route, save_as,
+}
 import ./storage_helpers { shelf_key, store_elsewhere, stored_log, stored_shelf }
 
 with test_tabs
@@ -13,9 +15,11 @@ test "a saved arrangement is scored beside the others, and outlasts later change
   reload_on(tab, "Compare")
 
   // The fullest links carry 84 of 128, 120 of 128 and 108 of 160 kbit/s.
-  expect lines(tab) == ["Working plan 42% 66% 2", "As built 62% 94% 0", "East route 52% 68% 1"]
+  expect compare_rows(tab)
+    == ["Working plan 42% 66% 2", "As built 62% 94% 0", "East route 52% 68% 1"]
   knock_out(tab, :mill)
-  expect lines(tab) == ["Working plan 42% 10% 2", "As built 62% 26% 0", "East route 52% 52% 1"]
+  expect compare_rows(tab)
+    == ["Working plan 42% 10% 2", "As built 62% 26% 0", "East route 52% 52% 1"]
 }
 
 test "the working plan is set beside the arrangement that's chosen" {
@@ -47,24 +51,24 @@ test "nothing is replaced or deleted without a yes" {
   tab.click("Undo")
   save_as(tab, "East route")
   tab.click("Cancel")
-  expect lines(tab)[2..] == ["East route 52% 68% 1"]
+  expect compare_rows(tab)[2..] == ["East route 52% 68% 1"]
   tab.click("Save")
   tab.click("Replace")
-  expect lines(tab)[2..] == ["East route 62% 94% 0"] and tab.value(name_field) == ""
+  expect compare_rows(tab)[2..] == ["East route 62% 94% 0"] and tab.value(name_field) == ""
 
   tab.click("East route")
   tab.click("Delete")
   tab.click("Cancel")
-  expect lines(tab).size == 3
+  expect compare_rows(tab).size == 3
   tab.click("Delete")
   tab.click("Delete it")
-  expect lines(tab).size == 2 and tab.is_checked("As built")
+  expect compare_rows(tab).size == 2 and tab.is_checked("As built")
 }
 
 test "a blank or reserved name saves nothing" {
   tab = open_on("Compare")
   for name in ["  ", "as built", "Working plan", "In the field"] { save_as(tab, name) }
-  expect lines(tab).size == 2 and tab.is_visible("That name is taken. Choose another.")
+  expect compare_rows(tab).size == 2 and tab.is_visible("That name is taken. Choose another.")
 }
 
 test "spaces that can't be seen don't make a new name" {
@@ -73,7 +77,7 @@ test "spaces that can't be seen don't make a new name" {
   save_as(tab, "East  route")
   expect tab.is_visible("Replace")
   tab.click("Replace")
-  expect lines(tab).size == 3
+  expect compare_rows(tab).size == 3
 }
 
 test "the field network is listed while there's a log, and every Steps figure counts from it" {
@@ -84,7 +88,7 @@ test "the field network is listed while there's a log, and every Steps figure co
   expect tab.texts(css(".steps li p"))[0].starts_with("At Far Tor")
   press_done(tab, 1)
   tab.click("Compare")
-  expect lines(tab) == [
+  expect compare_rows(tab) == [
     "Working plan 52% 68% 1",
     "As built 62% 94% 1",
     "In the field 56% 85% 0",
@@ -104,7 +108,8 @@ test "the field network is listed while there's a log, and every Steps figure co
   tab.click("Take back")
   tab.click("Take it back")
   tab.click("Compare")
-  expect lines(tab)[1..] == ["As built 62% 94% 0", "East route 52% 68% 1", "West route 52% 68% 2"]
+  expect compare_rows(tab)[1..]
+    == ["As built 62% 94% 0", "East route 52% 68% 1", "West route 52% 68% 2"]
   expect tab.is_checked("As built") and stored_shelf(tab) == shelved
 }
 
@@ -116,11 +121,11 @@ test "an arrangement that was already named for the field is listed, and deleted
   log_other(tab, :tor, :beacon)
   logged = stored_log(tab)
   tab.click("Compare")
-  expect lines(tab)[2..] == ["In the field 56% 85% 0", "In the field (2) 52% 68% 2"]
+  expect compare_rows(tab)[2..] == ["In the field 56% 85% 0", "In the field (2) 52% 68% 2"]
   tab.click("In the field (2)")
   tab.click("Delete")
   tab.click("Delete it")
-  expect lines(tab)[2..] == ["In the field 56% 85% 0"] and stored_log(tab) == logged
+  expect compare_rows(tab)[2..] == ["In the field 56% 85% 0"] and stored_log(tab) == logged
 }
 
 // Saves "A", "B" and "C", each a move on from the last.
@@ -144,9 +149,9 @@ test "Delete asks about the arrangement that's chosen, and deletes that one alon
   expect tab.is_visible("Delete “B”?")
   tab.click("Delete it")
   left: List<Text> = ["A 52% 68% 1", "C 42% 66% 3"]
-  expect lines(tab)[2..] == left
+  expect compare_rows(tab)[2..] == left
   reload_on(tab, "Compare")
-  expect lines(tab)[2..] == left
+  expect compare_rows(tab)[2..] == left
 }
 
 test "an arrangement that's replaced goes last, and the others stay as they were" {
@@ -156,16 +161,16 @@ test "an arrangement that's replaced goes last, and the others stay as they were
   save_as(tab, "A")
   tab.click("Replace")
   listed: List<Text> = ["B 52% 68% 2", "C 42% 66% 3", "A 42% 66% 3"]
-  expect lines(tab)[2..] == listed
+  expect compare_rows(tab)[2..] == listed
   reload_on(tab, "Compare")
-  expect lines(tab)[2..] == listed
+  expect compare_rows(tab)[2..] == listed
 }
 
 test "an arrangement can be deleted from a later page of the list" {
   set_time_limit(180s)
   tab = open_on("Compare")
   for number in 1..=30 { save_as(tab, "P{number}") }
-  expect lines(tab).size == 25 and lines(tab)[24] == "P23 62% 94% 0"
+  expect compare_rows(tab).size == 25 and compare_rows(tab)[24] == "P23 62% 94% 0"
   for name in ["Next page", "P28", "Delete", "Delete it"] { tab.click(name) }
-  expect lines(tab) == [24, 25, 26, 27, 29, 30].map(number => "P{number} 62% 94% 0")
+  expect compare_rows(tab) == [24, 25, 26, 27, 29, 30].map(number => "P{number} 62% 94% 0")
 }

@@ -95,8 +95,8 @@ view Losses(rival: Arrangement) {
     class="ledger losses"
     cards={false}
   >
-    view cell(line, field) {
-      match field {
+    view cell(line, column_name) {
+      match column_name {
         "ours" => <LossBar percent={line.ours}/>
         "theirs" => <LossBar percent={line.theirs} is_rival/>
         else => "{line.name}"

@@ -3,7 +3,7 @@ import ./helpers { banner, first_outline, knock_out, open_on, open_page, outline
 import ./log_helpers { press_done, steps }
 import ./pointer_helpers { drop_above }
 import ./shelf_helpers {
-  lines, open_with_both_routes, open_with_east_route, save_as, spoil_west_route,
+  compare_rows, open_with_both_routes, open_with_east_route, save_as, spoil_west_route,
 }
 import ./storage_helpers { log_key, plan_key, shelf_key, store_elsewhere, stored_log, stored_plan }
 
@@ -62,7 +62,7 @@ test "Open asks if the plan's arrangement is damaged, deleted or couldn't be sto
       tab.drag(row(:s8), row(:beacon))
       tab.set_storage_full(true)
       save_as(tab, "Third")
-      expect lines(tab).size == 5
+      expect compare_rows(tab).size == 5
     }
   }
 

@@ -53,6 +53,7 @@ pub fn says(tab: BrowserTab, words: Str) -> Bool {
   tab.texts(css(".toast")).any(toast => toast.contains(words))
 }
 
+// The notices of lost or damaged work, which leaves out the refusals.
 pub fn notices(tab: BrowserTab) -> List<Text> {
   tab.texts(css(".toast[data-kind=warning]")).map(text => text.replace("×", "").trim())
 }

@@ -97,10 +97,10 @@ view Entries(log: Log) {
   live table = data_table.table(@lines, line => "{line.number}", @columns, default_sort: "-number")
 
   <data_table.Table table={@table} label="Entries" class="ledger entries" cards={false}>
-    view cell(line, name) {
-      {@table.cell_text(line, name)}
+    view cell(line, column_name) {
+      {@table.cell_text(line, column_name)}
       // A phone has no room for a sixth column.
-      if name == "date" {
+      if column_name == "date" {
         <button
           class="small remove"
           aria-label="Remove entry {line.number}"

@@ -7,7 +7,7 @@ import ./helpers {
   banner, first_outline, knock_out, open_on, open_page, outline, reload_on, row, says,
 }
 import ./log_helpers { entries, log_other, press_done, remove_entry, steps, unturned }
-import ./shelf_helpers { lines, save_as }
+import ./shelf_helpers { compare_rows, save_as }
 import ./storage_helpers { log_key, store_elsewhere, stored_log, stored_plan, stored_shelf }
 
 with test_tabs
@@ -168,7 +168,9 @@ test "Compare follows, and the plan, its history, the trial and the arrangements
   expect entries(tab) == ["1 Raven Crag North Horn Cinder Knob 2027-03-01"]
   remove_entry(tab, 1)
   tab.click("Compare")
-  expect lines(tab).size == 3 and not tab.is_visible("In the field") and tab.is_enabled("Redo")
+  expect compare_rows(tab).size == 3
+    and not tab.is_visible("In the field")
+    and tab.is_enabled("Redo")
 }
 
 test "an entry that a later one needs isn't removed, and the page says why" {

@@ -45,11 +45,11 @@ pub view Ranking() {
     class="ledger ranking"
     cards={false}
   >
-    view cell(line, field) {
-      match field {
+    view cell(line, column_name) {
+      match column_name {
         "lost" => <LossBar percent={line.lost}/>
         "repeater" => <KnockOut site={line.repeater}/>
-        else => "{@table.cell_text(line, field)}"
+        else => "{@table.cell_text(line, column_name)}"
       }
     }
   </data_table.Table>

@@ -4,7 +4,8 @@ import ./storage_helpers { shelf_key, store_elsewhere, stored_shelf }
 
 pub const name_field = "Name for the working plan"
 
-pub fn lines(tab: BrowserTab) -> List<Text> { tab.texts(css(".arrangements tbody tr")) }
+// Each has a name, the worst loss, the fullest link or the trial's loss, and the steps.
+pub fn compare_rows(tab: BrowserTab) -> List<Text> { tab.texts(css(".arrangements tbody tr")) }
 
 pub fn save_as(tab: BrowserTab, name: Str) {
   tab.type(name_field, name)
