@@ -1,10 +1,27 @@
 import test_tabs { BrowserTab, css, wait }
 import ./rules/sites { Site }
-import ./views/helpers { knock_out, open_page, row, share_in_view }
-import ./views/log_helpers { log_other }
+import ./views/helpers { banner, knock_out, open_page, row, share_in_view }
+import ./views/log_helpers { entries, log_other, press_done, steps }
 import ./views/storage_helpers { all_stored }
 
 with test_tabs
+
+test "README.md's example works as shown" {
+  set_time_limit(120s)
+  tab = open_page()
+  expect banner(tab).starts_with("100% ") and banner(tab).contains("weakest point is Rime Ridge")
+  tab.click("Try losing it")
+  expect banner(tab).starts_with("38% ") and tab.count(css(".flanks .watch-unwatched")) == 3
+  tab.drag(row(:raven), row(:cinder))
+  expect banner(tab).starts_with("64% ") and banner(tab).contains(" 7 instruments are silent")
+  tab.click("End the trial")
+  expect banner(tab).starts_with("100% ")
+  tab.click("Procedure")
+  expect steps(tab) == ["1. At Raven Crag, turn the antenna from North Horn to Cinder Knob."]
+  expect tab.texts(css(".steps dd"))[1] == "R4, S3, S4, T2, T3, G2"
+  press_done(tab, 1)
+  expect entries(tab) == ["1 Raven Crag North Horn Cinder Knob 2027-03-01"] and steps(tab) == []
+}
 
 test "every tab fits a phone, a tablet and a small laptop" {
   set_time_limit(120s)
