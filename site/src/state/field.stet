@@ -25,7 +25,7 @@ live keeper = store.keeper(
   :refuse("The browser's storage is full or turned off, so the field log stays as it was."),
 )
 
-live other_tabs = store.watch(:log, on.change: @slot.read_again())
+live wakes = store.waking(on.wake: @slot.read_again())
 
 pub live log = @slot.value.log() else panic("only a sound record is read or saved")
 pub live tree = @log.network()

@@ -17,7 +17,7 @@ live slot =
 
 // An arrangement is listed even when storage is full, so that planning can go on.
 live keeper = store.keeper(:shelf, :warn)
-live other_tabs = store.watch(:shelf, on.change: @slot.read_again())
+live wakes = store.waking(on.wake: @slot.read_again())
 
 var rival_name = Text(as_built_name)
 

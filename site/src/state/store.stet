@@ -1,7 +1,7 @@
 // What's common to keeping work in the browser. desk.stet, shelf.stet and field.stet each keep one
-// text there, by the same three parts: a slot decodes it, a `keeper` saves it and reports damage,
-// and a `watch` hears of other tabs. No slot ever writes, since one whose save has failed goes on
-// showing that value, and no longer hears other tabs.
+// text there. Each has a slot to decode it and a `keeper` to save it, and looks again on `waking`.
+// No slot ever writes, since one whose save has failed goes on showing that value, and no longer
+// hears other tabs.
 import storage
 import ../rules/damage { Damage }
 import ./notices
@@ -29,21 +29,26 @@ pub fn dismiss_warning() { @is_warning_dismissed = true }
 // What's really stored just now, whether or not this tab has heard of it.
 pub fn read(stored: Stored) -> Text? { Storage.get(:local, stored.key) }
 
-// Runs `on.change` whenever another tab may have stored something. It isn't part of `keeper`,
-// since the claims would then have to allow for a save running any of the page's handlers.
-pub helper watch(stored: Stored, on.change) {
-  live other_tabs = storage.watch(stored.key, on.outside_change: on.change())
-
-  // A tab that was frozen may not have heard of another's save.
-  task look_on_waking {
+// A tab that was frozen may not have heard of another's save, and so has to look when it wakes.
+// That's all that a slot needs, since it hears the rest by itself.
+pub helper waking(on.wake) {
+  task wait_to_wake {
     loop {
       await Window.wait_for(["visibilitychange"])
-      on.change()
+      on.wake()
     }
   }
 }
 
-// Saves one text, and reports any damage to it.
+// For code that reads the text itself, this runs `on.change` whenever another tab may have stored
+// one.
+pub helper watch(stored: Stored, on.change) {
+  live other_tabs = storage.watch(stored.key, on.outside_change: on.change())
+  live wakes = waking(on.wake: on.change())
+}
+
+// Saves one text, and reports any damage to it. It takes no handler for its owner, since the claims
+// would then have to allow for a save running any of the page's handlers.
 pub helper keeper(stored: Stored, if_full: IfFull) {
   // The text that was last checked, and the damage that it has.
   var checked: Text? = none
